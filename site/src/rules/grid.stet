@@ -1,0 +1,24 @@
+// The portrait is divided into small square spots, and every observation is made of whole spots.
+
+pub const columns = 80
+pub const rows = 100
+pub const spot_count = columns * rows
+
+// Spots are numbered in reading order.
+pub type Spot = Int where 0 <= it < spot_count
+
+// Says of each spot whether it belongs to some shape.
+pub type Mask = List<Bool> where it.size == spot_count
+
+// The spot in this column and row, or the nearest one if that's off the portrait.
+pub fn spot_at(column: Int, row: Int) -> Spot {
+  claim if 0 <= column < columns and 0 <= row < rows {
+    column_of(result) == column and row_of(result) == row
+  }
+
+  row.clamp(0, rows - 1) * columns + column.clamp(0, columns - 1)
+}
+
+pub fn column_of(spot: Spot) -> Int { spot % columns }
+
+pub fn row_of(spot: Spot) -> Int { spot / columns }
