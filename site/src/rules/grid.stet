@@ -22,3 +22,21 @@ pub fn spot_at(column: Int, row: Int) -> Spot {
 pub fn column_of(spot: Spot) -> Int { spot % columns }
 
 pub fn row_of(spot: Spot) -> Int { spot / columns }
+
+// A rectangle of spots, which leaves out column `right` and row `bottom`.
+pub data Field { left: Int, top: Int, right: Int, bottom: Int }
+
+pub const whole_portrait = Field { left: 0, top: 0, right: columns, bottom: rows }
+
+pub fn Field.has(self, spot: Spot) -> Bool {
+  @left <= column_of(spot) < @right and @top <= row_of(spot) < @bottom
+}
+
+pub fn Field.spots(self) -> List<Spot> {
+  var inside = List<Spot>()
+  for spot in 0..spot_count {
+    if @has(spot) { inside.push(spot) }
+  }
+
+  inside
+}
