@@ -50,6 +50,13 @@ pub fn Painting.core(self, spot: Spot) -> List<Pigment> {
   @stack(spot).map(layer => layer.pigment)
 }
 
+// The portrait as it was after this many repaintings.
+pub fn Painting.at_age(self, age: Size) -> Painting {
+  require age <= @patches.size
+
+  Painting { patches: @patches[..age] }
+}
+
 pub fn Painting.without(self, removed: [Motif]) -> Painting {
   Painting { patches: @patches.filter(patch => not removed.has(patch.layer.motif)) }
 }

@@ -1,0 +1,70 @@
+// Compares a committed study with the portrait's true history.
+import ./motif { Motif }
+import ./ordering { Pair }
+import ./painting { Painting }
+import ./study { Study }
+import ./viewing { by_eye }
+
+// A study can earn each of these.
+pub table Seal | label: Str {
+  face         | "The face"
+  care         | "The care"
+  order        | "The order"
+  count        | "The count"
+}
+
+pub data Verdict {
+  // Patches that came after the letter, and are still on the portrait.
+  left_on: List<Motif>,
+  // Patches that were there at the time of the letter, and are now gone.
+  lost: List<Motif>,
+  mixups: List<Pair>,
+  is_face_uncovered: Bool,
+  is_count_right: Bool,
+}
+
+// The letter describes the portrait as it was after its first `letter_age` repaintings.
+pub fn judge(painting: Painting, letter_age: Size, study: Study) -> Verdict {
+  require letter_age <= painting.patches.size
+  spec is_flawless = result.earns(:face) and result.earns(:care)
+  spec was_removed = painting.motifs().map(motif => study.removed().has(motif))
+  claim is_flawless == every at in 0..was_removed.size { was_removed[at] == (at >= letter_age) }
+  claim if is_flawless {
+    painting.without(study.removed()).patches == painting.patches[..letter_age]
+  }
+
+  claim if result.earns(:face) {
+    every at in letter_age..was_removed.size { was_removed[at] }
+  }
+
+  claim result.earns(:count) == (study.count is some(count) and count == painting.patches.size)
+  claim result.earns(:order) == ordering.mixups(painting, study.order).is_empty()
+
+  removed = study.removed()
+  motifs = painting.motifs()
+  left_on = motifs[letter_age..].filter(motif => not removed.has(motif))
+  lost = motifs[..letter_age].filter(motif => removed.has(motif))
+
+  // Losing a patch that was already buried is careless, but needn't change the face.
+  looks_right = lost.is_empty()
+    or by_eye.finding(painting.without(removed)) == by_eye.finding(painting.at_age(letter_age))
+
+  Verdict {
+    is_face_uncovered: left_on.is_empty() and looks_right,
+    is_count_right: study.count is some(count) and count == painting.patches.size,
+    mixups: ordering.mixups(painting, study.order),
+    left_on,
+    lost,
+  }
+}
+
+pub fn Verdict.earns(self, seal: Seal) -> Bool {
+  match seal {
+    :face => @is_face_uncovered
+    :care => @lost.is_empty()
+    :order => @mixups.is_empty()
+    :count => @is_count_right
+  }
+}
+
+pub fn Verdict.seals(self) -> List<Seal> { Seal.all.filter(seal => @earns(seal)) }
