@@ -1,5 +1,7 @@
 import browser
+import ./art/hats
 import ./art/sitter { Looks }
+import ./art/smiles
 import ./draw/brush
 
 fn draw(canvas: HTMLCanvasElement) {
@@ -7,6 +9,7 @@ fn draw(canvas: HTMLCanvasElement) {
   pen.scale(brush.sharpness, brush.sharpness)
   looks = Looks { skin: 0xe9c19f, hair: 0x5a2f18, eyes: 0x5d7048, dress: 0x1f4a52 }
   brush.paint(pen, sitter.plain_wall() + sitter.figure(looks))
+  brush.paint(pen, smiles.quiet_smile() + hats.frigate())
 }
 
 view Page() {
