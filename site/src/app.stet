@@ -1,15 +1,14 @@
 import browser
-import ./art/hats
+import ./art/motifs { marks_of }
 import ./art/sitter { Looks }
-import ./art/smiles
 import ./draw/brush
 
 fn draw(canvas: HTMLCanvasElement) {
   pen = brush.pen_of(canvas)
   pen.scale(brush.sharpness, brush.sharpness)
   looks = Looks { skin: 0xe9c19f, hair: 0x5a2f18, eyes: 0x5d7048, dress: 0x1f4a52 }
-  brush.paint(pen, sitter.plain_wall() + sitter.figure(looks))
-  brush.paint(pen, smiles.quiet_smile() + hats.frigate())
+  brush.paint(pen, marks_of(:sea) + marks_of(:curtain) + sitter.figure(looks))
+  brush.paint(pen, marks_of(:quiet_smile) + marks_of(:frigate))
 }
 
 view Page() {
