@@ -4,6 +4,9 @@ import ./mark { Mark, dot, fill, line, oval, shade, solid, whole_picture }
 
 pub data Looks { skin: Color, hair: Color, eyes: Color, dress: Color }
 
+// These will do where only her shape matters.
+pub const any_looks = Looks { skin: 0xe9c19f, hair: 0x5a2f18, eyes: 0x5d7048, dress: 0x1f4a52 }
+
 const shadow: Color = 0x3a1a10
 
 pub fn plain_wall() -> List<Mark> {

@@ -67,7 +67,7 @@ pub fn moustache() -> List<Mark> {
   right = "M 200 271 C 214 263 222 280 234 277 C 241 275 241 268 237 264 C 252 268 248 289 228 288 "
     + "C 214 288 204 283 200 277 Z"
   lips(18, 287, 287) + [
-    solid(0x1e1410, left + right),
+    solid(0x1e1410, "{left} {right}"),
     line(0x7a6250, 0.9, "M 196 274 Q 180 286 166 282 M 204 274 Q 220 286 234 282"),
   ]
 }
