@@ -86,8 +86,8 @@ fn Solution.add_pinpricks(edit self, painting: Painting) -> Bool {
   }
 
   while not wanted.all(((older, newer)) => @knowledge.knows(older, newer)) {
-    best = sites.max_by(site => @gain(samples + [@sample_at(painting, site)])) else return false
-    if @gain(samples + [@sample_at(painting, best)]) == 0 { return false }
+    best = sites.max_by(site => @gain(samples, @sample_at(painting, site))) else return false
+    if @gain(samples, @sample_at(painting, best)) == 0 { return false }
     @prick(painting, best, edit samples)
   }
 
@@ -100,9 +100,10 @@ fn Solution.prick(edit self, painting: Painting, site: Site, edit samples: List<
   @knowledge.study(samples)
 }
 
-fn Solution.gain(self, samples: [List<Band>]) -> Int {
+// How many more facts about the order one more sample would give.
+fn Solution.gain(self, samples: [List<Band>], take next: List<Band>) -> Int {
   var after = copy @knowledge
-  after.study(samples)
+  after.study(samples + [next])
   after.size() - @knowledge.size()
 }
 

@@ -1,0 +1,32 @@
+import ../rules/study { Study }
+import ../rules/verdict
+
+// Saved games name their case by its number alone, so a number must keep its painting.
+test "the first case is the one that it's always been" {
+  first = numbered(1)
+  expect first.painting.motifs() == [:volcano, :smirk, :straw_hat, :tongue, :frigate, :crown]
+  expect first.letter_age == 3 and first.budget == 15
+  expect numbered(8).painting.motifs()[8..] == [:top_hat, :straw_hat, :tapestry]
+}
+
+test "a case can be won outright within its budget" (number: CaseNumber) {
+  set_time_limit(120s)
+  case = numbered(number)
+  motifs = case.painting.motifs()
+  var study = Study(case.painting, case.budget)
+  for probe in case.solution { study.examine(case.painting, probe) }
+  for motif in reverse motifs { study.move(motif, none) }
+  for motif in motifs[case.letter_age..] { study.mark(motif, true) }
+  study.set_count(motifs.size)
+  study.commit()
+  expect verdict.judge(case.painting, case.letter_age, study).seals() == verdict.Seal.all
+  expect study.order.size >= motifs.size - 1
+}
+
+test "twins and untraceable patches are kept out of the first cases" {
+  for number in 1..=3 {
+    case = numbered(number)
+    solution = solver.solve(case.painting) else panic("every case has a solution")
+    expect solution.traced == case.painting.motifs() and not has_twins(case.painting)
+  }
+}
