@@ -4,6 +4,6 @@ with test_tabs
 
 test "the portrait is painted" {
   tab = open_tab("/")
-  cheek = tab.color_at(role(:img, "The portrait"), 400.0, 650.0)
+  cheek = tab.color_at(role(:img, "The portrait"), 320.0, 520.0)
   expect cheek.r > 200 and cheek.b < 170
 }

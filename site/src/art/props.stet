@@ -48,7 +48,7 @@ pub fn window() -> List<Mark> {
 }
 
 pub fn tapestry() -> List<Mark> {
-  outline = "M 250 0 L 392 0 L 392 330 L 321 376 L 250 330 Z"
+  outline = "M 250 0 L 396 0 L 396 334 L 323 378 L 250 334 Z"
   var marks: List<Mark> = [solid(0x223a78, outline)]
   for row in 0..8 {
     for across in 0..3 {

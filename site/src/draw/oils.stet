@@ -1,0 +1,59 @@
+// The portrait by daylight. Each patch is painted once, on a sheet of its own, and a version of the
+// portrait is some of those sheets laid over the original.
+import ../art/color { css }
+import ../art/motifs { marks_of }
+import ../art/sitter { Looks }
+import ../art/smiles
+import ../cases/case { Case }
+import ../rules/motif { Motif }
+import ./brush { Pen, lay, new_sheet, paint, wash, within }
+import ./varnish
+
+pub data Sheet { motif: Motif, pen: Pen }
+
+// `patches` is in the painting's order.
+pub data Oils { original: Pen, patches: List<Sheet>, varnish: Pen }
+
+pub fn Oils.new(case: Case, looks: Looks) -> Oils {
+  figure = new_sheet()
+  paint(figure, sitter.figure(looks))
+
+  // This is all that stood behind the sitter at the time, which a hat's painter had to match.
+  scenery = new_sheet()
+  paint(scenery, sitter.plain_wall())
+
+  original = new_sheet()
+  lay(original, scenery)
+  lay(original, figure)
+  paint(original, smiles.original())
+
+  var patches = List<Sheet>()
+  for at, patch in case.painting.patches {
+    (motif, pen) = (patch.layer.motif, new_sheet())
+    is_background = motif.part is :scene | :prop
+    if is_background { paint(scenery, marks_of(motif)) }
+    within(pen, case.regions[at], () => {
+      lay(pen, scenery)
+      if not is_background {
+        lay(pen, figure)
+        paint(pen, marks_of(motif))
+      }
+
+      // The pigment underneath has come through a little, so a sharp eye can find the patch's edge.
+      wash(pen, css(patch.layer.pigment.color, opacity: 0.035))
+    })
+
+    patches.push(Sheet { motif, pen })
+  }
+
+  Oils { original, patches, varnish: varnish.sheet() }
+}
+
+pub fn Oils.draw(self, pen: Pen, removed: [Motif]) {
+  lay(pen, @original)
+  for sheet in @patches {
+    if not removed.has(sheet.motif) { lay(pen, sheet.pen) }
+  }
+
+  lay(pen, @varnish)
+}
