@@ -1,16 +1,38 @@
-import browser
-import ./cases/case
-import ./cases/story
-import ./draw/brush
-import ./draw/oils { Oils }
-
-fn draw(canvas: HTMLCanvasElement) {
-  first = case.numbered(1)
-  Oils(first, story.of(first).looks).draw(brush.picture_pen(canvas), [])
-}
+import widgets/toasts
+import ./game
+import ./views/easel { Easel }
+import ./views/letter { Letter }
 
 view Page() {
-  <main>
-    <canvas role="img" aria-label="The portrait" on.mount={draw(element)}></canvas>
-  </main>
+  <div class="studio dark">
+    <header class="masthead">
+      <h1>"Under the Painted Smile"</h1>
+      <p class="case-name">
+        "Case {game.number}: {game.story.sitter} "
+        <span class="badge">{game.case.grade.label}</span>
+      </p>
+      <Purse/>
+    </header>
+    <main>
+      <div class="desk">
+        <p class="brief">
+          "Her owners kept having her repainted. Uncover the version that this letter describes."
+        </p>
+        <Letter/>
+      </div>
+      <Easel/>
+    </main>
+    <toasts.ToastList/>
+  </div>
+}
+
+view Purse() {
+  live funds = game.study.funds()
+
+  <p class="purse" role="status">
+    <span class="coins" aria-hidden="true">
+      for at in 0..Int(game.study.budget) { <span class="coin" class.spent={at >= @funds}></span> }
+    </span>
+    "{@funds.with_noun("florin", "florins")} left"
+  </p>
 }

@@ -1,0 +1,39 @@
+// What the player has in hand, and where they're pointing it. None of this is saved.
+import widgets/toasts
+import ./game
+import ./rules/grid { Spot, column_of, row_of, spot_at }
+import ./rules/probe { Probe, Tool, aimed }
+import ./rules/study { Refusal }
+
+pub type Mode = look | use(Tool)
+
+pub var mode = Mode.look
+pub var aim: Spot? = none
+
+// The probe that a click would pay for.
+pub live probe: Probe? = if @mode is :use(tool) and @aim is some(spot) {
+  aimed(tool, spot)
+} else {
+  none
+}
+
+pub fn choose(chosen: Mode) { @mode = chosen }
+
+pub fn aim_at(spot: Spot?) { @aim = spot }
+
+// The keyboard's aim starts between the eyes.
+pub fn nudge(across: Int, down: Int) {
+  from = @probe?.spot else @aim else spot_at(40, 44)
+  @aim = spot_at(column_of(from) + across, row_of(from) + down)
+}
+
+pub fn fire() {
+  paid_for = @probe else return
+  game.examine(paid_for) catch refusal { toasts.show(excuse(refusal), kind: :warning) }
+}
+
+table excuse(refusal: Refusal) -> Str {
+  :committed  => "This case is closed."
+  :too_costly => "You haven't enough florins left for that."
+  :repeated   => "You've already examined just that place."
+}

@@ -1,0 +1,42 @@
+// The case that's open, and the player's study of it. Studies live in the browser's storage, so a
+// reload refunds nothing and undoes nothing.
+import json { Json }
+import storage
+import ./cases/case { Case, CaseNumber }
+import ./cases/story as cases_story
+import ./rules/probe { Probe }
+import ./rules/study { Refusal, Study }
+
+data Casebook { last_opened: CaseNumber = 1, studies: Map<Int, Study> = Map() }
+Casebook is Json
+
+live casebook = storage.slot("casebook", Casebook {})
+
+// Each tab has its own, so that one tab can't swap the portrait under another's hands.
+pub var number: CaseNumber = @casebook.value.last_opened
+
+pub live case = case.numbered(@number)
+pub live story = cases_story.of(@case)
+live untouched = Study(@case.painting, @case.budget)
+pub live study = @casebook.value.study_of(@case, @untouched)
+
+// A saved study that names patches the painting doesn't have is of no use.
+fn Casebook.study_of(self, of: Case, untouched: Study) -> Study {
+  saved = @studies.get(of.number) else return untouched
+  motifs = of.painting.motifs()
+  if saved.order.all(motif => motifs.has(motif)) { saved } else { untouched }
+}
+
+fn change(make_change: pure fn(edit Study) fails Refusal) {
+  (current, fresh) = (@case, @untouched)
+  @casebook.change(book => {
+    var changed = book.study_of(current, fresh)
+    make_change(edit changed)
+    book.studies[current.number] = changed
+  })
+}
+
+pub fn examine(probe: Probe) {
+  painting = @case.painting
+  change(it => it.examine(painting, probe))
+}

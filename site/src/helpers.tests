@@ -1,0 +1,39 @@
+// Steps that the page tests share. Case 1 was repainted, in this order, with a volcano (vermilion),
+// a smirk (lead white), a straw hat (bone black), a tongue (bone black), a frigate (Naples yellow)
+// and a crown (madder). Its letter was written after the straw hat.
+import test_tabs { BrowserTab, TestColor, css, role }
+
+// Places on the picture, which is 400 across and 500 down.
+pub const hat = (200.0, 110.0)
+pub const mouth = (200.0, 287.0)
+pub const sky = (20.0, 20.0)
+
+fn on_screen(tab: BrowserTab, place: (F64, F64)) -> (F64, F64) {
+  scale = tab.bounding_box(css(".stage")).width / 400.0
+  ((place.0 + 2.0) * scale, (place.1 + 2.0) * scale)
+}
+
+pub fn point(tab: BrowserTab, place: (F64, F64)) {
+  (x, y) = on_screen(tab, place)
+  tab.point_at(css(".stage"), x, y)
+}
+
+pub fn touch(tab: BrowserTab, place: (F64, F64)) {
+  (x, y) = on_screen(tab, place)
+  tab.finger_down(css(".stage"), x, y)
+  tab.finger_up()
+}
+
+pub fn use(tab: BrowserTab, tool: Str, place: (F64, F64)) {
+  tab.click(role(:tab, tool))
+  point(tab, place)
+  tab.pointer_down()
+  tab.pointer_up()
+}
+
+pub fn color(tab: BrowserTab, place: (F64, F64)) -> TestColor {
+  (x, y) = on_screen(tab, place)
+  tab.color_at(css("canvas.portrait"), x, y)
+}
+
+pub fn purse(tab: BrowserTab) -> Text { tab.texts(css(".purse")).join("") }

@@ -1,0 +1,119 @@
+// The framed portrait, the tools that can be used on it, and the marks that they leave.
+import icons { Icon }
+import widgets/tabs
+import ../bench { Mode }
+import ../game
+import ../rules/grid { Spot, column_of, columns, row_of, rows, spot_at }
+import ../rules/probe { Probe, Tool }
+import ./portrait { Portrait }
+
+const modes: List<Mode> = [:look, :use(:pinprick), :use(:infrared), :use(:xray)]
+
+pub view Easel() {
+  <section class="easel" aria-label="The easel">
+    <tabs.Tabs
+      id="tools"
+      aria-label="Tools"
+      items={modes}
+      selected={bench.mode}
+      on.select={bench.choose(value)}
+    >
+      view label(mode) { <ModeLabel mode={mode}/> }
+    </tabs.Tabs>
+    <tabs.Panel id="tools">
+      <div class="frame"><Stage/></div>
+    </tabs.Panel>
+  </section>
+}
+
+view ModeLabel(mode: Mode) {
+  match mode {
+    :look => {
+      <Icon name={icons.eye}/>
+      "Look"
+    }
+    :use(tool) => {
+      "{tool.label} "
+      <span class="coin">"{tool.cost}"</span>
+    }
+  }
+}
+
+fn spot_under(event: PointerEvent) -> Spot {
+  column = (event.x / event.width * F64(columns)).floor().to_int_clamped(0, columns)
+  row = (event.y / event.height * F64(rows)).floor().to_int_clamped(0, rows)
+  spot_at(column, row)
+}
+
+fn press(event: KeyEvent) {
+  stride = if event.shift { 5 } else { 1 }
+  match event.key {
+    "ArrowLeft" => bench.nudge(-stride, 0)
+    "ArrowRight" => bench.nudge(stride, 0)
+    "ArrowUp" => bench.nudge(0, -stride)
+    "ArrowDown" => bench.nudge(0, stride)
+    "Enter" | " " => if not event.repeat { bench.fire() }
+    else => return
+  }
+
+  event.prevent_default()
+}
+
+view Stage() {
+  // A finger can't hover, so its tap only aims, and a button does the paying.
+  var is_touching = false
+
+  <div
+    class="stage"
+    class.armed={bench.mode is :use(_)}
+    tabindex="0"
+    role="application"
+    aria-label="The portrait on the easel. Aim with the arrow keys, and press Enter to use the tool."
+    on.pointerdown={@is_touching = event.touch}
+    on.pointermove={if not event.touch { bench.aim_at(spot_under(event)) }}
+    on.pointerleave={if not event.touch { bench.aim_at(none) }}
+    on.click={
+      bench.aim_at(spot_under(event))
+      if not @is_touching and event.click_count == 1 { bench.fire() }
+    }
+    on.keydown={press(event)}
+  >
+    <Portrait/>
+    for at, probe in game.study.probes key at {
+      if bench.mode == :use(probe.tool) { <Marker probe={probe} label="{at + 1}"/> }
+    }
+    if bench.probe is some(probe) { <Marker probe={probe} is_aim/> }
+  </div>
+  if @is_touching and bench.probe is some(probe) and not game.study.probes.has(probe) {
+    <button class="primary pay" on.click={bench.fire()}>
+      "{probe.tool.label} here, for {probe.tool.cost.with_noun("florin", "florins")}"
+    </button>
+  }
+}
+
+fn percent(part: F64, whole: Int) -> F64 { 100.0 * part / F64(whole) }
+
+view Marker(probe: Probe, label: Str = "", is_aim: Bool = false) {
+  if probe.tool == :pinprick {
+    <div
+      class="pin"
+      class.aim={is_aim}
+      style.left="{percent(F64(column_of(probe.spot)) + 0.5, columns)}%"
+      style.top="{percent(F64(row_of(probe.spot)) + 0.5, rows)}%"
+    >
+      <span>{label}</span>
+    </div>
+  } else {
+    plate = probe.plate()
+    <div
+      class="plate"
+      class.aim={is_aim}
+      style.left="{percent(F64(plate.left), columns)}%"
+      style.top="{percent(F64(plate.top), rows)}%"
+      style.width="{percent(F64(plate.right - plate.left), columns)}%"
+      style.height="{percent(F64(plate.bottom - plate.top), rows)}%"
+    >
+      <span>{label}</span>
+    </div>
+  }
+}

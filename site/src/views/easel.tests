@@ -1,0 +1,76 @@
+import test_tabs { css, open_blank_tab, open_tab, role }
+import ../helpers { color, hat, mouth, point, purse, sky, touch, use }
+
+with test_tabs
+
+test "each tool costs what its tab says, and a reload refunds nothing" {
+  tab = open_tab("/")
+  use(tab, "Look", hat)
+  expect purse(tab) == "15 florins left"
+  use(tab, "Pinprick 1", hat)
+  expect purse(tab) == "14 florins left"
+  use(tab, "Infrared 2", hat)
+  expect purse(tab) == "12 florins left"
+  use(tab, "X-ray 3", hat)
+  tab.reload()
+  expect purse(tab) == "9 florins left" and tab.count(css(".coin.spent")) == 6
+}
+
+test "the same place isn't paid for twice, and the purse can't be overdrawn" {
+  tab = open_tab("/")
+  use(tab, "Pinprick 1", hat)
+  use(tab, "Pinprick 1", hat)
+  expect tab.is_visible("You've already examined just that place.")
+  for y in [100.0, 150.0, 200.0, 250.0, 300.0] { use(tab, "X-ray 3", (200.0, y)) }
+  expect tab.is_visible("You haven't enough florins left for that.")
+  expect purse(tab) == "2 florins left" and tab.count(css(".plate:not(.aim)")) == 4
+}
+
+test "an X-ray is paler where there's more dense paint, and shows nothing outside its plate" {
+  tab = open_tab("/")
+  use(tab, "X-ray 3", (200.0, 70.0))
+
+  // The first has the volcano alone, and the second has the frigate's patch over that.
+  expect color(tab, (100.0, 80.0)).b > color(tab, (64.0, 10.0)).b + 8
+  expect color(tab, (200.0, 75.0)).b > color(tab, (100.0, 80.0)).b + 25
+  cheek = color(tab, (160.0, 250.0))
+  expect cheek.r > cheek.b + 20
+}
+
+test "infrared shows the straw hat through the crown and the frigate" {
+  tab = open_tab("/")
+  use(tab, "Infrared 2", (200.0, 100.0))
+  expect color(tab, (200.0, 45.0)).r > 200
+  expect color(tab, (100.0, 150.0)).r < 150
+}
+
+test "the keyboard aims and fires" {
+  tab = open_tab("/")
+  tab.click(role(:tab, "Pinprick 1"))
+  tab.press_in(css(".stage"), "enter")
+  expect purse(tab) == "15 florins left"
+  tab.press("shift+down")
+  tab.press("left")
+  tab.press("enter")
+  expect purse(tab) == "14 florins left"
+  expect tab.attribute(css(".pin:not(.aim)"), "style") == some("left: 49.375%; top: 49.5%;")
+}
+
+test "a finger only aims, and pays by a button" {
+  tab = open_blank_tab()
+  tab.add_touch_screen()
+  tab.visit("/")
+  tab.tap(role(:tab, "X-ray 3"))
+  touch(tab, mouth)
+  expect purse(tab) == "15 florins left"
+  tab.tap("X-ray here, for 3 florins")
+  expect purse(tab) == "12 florins left" and not tab.is_visible("X-ray here, for 3 florins")
+}
+
+test "two tabs spend from one purse" {
+  (first, second) = (open_tab("/"), open_tab("/"))
+  use(first, "X-ray 3", hat)
+  use(second, "Infrared 2", hat)
+  use(first, "Pinprick 1", sky)
+  expect purse(first) == "9 florins left" and purse(second) == "9 florins left"
+}

@@ -1,0 +1,59 @@
+// The canvas on the easel, which shows the portrait in whatever light the player has chosen.
+import browser
+import ../bench
+import ../draw/brush { Pen }
+import ../draw/oils { Oils }
+import ../draw/scans
+import ../game
+import ../rules/grid { Field }
+import ../rules/probe { Tool }
+
+type Picture = daylight | xray(plates: List<Field>) | infrared(plates: List<Field>)
+
+// These are slow to paint, so that's done once for each case.
+data Sheets { oils: Oils, xray: Pen, infrared: Pen }
+
+live picture: Picture = match bench.mode {
+  :use(:xray) => :xray(plates_of(:xray))
+  :use(:infrared) => :infrared(plates_of(:infrared))
+  else => :daylight
+}
+
+fn plates_of(tool: Tool) -> List<Field> {
+  game.study.probes.filter(probe => probe.tool == tool).map(probe => probe.plate())
+}
+
+fn draw(pen: Pen, sheets: Sheets, shown: Picture) {
+  sheets.oils.draw(pen, [])
+  match shown {
+    :daylight => {}
+    :xray(plates) => scans.show_plates(pen, sheets.xray, plates)
+    :infrared(plates) => scans.show_plates(pen, sheets.infrared, plates)
+  }
+}
+
+fn keep_painted(canvas: HTMLCanvasElement) {
+  pen = brush.picture_pen(canvas)
+  (case, looks) = (game.case, game.story.looks)
+  sheets = Sheets {
+    oils: Oils(case, looks),
+    xray: scans.xray(case, looks),
+    infrared: scans.infrared(case, looks),
+  }
+
+  loop {
+    shown = copy @picture
+    draw(pen, sheets, shown)
+    await until @picture != shown
+  }
+}
+
+pub view Portrait() {
+  <canvas
+    class="portrait"
+    key={game.number}
+    role="img"
+    aria-label="The portrait"
+    on.mount={await keep_painted(element)}
+  ></canvas>
+}
