@@ -1,4 +1,5 @@
 import widgets/toasts
+import ./views/patches { Patches }
 import ./game
 import ./views/easel { Easel }
 import ./views/letter { Letter }
@@ -21,6 +22,7 @@ view Page() {
         <Letter/>
       </div>
       <Easel/>
+      <div class="desk"><Patches/></div>
     </main>
     <toasts.ToastList/>
   </div>

@@ -2,13 +2,17 @@
 import widgets/toasts
 import ./game
 import ./rules/grid { Spot, column_of, row_of, spot_at }
+import ./rules/motif { Motif }
 import ./rules/probe { Probe, Tool, aimed }
 import ./rules/study { Refusal }
 
-pub type Mode = look | use(Tool)
+pub type Mode = look | use(Tool) | preview
 
 pub var mode = Mode.look
 pub var aim: Spot? = none
+
+// The patch whose card is under the pointer.
+pub var lit: Motif? = none
 
 // The probe that a click would pay for.
 pub live probe: Probe? = if @mode is :use(tool) and @aim is some(spot) {
@@ -20,6 +24,8 @@ pub live probe: Probe? = if @mode is :use(tool) and @aim is some(spot) {
 pub fn choose(chosen: Mode) { @mode = chosen }
 
 pub fn aim_at(spot: Spot?) { @aim = spot }
+
+pub fn light_up(motif: Motif?) { @lit = motif }
 
 // The keyboard's aim starts between the eyes.
 pub fn nudge(across: Int, down: Int) {

@@ -4,8 +4,9 @@ import json { Json }
 import storage
 import ./cases/case { Case, CaseNumber }
 import ./cases/story as cases_story
+import ./rules/motif { Motif }
 import ./rules/probe { Probe }
-import ./rules/study { Refusal, Study }
+import ./rules/study { Study }
 
 data Casebook { last_opened: CaseNumber = 1, studies: Map<Int, Study> = Map() }
 Casebook is Json
@@ -27,7 +28,7 @@ fn Casebook.study_of(self, of: Case, untouched: Study) -> Study {
   if saved.order.all(motif => motifs.has(motif)) { saved } else { untouched }
 }
 
-fn change(make_change: pure fn(edit Study) fails Refusal) {
+fn change<E>(make_change: pure fn(edit Study) fails E) {
   (current, fresh) = (@case, @untouched)
   @casebook.change(book => {
     var changed = book.study_of(current, fresh)
@@ -40,3 +41,7 @@ pub fn examine(probe: Probe) {
   painting = @case.painting
   change(it => it.examine(painting, probe))
 }
+
+pub fn move(motif: Motif, older: Motif?) { change(it => it.move(motif, older)) }
+
+pub fn mark(motif: Motif, is_marked: Bool) { change(it => it.mark(motif, is_marked)) }

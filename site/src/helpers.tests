@@ -37,3 +37,24 @@ pub fn color(tab: BrowserTab, place: (F64, F64)) -> TestColor {
 }
 
 pub fn purse(tab: BrowserTab) -> Text { tab.texts(css(".purse")).join("") }
+
+// The names on the cards, from the top.
+pub fn cards(tab: BrowserTab) -> List<Text> { tab.texts(css(".patch strong")) }
+
+// Traces all six patches of case 1, for 10 florins.
+pub fn scan_everything(tab: BrowserTab) {
+  for tool in ["X-ray 3", "Infrared 2"] {
+    for place in [hat, mouth] { use(tab, tool, place) }
+  }
+}
+
+// Moves a card down by so many rows, or up if that's negative.
+pub fn shift_card(tab: BrowserTab, name: Str, rows: Int) {
+  row = cards(tab).find(name) else panic("there's no such card")
+  tab.press_in(css(".patches li:nth-of-type({row + 1}) button"), "space")
+  for _ in 0..rows.abs() {
+    tab.press(if rows > 0 { "down" } else { "up" })
+  }
+
+  tab.press("space")
+}

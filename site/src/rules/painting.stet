@@ -15,6 +15,13 @@ pub data Painting { patches: List<Patch> }
 
 pub fn Painting.motifs(self) -> List<Motif> { @patches.map(patch => patch.layer.motif) }
 
+pub fn Painting.patch(self, motif: Motif) -> read Patch {
+  @patches.first_where(patch => patch.layer.motif == motif)
+    else panic("the painting has no such patch")
+}
+
+pub fn Painting.pigment_of(self, motif: Motif) -> Pigment { @patch(motif).layer.pigment }
+
 // The layers at a spot, from the bottom up.
 pub fn Painting.stack(self, spot: Spot) -> List<Layer> {
   claim result == @patches.filter(patch => patch.area[spot]).map(patch => patch.layer)

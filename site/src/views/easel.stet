@@ -5,9 +5,9 @@ import ../bench { Mode }
 import ../game
 import ../rules/grid { Spot, column_of, columns, row_of, rows, spot_at }
 import ../rules/probe { Probe, Tool }
-import ./portrait { Portrait }
+import ./portrait { Outlines, Portrait }
 
-const modes: List<Mode> = [:look, :use(:pinprick), :use(:infrared), :use(:xray)]
+const modes: List<Mode> = [:look, :use(:pinprick), :use(:infrared), :use(:xray), :preview]
 
 pub view Easel() {
   <section class="easel" aria-label="The easel">
@@ -31,6 +31,10 @@ view ModeLabel(mode: Mode) {
     :look => {
       <Icon name={icons.eye}/>
       "Look"
+    }
+    :preview => {
+      <Icon name={icons.layers}/>
+      "Preview"
     }
     :use(tool) => {
       "{tool.label} "
@@ -79,6 +83,7 @@ view Stage() {
     on.keydown={press(event)}
   >
     <Portrait/>
+    <Outlines/>
     for at, probe in game.study.probes key at {
       if bench.mode == :use(probe.tool) { <Marker probe={probe} label="{at + 1}"/> }
     }

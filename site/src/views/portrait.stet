@@ -4,11 +4,17 @@ import ../bench
 import ../draw/brush { Pen }
 import ../draw/oils { Oils }
 import ../draw/scans
+import ../draw/tracing
 import ../game
 import ../rules/grid { Field }
+import ../rules/motif { Motif }
 import ../rules/probe { Tool }
 
-type Picture = daylight | xray(plates: List<Field>) | infrared(plates: List<Field>)
+type Picture =
+  | daylight
+  | xray(plates: List<Field>)
+  | infrared(plates: List<Field>)
+  | tracings(List<Motif>)
 
 // These are slow to paint, so that's done once for each case.
 data Sheets { oils: Oils, xray: Pen, infrared: Pen }
@@ -16,6 +22,7 @@ data Sheets { oils: Oils, xray: Pen, infrared: Pen }
 live picture: Picture = match bench.mode {
   :use(:xray) => :xray(plates_of(:xray))
   :use(:infrared) => :infrared(plates_of(:infrared))
+  :preview => :tracings(game.study.order.filter(motif => not game.study.marked.has(motif)))
   else => :daylight
 }
 
@@ -29,6 +36,7 @@ fn draw(pen: Pen, sheets: Sheets, shown: Picture) {
     :daylight => {}
     :xray(plates) => scans.show_plates(pen, sheets.xray, plates)
     :infrared(plates) => scans.show_plates(pen, sheets.infrared, plates)
+    :tracings(motifs) => tracing.collage(pen, game.case, game.story.looks, motifs)
   }
 }
 
@@ -55,5 +63,30 @@ pub view Portrait() {
     role="img"
     aria-label="The portrait"
     on.mount={await keep_painted(element)}
+  ></canvas>
+}
+
+// The needle is aimed by the outlines of the traced patches. They're in a fixed order, so that how
+// they cross says nothing about age.
+live outlined =
+  Motif.all.filter(motif => bench.mode == :use(:pinprick) and game.study.order.has(motif))
+
+fn keep_outlined(canvas: HTMLCanvasElement) {
+  pen = brush.picture_pen(canvas)
+  loop {
+    (motifs, lit) = (copy @outlined, bench.lit)
+    brush.clear(pen)
+    for motif in motifs { tracing.outline(pen, game.case, motif) }
+    if lit is some(motif) { tracing.highlight(pen, game.case, motif) }
+    await until @outlined != motifs or bench.lit != lit
+  }
+}
+
+pub view Outlines() {
+  <canvas
+    class="outlines"
+    key={game.number}
+    aria-hidden="true"
+    on.mount={await keep_outlined(element)}
   ></canvas>
 }
