@@ -18,15 +18,15 @@ body {
 
 .studio {
   /* The easel is as large as it can be while all of it fits in the window. */
-  --easel-width: clamp(20rem, (100dvh - 10rem) * 0.81, 44rem);
+  --easel-width: clamp(20rem, (100dvh - 10.6rem) * 0.81, 44rem);
   max-width: 96rem;
   min-height: 100dvh;
   margin: auto;
-  padding: 0 1.25rem 1.5rem;
+  padding: 0 1.25rem;
   background: none;
 }
 
-.studio :is(h1, h2, h3, p, ul, ol) {
+:where(.studio) :is(h1, h2, h3, p, ul, ol) {
   margin: 0;
 }
 
@@ -95,20 +95,20 @@ h2 {
 
 main {
   display: grid;
-  grid-template-columns: minmax(15rem, 23rem) minmax(20rem, var(--easel-width)) minmax(18rem, 24rem);
+  grid-template-columns: minmax(19rem, 25rem) minmax(20rem, var(--easel-width)) minmax(19rem, 25rem);
   justify-content: center;
   align-items: start;
-  gap: 1.75rem;
+  gap: 1.25rem;
 }
 
-main > .easel {
-  position: sticky;
-  top: 0.5rem;
-}
-
+/* Each side scrolls by itself, so that a sample can be read beside the list that it's about. */
 .desk {
   display: grid;
   gap: 0.9rem;
+  max-height: calc(100dvh - 3.75rem);
+  padding: 0.5rem 0.5rem 1rem;
+  overflow-y: auto;
+  scrollbar-width: thin;
 }
 
 .brief {

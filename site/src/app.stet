@@ -2,6 +2,7 @@ import widgets/toasts
 import ./views/patches { Patches }
 import ./game
 import ./views/easel { Easel }
+import ./views/evidence { Evidence }
 import ./views/letter { Letter }
 
 view Page() {
@@ -20,6 +21,7 @@ view Page() {
           "Her owners kept having her repainted. Uncover the version that this letter describes."
         </p>
         <Letter/>
+        <Evidence/>
       </div>
       <Easel/>
       <div class="desk"><Patches/></div>

@@ -22,30 +22,37 @@ pub fn traced_at(painting: Painting, spot: Spot, order: [Motif]) -> List<Layer> 
   order.filter_map(motif => stack.first_where(layer => layer.motif == motif))
 }
 
-// `motif` is the patch that the player's order takes this band to be.
-pub data Band { pigment: Pigment, motif: Motif? }
+// What the player's order takes a band to be. That's unclear if the order doesn't fit the sample,
+// unless no traced patch there has the band's pigment.
+pub type Source = patch(Motif) | untraced | unclear
 
-// A pinprick's sample, from the bottom up. If the order doesn't fit it, no band has a motif.
-pub data Sample { bands: List<Band>, fits: Bool, untraced: Int }
+pub data Band { pigment: Pigment, source: Source }
+
+// A pinprick's sample, from the bottom up.
+pub data Sample { bands: List<Band>, fits: Bool }
 
 // An order fits if its patches' pigments turn up in the core in that order. Any bands that are left
 // over belong to patches that haven't been traced.
-pub fn explain(core: [Pigment], expected: [Layer]) -> Sample {
+fn explain(core: [Pigment], expected: [Layer]) -> Sample {
   claim result.bands.map(band => band.pigment) == core
 
   var bands = List<Band>(), matched = 0
   for pigment in core {
     if expected.get(matched) is some(layer) and layer.pigment == pigment {
-      bands.push(Band { pigment, motif: layer.motif })
+      bands.push(Band { pigment, source: :patch(layer.motif) })
       matched += 1
     } else {
-      bands.push(Band { pigment, motif: none })
+      bands.push(Band { pigment, source: :untraced })
     }
   }
 
-  untraced = core.size - expected.size
-  if matched == expected.size { return Sample { bands, fits: true, untraced } }
-  Sample { bands: core.map(pigment => Band { pigment, motif: none }), fits: false, untraced }
+  if matched == expected.size { return Sample { bands, fits: true } }
+  Sample { bands: core.map(pigment => unmatched(pigment, expected)), fits: false }
+}
+
+fn unmatched(pigment: Pigment, expected: [Layer]) -> Band {
+  is_expected = expected.any(layer => layer.pigment == pigment)
+  Band { pigment, source: if is_expected { :unclear } else { :untraced } }
 }
 
 pub fn sample_at(painting: Painting, spot: Spot, order: [Motif]) -> Sample {

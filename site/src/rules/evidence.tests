@@ -1,21 +1,28 @@
 import ./fixtures { band, in_column, sample }
 import ./viewing { by_eye }
 
-fn names(read: Sample) -> List<Str> { read.bands.map(band => band.motif?.name else "?") }
+fn names(found: Sample) -> List<Str> {
+  found.bands.map(band => match band.source {
+    :patch(motif) => motif.name
+    :untraced => "untraced"
+    :unclear => "?"
+  })
+}
 
 test "a sample's bands are named after the patches that the order puts there" {
   found = sample_at(sample(), in_column(25), [:frown, :sea, :crown, :turban])
-  expect found.fits and found.untraced == 0 and names(found) == ["sea", "crown", "turban"]
+  expect found.fits and names(found) == ["sea", "crown", "turban"]
 }
 
 test "a band that no traced patch accounts for is left without a name" {
   found = sample_at(sample(), in_column(25), [:sea, :turban])
-  expect found.fits and found.untraced == 1 and names(found) == ["sea", "?", "turban"]
+  expect found.fits and names(found) == ["sea", "untraced", "turban"]
 }
 
 test "an order that doesn't fit a sample names none of its bands" {
   found = sample_at(sample(), in_column(25), [:sea, :turban, :crown])
   expect not found.fits and names(found) == ["?", "?", "?"]
+  expect names(sample_at(sample(), in_column(25), [:turban, :sea])) == ["?", "untraced", "?"]
 }
 
 test "twins fit a sample either way, so their names give nothing away" {

@@ -1,6 +1,7 @@
 // The framed portrait, the tools that can be used on it, and the marks that they leave.
 import icons { Icon }
 import widgets/tabs
+import ./readout { Readout }
 import ../bench { Mode }
 import ../game
 import ../rules/grid { Spot, column_of, columns, row_of, rows, spot_at }
@@ -23,6 +24,7 @@ pub view Easel() {
     <tabs.Panel id="tools">
       <div class="frame"><Stage/></div>
     </tabs.Panel>
+    <Readout/>
   </section>
 }
 

@@ -1,0 +1,82 @@
+.evidence {
+  display: grid;
+  gap: 0.45rem;
+}
+
+article {
+  display: grid;
+  gap: 0.3rem;
+  padding: 0.55rem 0.7rem;
+  border-radius: var(--radius);
+  background: var(--panel);
+  animation: arrive 0.4s ease-out;
+}
+
+@keyframes arrive {
+  from {
+    translate: 0 -0.5rem;
+    background: rgb(226 189 102 / 0.4);
+  }
+}
+
+h3 {
+  font: 600 0.9rem var(--font-sans);
+}
+
+.number-tag {
+  display: inline-block;
+  min-width: 1.15rem;
+  border-radius: 1rem;
+  background: var(--paper);
+  color: var(--ink);
+  font-size: 0.72rem;
+  line-height: 1.15rem;
+  text-align: center;
+}
+
+.sample {
+  display: flex;
+  align-items: start;
+  gap: 0.6rem;
+}
+
+/* A band is drawn as tall as a line of the list beside it. */
+canvas {
+  flex: none;
+  width: 4rem;
+  border-radius: 0 0 8px 8px;
+}
+
+ol {
+  flex: 1;
+  padding: 0;
+  list-style: none;
+}
+
+ol li {
+  display: flex;
+  justify-content: space-between;
+  gap: 0.5rem;
+  margin: 0;
+  line-height: 1.25rem;
+  white-space: nowrap;
+}
+
+small {
+  color: var(--muted-foreground);
+}
+
+.untraced {
+  color: var(--gold);
+}
+
+.fit {
+  display: flex;
+  gap: 0.35rem;
+  font-size: 0.82rem;
+}
+
+.fit :global(svg) {
+  flex: none;
+  margin-top: 0.15em;
+}

@@ -1,0 +1,118 @@
+// What each examination found, and whether the player's order fits it.
+import browser
+import icons { Icon }
+import ../draw/section
+import ../game
+import ../rules/evidence { Band }
+import ../rules/grid { Spot }
+import ../rules/ordering { Pair }
+import ../rules/pigment { Pigment }
+import ../rules/viewing { Viewing, by_eye }
+
+pub view Evidence() {
+  <section class="evidence" aria-label="Evidence">
+    <h2>"Evidence"</h2>
+    if game.study.probes.is_empty() {
+      <p class="muted">
+        "Start with a pinprick in her hat. It shows every layer at one spot, and which scans are worth buying."
+      </p>
+    }
+    for at, probe in reverse game.study.probes key at {
+      <article>
+        <h3><span class="number-tag">"{at + 1}"</span>" {probe.tool.label}"</h3>
+        if viewing.of(probe) is some(scan) {
+          <Sighting of={scan}/>
+        } else {
+          <Sample spot={probe.spot}/>
+        }
+      </article>
+    }
+    <article>
+      <h3>"By eye"</h3>
+      <Sighting of={by_eye}/>
+    </article>
+  </section>
+}
+
+view Sighting(of: Viewing) {
+  live finding = of.finding(game.case.painting)
+  live pairs = of.pairs(game.case.painting)
+
+  <p class="found">
+    if @finding.traced.is_empty() {
+      "No patch shows clearly."
+    } else {
+      "Shows: {@finding.traced.map(motif => motif.label).join(", ")}."
+    }
+    if @finding.glimpsed.any(motif => not game.study.order.has(motif)) {
+      " Something else shows, but too little of it to trace."
+    }
+  </p>
+  if evidence.conflict(@pairs, game.study.order) is some(pair) {
+    <Fit
+      fits={false}
+      words="{pair.newer.label} lies on top of {pair.older.label}, so list it higher."
+    />
+  } else if @pairs.any(pair => is_listed(pair)) {
+    <Fit fits words="Your order fits."/>
+  }
+}
+
+fn is_listed(pair: Pair) -> Bool {
+  game.study.order.has(pair.older) and game.study.order.has(pair.newer)
+}
+
+view Sample(spot: Spot) {
+  live sample = evidence.sample_at(game.case.painting, spot, game.study.order)
+  live bands = @sample.bands.reversed()
+  live traced = evidence.traced_at(game.case.painting, spot, game.study.order).reversed()
+
+  <div class="sample">
+    <canvas
+      width={section.width}
+      height={section.band_height * (@bands.size + 1)}
+      aria-hidden="true"
+      on.mount={section.draw(element, @bands.map(band => band.pigment), spot)}
+    ></canvas>
+    <ol aria-label="Layers, from the top">
+      for at, band in @bands key at {
+        <li>
+          "{band.pigment.label} " <BandName band={band}/>
+        </li>
+      }
+      <li class="muted">"The original"</li>
+    </ol>
+  </div>
+  if not @sample.fits {
+    <Fit
+      fits={false}
+      words="From the top, your order gives {@traced.map(layer => layer.motif.label).join(", ")} here, which doesn't fit."
+    />
+  } else if @traced.size > 1 {
+    <Fit fits words="Your order fits."/>
+  }
+}
+
+view BandName(band: Band) {
+  match band.source {
+    :patch(motif) => <small>{motif.label}</small>
+    :untraced => <small class="untraced">"Not traced: {advice(band.pigment)}"</small>
+    :unclear => <small>"?"</small>
+  }
+}
+
+fn advice(pigment: Pigment) -> Str {
+  match (pigment.density > 0, pigment.blocks_infrared) {
+    (true, true) => "try either scan"
+    (true, false) => "try X-ray"
+    (false, true) => "try infrared"
+    (false, false) => "no scan sees it"
+  }
+}
+
+view Fit(fits: Bool, words: Str) {
+  <p class="fit" class.success={fits} class.danger={not fits}>
+    <Icon name={if fits { icons.check } else { icons.x }}/>
+    {words}
+  </p>
+}
