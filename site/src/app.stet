@@ -1,9 +1,16 @@
+import widgets/dialog
 import widgets/toasts
+import ./views/commit { Commit }
+import ./views/report { Report }
+import ./rules/study { Study }
 import ./views/patches { Patches }
 import ./game
 import ./views/easel { Easel }
 import ./views/evidence { Evidence }
 import ./views/letter { Letter }
+
+// Whichever control leads to it, no paint comes off until the player has been asked and said yes.
+claim before Study.commit(_) { dialog.confirm returned true }
 
 view Page() {
   <div class="studio dark">
@@ -24,8 +31,16 @@ view Page() {
         <Evidence/>
       </div>
       <Easel/>
-      <div class="desk"><Patches/></div>
+      <div class="desk">
+        if game.verdict is some(verdict) {
+          <Report verdict={verdict}/>
+        } else {
+          <Patches/>
+          <Commit/>
+        }
+      </div>
     </main>
+    <dialog.ConfirmDialog/>
     <toasts.ToastList/>
   </div>
 }

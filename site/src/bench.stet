@@ -6,13 +6,21 @@ import ./rules/motif { Motif }
 import ./rules/probe { Probe, Tool, aimed }
 import ./rules/study { Refusal }
 
-pub type Mode = look | use(Tool) | preview
+pub type Mode = look | use(Tool) | preview | result
 
-pub var mode = Mode.look
+var chosen = Mode.look
 pub var aim: Spot? = none
 
 // The patch whose card is under the pointer.
 pub var lit: Motif? = none
+
+pub live modes: List<Mode> = if game.study.is_committed {
+  [:result]
+} else {
+  [:look, :use(:pinprick), :use(:infrared), :use(:xray), :preview]
+}
+
+pub live mode = if @modes.has(@chosen) { @chosen } else { @modes[0] }
 
 // The probe that a click would pay for.
 pub live probe: Probe? = if @mode is :use(tool) and @aim is some(spot) {
@@ -21,7 +29,7 @@ pub live probe: Probe? = if @mode is :use(tool) and @aim is some(spot) {
   none
 }
 
-pub fn choose(chosen: Mode) { @mode = chosen }
+pub fn choose(mode: Mode) { @chosen = mode }
 
 pub fn aim_at(spot: Spot?) { @aim = spot }
 

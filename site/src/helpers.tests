@@ -58,3 +58,15 @@ pub fn shift_card(tab: BrowserTab, name: Str, rows: Int) {
 
   tab.press("space")
 }
+
+// Marks these patches, gives the count, and asks to go ahead.
+pub fn conclude(tab: BrowserTab, removed: [Str], count: Int) {
+  for name in removed { tab.click("Remove {name}") }
+  tab.type("How many times was she repainted?", "{count}")
+  tab.click(css(".commit button"))
+}
+
+pub fn finish(tab: BrowserTab, removed: [Str], count: Int) {
+  conclude(tab, removed, count)
+  tab.click("Apply the solvent")
+}

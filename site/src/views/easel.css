@@ -31,7 +31,6 @@
   aspect-ratio: 4 / 5;
   background: #1c160e;
   box-shadow: 0 0 0 2px #3a260a, 0 0 0 4px #ecd08a, 0 0 0 5px #5c4014;
-  outline-offset: 6px;
   touch-action: manipulation;
   user-select: none;
 }

@@ -8,21 +8,27 @@ import ../rules/grid { Spot, column_of, columns, row_of, rows, spot_at }
 import ../rules/probe { Probe, Tool }
 import ./portrait { Outlines, Portrait }
 
-const modes: List<Mode> = [:look, :use(:pinprick), :use(:infrared), :use(:xray), :preview]
-
 pub view Easel() {
   <section class="easel" aria-label="The easel">
     <tabs.Tabs
       id="tools"
       aria-label="Tools"
-      items={modes}
+      items={bench.modes}
       selected={bench.mode}
       on.select={bench.choose(value)}
     >
       view label(mode) { <ModeLabel mode={mode}/> }
     </tabs.Tabs>
     <tabs.Panel id="tools">
-      <div class="frame"><Stage/></div>
+      <div
+        class="frame"
+        tabindex="0"
+        role="application"
+        aria-label="The portrait on the easel. Aim with the arrow keys, and press Enter to use the tool."
+        on.keydown={if event.target_is_self { press(event) }}
+      >
+        <Stage/>
+      </div>
     </tabs.Panel>
     <Readout/>
   </section>
@@ -34,6 +40,7 @@ view ModeLabel(mode: Mode) {
       <Icon name={icons.eye}/>
       "Look"
     }
+    :result => "As you left her"
     :preview => {
       <Icon name={icons.layers}/>
       "Preview"
@@ -72,9 +79,7 @@ view Stage() {
   <div
     class="stage"
     class.armed={bench.mode is :use(_)}
-    tabindex="0"
-    role="application"
-    aria-label="The portrait on the easel. Aim with the arrow keys, and press Enter to use the tool."
+    role="presentation"
     on.pointerdown={@is_touching = event.touch}
     on.pointermove={if not event.touch { bench.aim_at(spot_under(event)) }}
     on.pointerleave={if not event.touch { bench.aim_at(none) }}
@@ -82,7 +87,6 @@ view Stage() {
       bench.aim_at(spot_under(event))
       if not @is_touching and event.click_count == 1 { bench.fire() }
     }
-    on.keydown={press(event)}
   >
     <Portrait/>
     <Outlines/>

@@ -47,7 +47,7 @@ test "infrared shows the straw hat through the crown and the frigate" {
 test "the keyboard aims and fires" {
   tab = open_tab("/")
   tab.click(role(:tab, "Pinprick 1"))
-  tab.press_in(css(".stage"), "enter")
+  tab.press_in(css(".frame"), "enter")
   expect purse(tab) == "15 florins left"
   tab.press("shift+down")
   tab.press("left")

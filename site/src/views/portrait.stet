@@ -11,7 +11,7 @@ import ../rules/motif { Motif }
 import ../rules/probe { Tool }
 
 type Picture =
-  | daylight
+  | daylight(removed: List<Motif>)
   | xray(plates: List<Field>)
   | infrared(plates: List<Field>)
   | tracings(List<Motif>)
@@ -23,7 +23,7 @@ live picture: Picture = match bench.mode {
   :use(:xray) => :xray(plates_of(:xray))
   :use(:infrared) => :infrared(plates_of(:infrared))
   :preview => :tracings(game.study.order.filter(motif => not game.study.marked.has(motif)))
-  else => :daylight
+  else => :daylight(game.study.removed())
 }
 
 fn plates_of(tool: Tool) -> List<Field> {
@@ -31,9 +31,9 @@ fn plates_of(tool: Tool) -> List<Field> {
 }
 
 fn draw(pen: Pen, sheets: Sheets, shown: Picture) {
-  sheets.oils.draw(pen, [])
+  sheets.oils.draw(pen, if shown is :daylight(removed) { removed } else { [] })
   match shown {
-    :daylight => {}
+    :daylight(_) => {}
     :xray(plates) => scans.show_plates(pen, sheets.xray, plates)
     :infrared(plates) => scans.show_plates(pen, sheets.infrared, plates)
     :tracings(motifs) => tracing.collage(pen, game.case, game.story.looks, motifs)

@@ -17,6 +17,7 @@ pub view Readout() {
 view Advice() {
   match bench.mode {
     :look => "Pick a tool, and then a place on the portrait."
+    :result => "This is all that's on the canvas now."
     :preview => "Your tracings, stacked in your order, without those that you've marked."
     :use(
       :pinprick
