@@ -5,6 +5,7 @@ import ./views/report { Report }
 import ./rules/study { Study }
 import ./views/patches { Patches }
 import ./game
+import ./solvent
 import ./views/easel { Easel }
 import ./views/evidence { Evidence }
 import ./views/letter { Letter }
@@ -32,7 +33,10 @@ view Page() {
       </div>
       <Easel/>
       <div class="desk">
-        if game.verdict is some(verdict) {
+        if solvent.cleaning is some(now) {
+          <p class="brief cleaning" role="status">"Taking off: {now.going.label}…"</p>
+          <button class="ghost" on.click={solvent.stop()}>"Skip to the end"</button>
+        } else if game.verdict is some(verdict) {
           <Report verdict={verdict}/>
         } else {
           <Patches/>

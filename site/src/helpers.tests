@@ -69,4 +69,5 @@ pub fn conclude(tab: BrowserTab, removed: [Str], count: Int) {
 pub fn finish(tab: BrowserTab, removed: [Str], count: Int) {
   conclude(tab, removed, count)
   tab.click("Apply the solvent")
+  tab.click("Skip to the end")
 }

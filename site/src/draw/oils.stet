@@ -7,12 +7,13 @@ import ../art/smiles
 import ../cases/case { Case }
 import ../rules/motif { Motif }
 import ./brush { Pen, lay, new_sheet, paint, wash, within }
+import ./swab { Track }
 import ./varnish
 
 pub data Sheet { motif: Motif, pen: Pen }
 
 // `patches` is in the painting's order.
-pub data Oils { original: Pen, patches: List<Sheet>, varnish: Pen }
+pub data Oils { original: Pen, patches: List<Sheet>, varnish: Pen, scratch: Pen }
 
 pub fn Oils.new(case: Case, looks: Looks) -> Oils {
   figure = new_sheet()
@@ -46,7 +47,7 @@ pub fn Oils.new(case: Case, looks: Looks) -> Oils {
     patches.push(Sheet { motif, pen })
   }
 
-  Oils { original, patches, varnish: varnish.sheet() }
+  Oils { original, patches, varnish: varnish.sheet(), scratch: new_sheet() }
 }
 
 pub fn Oils.draw(self, pen: Pen, removed: [Motif]) {
@@ -56,4 +57,19 @@ pub fn Oils.draw(self, pen: Pen, removed: [Motif]) {
   }
 
   lay(pen, @varnish)
+}
+
+// Part of the way through a removal, when `going` is being rubbed off.
+pub fn Oils.draw_cleaning(self, pen: Pen, removed: [Motif], going: Motif, rubbed: Track) {
+  lay(pen, @original)
+  for sheet in @patches {
+    if sheet.motif == going {
+      swab.lay_rubbed(pen, sheet.pen, @scratch, rubbed)
+    } else if not removed.has(sheet.motif) {
+      lay(pen, sheet.pen)
+    }
+  }
+
+  lay(pen, @varnish)
+  swab.draw(pen, rubbed)
 }

@@ -1,6 +1,7 @@
 // The player's last two decisions: how many repaintings there were, and whether to go ahead.
 import widgets/dialog
 import ../game
+import ../solvent
 import ../rules/study { Count, highest_count }
 
 pub view Commit() {
@@ -48,5 +49,8 @@ action ask_to_commit() {
     decline: "Not yet",
     is_destructive: true,
   )
-  if is_sure { game.commit(asked) }
+  if not is_sure { return }
+  game.commit(asked)
+  Window.scroll_into_view("easel")
+  solvent.apply()
 }

@@ -1,4 +1,4 @@
-import test_tabs { css, open_tab, role }
+import test_tabs { becomes_true, css, open_tab, role }
 import ../helpers { cards, color, conclude, finish, hat }
 
 with test_tabs
@@ -49,4 +49,30 @@ test "a commit in one tab closes the case in the others" {
   second.click(role(:tab, "X-ray 3"))
   finish(first, ["Crown"], 4)
   expect second.is_visible(css(".report")) and not second.is_visible(role(:tab, "X-ray 3"))
+}
+
+test "the patches come off one at a time, from the newest, and then the report appears" {
+  tab = open_tab("/")
+  tab.set_frame_rate(4)
+  conclude(tab, ["Volcano", "Crown"], 4)
+  tab.click("Apply the solvent")
+  expect tab.is_visible("Taking off: Crown…") and not tab.is_visible(css(".report"))
+  expect becomes_true(2s, () => tab.is_visible("Taking off: Volcano…"))
+  expect becomes_true(2s, () => tab.is_visible(css(".report")))
+}
+
+test "a reload in the middle of the cleaning finds it finished" {
+  tab = open_tab("/")
+  conclude(tab, ["Crown"], 4)
+  tab.click("Apply the solvent")
+  tab.reload()
+  expect tab.is_visible(css(".report"))
+}
+
+test "someone who asks for less motion goes straight to the report" {
+  tab = open_tab("/")
+  tab.set_reduced_motion(true)
+  conclude(tab, ["Crown"], 4)
+  tab.click("Apply the solvent")
+  expect tab.is_visible(css(".report"))
 }

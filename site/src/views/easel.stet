@@ -9,7 +9,7 @@ import ../rules/probe { Probe, Tool }
 import ./portrait { Outlines, Portrait }
 
 pub view Easel() {
-  <section class="easel" aria-label="The easel">
+  <section id="easel" class="easel" aria-label="The easel">
     <tabs.Tabs
       id="tools"
       aria-label="Tools"

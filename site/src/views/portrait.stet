@@ -5,6 +5,8 @@ import ../draw/brush { Pen }
 import ../draw/oils { Oils }
 import ../draw/scans
 import ../draw/tracing
+import ../draw/swab
+import ../solvent { Cleaning }
 import ../game
 import ../rules/grid { Field }
 import ../rules/motif { Motif }
@@ -12,6 +14,7 @@ import ../rules/probe { Tool }
 
 type Picture =
   | daylight(removed: List<Motif>)
+  | cleaning(Cleaning)
   | xray(plates: List<Field>)
   | infrared(plates: List<Field>)
   | tracings(List<Motif>)
@@ -23,6 +26,7 @@ live picture: Picture = match bench.mode {
   :use(:xray) => :xray(plates_of(:xray))
   :use(:infrared) => :infrared(plates_of(:infrared))
   :preview => :tracings(game.study.order.filter(motif => not game.study.marked.has(motif)))
+  :result if solvent.cleaning is some(now) => :cleaning(now)
   else => :daylight(game.study.removed())
 }
 
@@ -31,13 +35,21 @@ fn plates_of(tool: Tool) -> List<Field> {
 }
 
 fn draw(pen: Pen, sheets: Sheets, shown: Picture) {
-  sheets.oils.draw(pen, if shown is :daylight(removed) { removed } else { [] })
   match shown {
-    :daylight(_) => {}
-    :xray(plates) => scans.show_plates(pen, sheets.xray, plates)
-    :infrared(plates) => scans.show_plates(pen, sheets.infrared, plates)
+    :daylight(removed) => sheets.oils.draw(pen, removed)
+    :cleaning(now) => {
+      rubbed = swab.track(game.case.region(now.going), now.progress)
+      sheets.oils.draw_cleaning(pen, now.gone, now.going, rubbed)
+    }
+    :xray(plates) => draw_scan(pen, sheets.oils, sheets.xray, plates)
+    :infrared(plates) => draw_scan(pen, sheets.oils, sheets.infrared, plates)
     :tracings(motifs) => tracing.collage(pen, game.case, game.story.looks, motifs)
   }
+}
+
+fn draw_scan(pen: Pen, oils: Oils, film: Pen, plates: [Field]) {
+  oils.draw(pen, [])
+  scans.show_plates(pen, film, plates)
 }
 
 fn keep_painted(canvas: HTMLCanvasElement) {
