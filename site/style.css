@@ -32,6 +32,7 @@ body {
 
 h1,
 h2 {
+  font-family: var(--font-heading);
   font-weight: 500;
   letter-spacing: 0;
 }

@@ -5,6 +5,7 @@ import ./views/report { Report }
 import ./rules/study { Study }
 import ./views/patches { Patches }
 import ./game
+import ./views/history { History }
 import ./solvent
 import ./views/easel { Easel }
 import ./views/evidence { Evidence }
@@ -35,9 +36,10 @@ view Page() {
       <div class="desk">
         if solvent.cleaning is some(now) {
           <p class="brief cleaning" role="status">"Taking off: {now.going.label}…"</p>
-          <button class="ghost" on.click={solvent.stop()}>"Skip to the end"</button>
+          <button on.click={solvent.stop()}>"Skip to the end"</button>
         } else if game.verdict is some(verdict) {
           <Report verdict={verdict}/>
+          <History verdict={verdict}/>
         } else {
           <Patches/>
           <Commit/>

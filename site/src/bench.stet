@@ -6,16 +6,20 @@ import ./rules/motif { Motif }
 import ./rules/probe { Probe, Tool, aimed }
 import ./rules/study { Refusal }
 
-pub type Mode = look | use(Tool) | preview | result
+// The last three are for a closed case. `:archive` shows how she looked after so many repaintings.
+pub type Mode = look | use(Tool) | preview | result | archive(age: Size) | layers
 
 var chosen = Mode.look
 pub var aim: Spot? = none
 
 // The patch whose card is under the pointer.
-pub var lit: Motif? = none
+var pointed_at: Motif? = none
+
+// A card that goes from under the pointer never hears it leave.
+pub live lit = if game.study.is_committed { none } else { @pointed_at }
 
 pub live modes: List<Mode> = if game.study.is_committed {
-  [:result]
+  [:result, :archive(if @chosen is :archive(age) { age } else { game.case.letter_age }), :layers]
 } else {
   [:look, :use(:pinprick), :use(:infrared), :use(:xray), :preview]
 }
@@ -33,7 +37,7 @@ pub fn choose(mode: Mode) { @chosen = mode }
 
 pub fn aim_at(spot: Spot?) { @aim = spot }
 
-pub fn light_up(motif: Motif?) { @lit = motif }
+pub fn light_up(motif: Motif?) { @pointed_at = motif }
 
 // The keyboard's aim starts between the eyes.
 pub fn nudge(across: Int, down: Int) {

@@ -1,6 +1,7 @@
 // The portrait by daylight. Each patch is painted once, on a sheet of its own, and a version of the
 // portrait is some of those sheets laid over the original.
 import ../art/color { css }
+import ../art/mark
 import ../art/motifs { marks_of }
 import ../art/sitter { Looks }
 import ../art/smiles
@@ -9,6 +10,7 @@ import ../rules/motif { Motif }
 import ./brush { Pen, lay, new_sheet, paint, wash, within }
 import ./swab { Track }
 import ./varnish
+import browser
 
 pub data Sheet { motif: Motif, pen: Pen }
 
@@ -72,4 +74,23 @@ pub fn Oils.draw_cleaning(self, pen: Pen, removed: [Motif], going: Motif, rubbed
 
   lay(pen, @varnish)
   swab.draw(pen, rubbed)
+}
+
+// Every sheet at once, tipped back and lifted apart, with the original at the bottom.
+pub fn Oils.draw_apart(self, pen: Pen) {
+  wash(pen, css(0x15140f))
+  sheets = [@original] + @patches.map(sheet => sheet.pen)
+  gap = 330.0 / F64(@patches.size)
+  edge = Path2D(mark.whole_picture())
+  for level, sheet in sheets {
+    pen.save()
+    pen.transform(0.6, 0.07, -0.24, 0.235, 140, 342.0 - gap * F64(level))
+    brush.fill(pen, edge, "rgb(255 245 220 / 0.05)")
+    pen.shadow_color = "rgb(0 0 0 / 0.6)"
+    pen.shadow_blur = 16
+    pen.shadow_offset_y = 10
+    lay(pen, sheet)
+    brush.stroke(pen, edge, "rgb(255 245 220 / 0.35)", 1.5)
+    pen.restore()
+  }
 }

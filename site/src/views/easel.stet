@@ -41,6 +41,8 @@ view ModeLabel(mode: Mode) {
       "Look"
     }
     :result => "As you left her"
+    :archive(age) => "As she was in {game.story.years[age]}"
+    :layers => "Every layer"
     :preview => {
       <Icon name={icons.layers}/>
       "Preview"

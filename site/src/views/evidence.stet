@@ -12,7 +12,7 @@ import ../rules/viewing { Viewing, by_eye }
 pub view Evidence() {
   <section class="evidence" aria-label="Evidence">
     <h2>"Evidence"</h2>
-    if game.study.probes.is_empty() {
+    if game.study.probes.is_empty() and not game.study.is_committed {
       <p class="muted">
         "Start with a pinprick in her hat. It shows every layer at one spot, and which scans are worth buying."
       </p>

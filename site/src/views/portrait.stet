@@ -18,6 +18,7 @@ type Picture =
   | xray(plates: List<Field>)
   | infrared(plates: List<Field>)
   | tracings(List<Motif>)
+  | layers
 
 // These are slow to paint, so that's done once for each case.
 data Sheets { oils: Oils, xray: Pen, infrared: Pen }
@@ -27,6 +28,8 @@ live picture: Picture = match bench.mode {
   :use(:infrared) => :infrared(plates_of(:infrared))
   :preview => :tracings(game.study.order.filter(motif => not game.study.marked.has(motif)))
   :result if solvent.cleaning is some(now) => :cleaning(now)
+  :archive(age) => :daylight(game.case.painting.motifs()[age..])
+  :layers => :layers
   else => :daylight(game.study.removed())
 }
 
@@ -43,6 +46,7 @@ fn draw(pen: Pen, sheets: Sheets, shown: Picture) {
     }
     :xray(plates) => draw_scan(pen, sheets.oils, sheets.xray, plates)
     :infrared(plates) => draw_scan(pen, sheets.oils, sheets.infrared, plates)
+    :layers => sheets.oils.draw_apart(pen)
     :tracings(motifs) => tracing.collage(pen, game.case, game.story.looks, motifs)
   }
 }

@@ -18,6 +18,8 @@ view Advice() {
   match bench.mode {
     :look => "Pick a tool, and then a place on the portrait."
     :result => "This is all that's on the canvas now."
+    :archive(_) => "A copy from the family's archive. Pick any year in her history to see another."
+    :layers => "Every patch that she was ever given, with the newest on top."
     :preview => "Your tracings, stacked in your order, without those that you've marked."
     :use(
       :pinprick
