@@ -35,6 +35,12 @@ pub live probe: Probe? = if @mode is :use(tool) and @aim is some(spot) {
 
 pub fn choose(mode: Mode) { @chosen = mode }
 
+pub fn clear() {
+  @chosen = :look
+  @aim = none
+  @pointed_at = none
+}
+
 pub fn aim_at(spot: Spot?) { @aim = spot }
 
 pub fn light_up(motif: Motif?) { @pointed_at = motif }

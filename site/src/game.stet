@@ -10,13 +10,21 @@ import ./rules/probe { Probe }
 import ./rules/study { Count, Study }
 import ./rules/verdict { Verdict, judge }
 
-data Casebook { last_opened: CaseNumber = 1, studies: Map<Int, Study> = Map() }
+data Casebook {
+  last_opened: CaseNumber = 1,
+  studies: Map<Int, Study> = Map(),
+  // How many each closed case earned. They're noted here, since making up a case to judge is slow.
+  seals: Map<Int, Int> = Map(),
+}
+
 Casebook is Json
 
 live casebook = storage.slot("casebook", Casebook {})
 
 // Each tab has its own, so that one tab can't swap the portrait under another's hands.
 pub var number: CaseNumber = @casebook.value.last_opened
+
+pub live furthest = max(@number, @casebook.value.studies.keys().max() else 1)
 
 pub live case = case.numbered(@number)
 pub live story = cases_story.of(@case)
@@ -37,13 +45,12 @@ fn Casebook.study_of(self, of: Case, untouched: Study) -> Study {
   if saved.order.all(motif => motifs.has(motif)) { saved } else { untouched }
 }
 
-fn change<R: Owned, E>(make_change: pure fn(edit Study) -> R fails E) -> R {
+fn change<E>(make_change: pure fn(edit Study) fails E) {
   (current, fresh) = (@case, @untouched)
   @casebook.change(book => {
     var changed = book.study_of(current, fresh)
-    answer = make_change(edit changed)
+    make_change(edit changed)
     book.studies[current.number] = changed
-    answer
   })
 }
 
@@ -61,12 +68,23 @@ pub fn set_count(count: Count?) { change(it => it.set_count(count)) }
 // Another tab may have changed the study since the player agreed to this one, and then nothing is
 // removed.
 pub fn commit(agreed: Study) {
-  is_done = change(it => {
-    if it == agreed { it.commit() }
-    it.is_committed
-  })
-
-  if not is_done {
+  change(it => if it == agreed { it.commit() })
+  if @verdict is some(verdict) {
+    (closed, earned) = (@number, verdict.seals().size)
+    @casebook.change(book => book.seals[closed] = earned)
+  } else {
     toasts.show("Your notes changed in another tab, so nothing was removed.", kind: :warning)
   }
+}
+
+pub fn open(opened: CaseNumber) {
+  @number = opened
+  @casebook.change(book => book.last_opened = opened)
+}
+
+pub type Standing = unopened | begun | closed(seals: Int)
+
+pub fn standing(of: CaseNumber) -> Standing {
+  if @casebook.value.seals.get(of) is some(seals) { return :closed(seals) }
+  if @casebook.value.studies.has(of) { :begun } else { :unopened }
 }

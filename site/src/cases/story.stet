@@ -34,13 +34,17 @@ const dresses: List<Color> = [0x1f4a52, 0x6a1f2c, 0x2c3568, 0x4c5226, 0x4a2a52, 
 // The lists' lengths differ, so the same sitter is slow to come round again.
 fn in_turn<T: Copy>(choices: [T], turn: Int) -> T { choices[(turn - 1) % choices.size] }
 
+pub fn sitter_of(number: Int) -> Text {
+  "Lady {in_turn(first_names, number)} {in_turn(surnames, number)}"
+}
+
 pub fn of(case: Case) -> Story {
   number = case.number
   var rng = random.new(number), years: List<Int> = [rng.between(1610, 1660)]
   for at in 0..case.painting.patches.size { years.push(years[at] + rng.between(14, 30)) }
   name = in_turn(first_names, number)
   Story {
-    sitter: "Lady {name} {in_turn(surnames, number)}",
+    sitter: sitter_of(number),
     looks: Looks {
       skin: in_turn(skins, number),
       hair: in_turn(hairs, number),

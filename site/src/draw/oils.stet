@@ -1,5 +1,6 @@
 // The portrait by daylight. Each patch is painted once, on a sheet of its own, and a version of the
 // portrait is some of those sheets laid over the original.
+import browser
 import ../art/color { css }
 import ../art/mark
 import ../art/motifs { marks_of }
@@ -10,7 +11,6 @@ import ../rules/motif { Motif }
 import ./brush { Pen, lay, new_sheet, paint, wash, within }
 import ./swab { Track }
 import ./varnish
-import browser
 
 pub data Sheet { motif: Motif, pen: Pen }
 

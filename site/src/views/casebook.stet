@@ -1,0 +1,59 @@
+// The list of cases, and the way from one to another.
+import widgets/dialog
+import ../bench
+import ../cases/case { CaseNumber, last_number }
+import ../cases/grade
+import ../cases/story { sitter_of }
+import ../game
+import ../rules/verdict { Seal }
+import ../solvent
+
+// The first case of every grade is on offer from the start.
+const fewest_listed = 6
+
+fn open(number: CaseNumber) {
+  solvent.stop()
+  bench.clear()
+  game.open(number)
+  Window.scroll_into_view("masthead")
+}
+
+pub view NextCase() {
+  if CaseNumber.of(game.number + 1) is some(next) {
+    <button class="primary" on.click={open(next)}>"Next case: {sitter_of(next)}"</button>
+  }
+}
+
+pub view Casebook(on.close) {
+  live listed = (game.furthest + 1).clamp(fewest_listed, last_number)
+
+  <dialog.Dialog aria-label="Casebook" on.close={on.close()}>
+    <h2>"Casebook"</h2>
+    <ol>
+      for number in 1..=@listed {
+        <li>
+          <button
+            class="plain"
+            aria-current={number == game.number}
+            on.click={
+              open(number)
+              on.close()
+            }
+          >
+            <span>"{number}. {sitter_of(number)} " <small>{grade.of(number).label}</small></span>
+            <span class="standing">{standing(number)}</span>
+          </button>
+        </li>
+      }
+    </ol>
+    <footer><button on.click={on.close()}>"Close"</button></footer>
+  </dialog.Dialog>
+}
+
+fn standing(number: CaseNumber) -> Text {
+  match game.standing(number) {
+    :unopened => ""
+    :begun => "Begun"
+    :closed(seals) => "{seals} of {Seal.all.size} seals"
+  }
+}

@@ -1,0 +1,52 @@
+import test_tabs { css, open_blank_tab, open_tab, role }
+import ../helpers { cards, finish, hat, purse, use }
+
+with test_tabs
+
+test "the next case starts afresh, and is the one that a reload comes back to" {
+  tab = open_tab("/")
+  use(tab, "X-ray 3", hat)
+  finish(tab, ["Crown"], 6)
+  tab.click(role(:tab, "Every layer"))
+  tab.click("Next case: Lady Beatrix van Oost")
+  expect cards(tab) == ["Quiet smile", "Plumed hat", "Parkland"] and purse(tab) == "13 florins left"
+  expect tab.attribute(role(:tab, "Look"), "aria-selected") == some("true")
+  tab.reload()
+  expect tab.texts(css(".case-name")) == ["Case 2: Lady Beatrix van Oost Journeyman"]
+}
+
+test "the casebook keeps each case as it was left" {
+  tab = open_tab("/")
+  finish(tab, ["Crown"], 6)
+  tab.click("Casebook")
+  tab.click(css("dialog li:nth-child(6) button"))
+  use(tab, "Pinprick 1", hat)
+  tab.click("Casebook")
+  expect tab.texts(css(".standing")) == ["3 of 4 seals", "", "", "", "", "Begun", ""]
+  tab.click(css("dialog li:nth-child(1) button"))
+  expect tab.is_visible("She's still in there somewhere.") and purse(tab) == "15 florins left"
+}
+
+test "changing the case in one tab leaves another tab's case alone" {
+  (first, second) = (open_tab("/"), open_tab("/"))
+  second.click("Casebook")
+  second.click(css("dialog li:nth-child(2) button"))
+  first.click("Remove Crown")
+  expect cards(first) == ["Rude tongue", "Crown", "Volcano"] and cards(second)[0] == "Quiet smile"
+}
+
+test "a saved study of some other painting is set aside" {
+  tab = open_blank_tab()
+  tab.store(:local, "casebook", `{"studies":[[1,{"budget":15,"order":["turban"]}]]}`)
+  tab.visit("/")
+  expect cards(tab) == ["Rude tongue", "Crown", "Volcano"]
+}
+
+test "the game goes on when the browser has no room to save it" {
+  tab = open_tab("/")
+  tab.set_storage_full(true)
+  use(tab, "X-ray 3", hat)
+  expect purse(tab) == "12 florins left"
+  finish(tab, ["Crown"], 6)
+  expect tab.is_visible(css(".report"))
+}
