@@ -26,7 +26,7 @@ body {
   background: none;
 }
 
-:where(.studio) :is(h1, h2, h3, p, ul, ol) {
+:where(.studio :is(h1, h2, h3, p, ul, ol)) {
   margin: 0;
 }
 
@@ -47,7 +47,7 @@ h2 {
   flex-wrap: wrap;
   align-items: center;
   gap: 0.25rem 1.25rem;
-  padding: 0.65rem 0;
+  padding: 0.55rem 0;
 }
 
 .masthead h1 {
@@ -94,6 +94,10 @@ h2 {
   opacity: 0.13;
 }
 
+.masthead nav {
+  display: flex;
+}
+
 main {
   display: grid;
   grid-template-columns: minmax(19rem, 25rem) minmax(20rem, var(--easel-width)) minmax(19rem, 25rem);
@@ -114,4 +118,91 @@ main {
 
 .brief {
   font: 1.05rem / 1.35 var(--font-heading);
+}
+
+.commission {
+  display: grid;
+  gap: 0.9rem;
+}
+
+/* On a tablet the easel stays put, and the rest scrolls past it in one column. */
+@media (width < 66rem) {
+  main {
+    grid-template-columns: minmax(20rem, var(--easel-width)) minmax(19rem, 26rem);
+  }
+
+  main > .easel {
+    position: sticky;
+    top: 0;
+    grid-area: 1 / 1 / 3;
+  }
+
+  .case-name {
+    order: 1;
+    flex-basis: 100%;
+  }
+
+  .masthead h1 {
+    margin-inline-end: auto;
+  }
+
+  .desk {
+    max-height: none;
+    overflow: visible;
+  }
+}
+
+/* On a phone the easel comes between the letter and the evidence. */
+@media (width < 44rem) {
+  .studio {
+    padding: 0 0.6rem;
+  }
+
+  /* Only the row with the purse stays in view. */
+  .masthead {
+    position: sticky;
+    top: -3.7rem;
+    z-index: 2;
+    gap: 0.1rem 0;
+    margin-inline: -0.6rem;
+    padding: 0.4rem 0.6rem 0.2rem;
+    background: #161a17;
+  }
+
+  .masthead h1,
+  .case-name {
+    order: 0;
+    flex-basis: 100%;
+    overflow: hidden;
+    text-overflow: ellipsis;
+    white-space: nowrap;
+  }
+
+  .masthead nav {
+    margin-inline-start: auto;
+  }
+
+  .coins .coin:not(:first-child) {
+    display: none;
+  }
+
+  main {
+    grid-template-columns: minmax(0, 30rem);
+    gap: 1rem;
+    padding-top: 0.6rem;
+  }
+
+  main > .easel {
+    position: static;
+    grid-area: 2 / 1;
+    scroll-margin-top: 3rem;
+  }
+
+  .desk:first-child {
+    display: contents;
+  }
+
+  .conclusions {
+    padding-inline: 0;
+  }
 }

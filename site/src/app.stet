@@ -28,14 +28,16 @@ view Page() {
 view Workbench() {
   <main>
     <div class="desk">
-      <p class="brief">
-        "Her owners kept having her repainted. Uncover the version that this letter describes."
-      </p>
-      <Letter/>
+      <div class="commission">
+        <p class="brief">
+          "Her owners kept having her repainted. Uncover the version that this letter describes."
+        </p>
+        <Letter/>
+      </div>
       <Evidence/>
     </div>
     <Easel/>
-    <div class="desk"><Conclusions/></div>
+    <div class="desk conclusions"><Conclusions/></div>
   </main>
 }
 

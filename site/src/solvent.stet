@@ -15,7 +15,7 @@ pub action apply() {
   if Window.matches_media("(prefers-reduced-motion: reduce)") { return }
   removed = game.study.removed()
   newest_first = game.case.painting.motifs().reversed().filter(motif => removed.has(motif))
-  for at, going in newest_first { await rub_off(newest_first[..at], going) }
+  for at, going in newest_first { await rub_off(copy newest_first[..at], going) }
   @cleaning = none
 }
 

@@ -1,13 +1,18 @@
-/* The button stays in view under a long list. */
 .commit {
-  position: sticky;
-  bottom: -1rem;
   display: grid;
   gap: 0.3rem;
   padding: 0.6rem 0.75rem 0.75rem;
   border: 1px solid var(--rule);
   border-radius: var(--radius);
   background: #1c201c;
+}
+
+/* The button stays in view under a long list. */
+@media (width >= 66rem) {
+  .commit {
+    position: sticky;
+    bottom: -1rem;
+  }
 }
 
 label {

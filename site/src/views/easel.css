@@ -1,4 +1,5 @@
 .easel {
+  container-type: inline-size;
   display: grid;
   gap: 0.75rem;
 }
@@ -100,4 +101,15 @@ span:empty {
   translate: -50% 25%;
   white-space: nowrap;
   box-shadow: 0 4px 14px #000;
+}
+
+@container (width < 28rem) {
+  .easel :global([role="tablist"]) {
+    justify-content: space-between;
+    gap: 0;
+  }
+
+  .easel :global([role="tab"] svg) {
+    display: none;
+  }
 }

@@ -1,10 +1,12 @@
 // The title, the purse and the buttons along the top.
+import ./help { Help }
 import icons { Icon }
 import ../game
 import ./casebook { Casebook }
 
 pub view Masthead() {
   var shows_casebook = false
+  var shows_help = false
 
   <header id="masthead" class="masthead">
     <h1>"Under the Painted Smile"</h1>
@@ -14,11 +16,13 @@ pub view Masthead() {
     </p>
     <Purse/>
     <nav>
+      <button class="ghost small" on.click={@shows_help = true}><Icon name={icons.circle_question_mark}/>"Help"</button>
       <button class="ghost small" on.click={@shows_casebook = true}>
         <Icon name={icons.book_open}/>"Casebook"
       </button>
     </nav>
     if @shows_casebook { <Casebook on.close={@shows_casebook = false}/> }
+    if @shows_help { <Help on.close={@shows_help = false}/> }
   </header>
 }
 
