@@ -109,15 +109,15 @@ fn has_twins(painting: Painting) -> Bool {
   }))
 }
 
-// Every tool should be needed. A patch that can't be traced needs a pigment of its own, or the
-// player couldn't tell its band from another's.
+// Every tool should be needed. A patch that can't be traced has to be the only one of madder, so
+// that the player knows not to scan for it, and can tell its band from any other.
 fn is_worth_playing(painting: Painting, grade: Grade, solution: Solution) -> Bool {
   layers = painting.patches.map(patch => patch.layer)
   ghosts = layers.filter(layer => not solution.traced.has(layer.motif))
   cost_of(solution.probes) <= dearest_solution
     and Tool.all.all(tool => solution.probes.any(probe => probe.tool == tool))
     and ghosts.size <= (if grade.may_have_ghost { 1 } else { 0 })
-    and ghosts.all(ghost => layers.count(layer => layer.pigment == ghost.pigment) == 1)
+    and ghosts.all(ghost => layers.filter(layer => layer.pigment == :madder) == [ghost])
 }
 
 // The moments in the portrait's history at which a letter could have been written.

@@ -3,7 +3,7 @@
 // - `extras` is the most patches that may be added to the others, so that the count can't be
 //   guessed.
 // - With `has_twins`, two patches that overlap share a pigment.
-// - With `may_have_ghost`, one old patch may be beyond the reach of any scan.
+// - With `may_have_ghost`, one old patch may be buried madder, which no scan sees.
 // - With `has_vague_letter`, the letter names just two patches.
 // - `slack` is how much more the budget is than the solver spends.
 pub table Grade | label: Str | smiles: Int | hats: Int | scenes: Int | props: Int | extras: Int

@@ -33,9 +33,11 @@ pub fn Field.has(self, spot: Spot) -> Bool {
 }
 
 pub fn Field.spots(self) -> List<Spot> {
+  claim every spot in result { @has(spot) }
+
   var inside = List<Spot>()
-  for spot in 0..spot_count {
-    if @has(spot) { inside.push(spot) }
+  for row in max(@top, 0)..min(@bottom, rows) {
+    for column in max(@left, 0)..min(@right, columns) { inside.push(row * columns + column) }
   }
 
   inside
