@@ -1,14 +1,22 @@
 // Steps that the page tests share. Case 1 was repainted, in this order, with a volcano (vermilion),
 // a smirk (lead white), a straw hat (bone black), a tongue (bone black), a frigate (Naples yellow)
 // and a crown (madder). Its letter was written after the straw hat.
-import test_tabs { BrowserTab, TestColor, css, role }
+import test_tabs { BrowserTab, TestColor, css, open_tab, role }
 
 // Places on the picture, which is 400 across and 500 down.
 pub const hat = (200.0, 110.0)
 pub const mouth = (200.0, 287.0)
 pub const sky = (20.0, 20.0)
 
-fn on_screen(tab: BrowserTab, place: (F64, F64)) -> (F64, F64) {
+pub fn open_case(number: Int) -> BrowserTab {
+  tab = open_tab("/")
+  tab.click("Casebook")
+  tab.click(css("dialog li:nth-child({number}) button"))
+  tab
+}
+
+// A place is taken to be 2 units further in, which is the middle of a spot.
+pub fn on_screen(tab: BrowserTab, place: (F64, F64)) -> (F64, F64) {
   scale = tab.bounding_box(css(".stage")).width / 400.0
   ((place.0 + 2.0) * scale, (place.1 + 2.0) * scale)
 }

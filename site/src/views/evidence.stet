@@ -1,8 +1,8 @@
 // What each examination found, and whether the player's order fits it.
 import browser
-import icons { Icon }
 import ../draw/section
 import ../game
+import ./checks { Fit }
 import ../rules/evidence { Band }
 import ../rules/grid { Spot }
 import ../rules/ordering { Pair }
@@ -108,11 +108,4 @@ fn advice(pigment: Pigment) -> Str {
     (false, true) => "try infrared"
     (false, false) => "no scan sees it"
   }
-}
-
-view Fit(fits: Bool, words: Str) {
-  <p class="fit" class.success={fits} class.danger={not fits}>
-    <Icon name={if fits { icons.check } else { icons.x }}/>
-    {words}
-  </p>
 }

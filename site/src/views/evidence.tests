@@ -21,13 +21,13 @@ test "a sample lists every layer from the top, and names the bands as they're tr
   // The new finds go in under the volcano, where the sample says that they can't be.
   use(tab, "X-ray 3", hat)
   use(tab, "Infrared 2", hat)
-  expect tab.texts(css(".fit.danger")) == [
+  expect tab.texts(css(".evidence .fit.danger")) == [
     "From the top, your order gives Crown, Volcano, Frigate, Straw hat here, which doesn't fit.",
   ]
   expect bands(tab)[1] == "Naples yellow ?"
 
   shift_card(tab, "Volcano", 2)
-  expect tab.count(css(".fit.danger")) == 0
+  expect tab.count(css(".evidence .fit.danger")) == 0
   expect bands(tab)[1..3] == ["Naples yellow Frigate", "Bone black Straw hat"]
 }
 
@@ -62,9 +62,9 @@ test "a scan that catches the edge of a patch says so" {
 
 test "an order that buries what's in plain sight is pointed out" {
   tab = open_tab("/")
-  expect tab.texts(css(".fit")) == ["Your order fits."]
+  expect tab.texts(css(".evidence .fit")) == ["Your order fits."]
   shift_card(tab, "Volcano", -1)
-  expect tab.texts(css(".fit")) == ["Crown lies on top of Volcano, so list it higher."]
+  expect tab.texts(css(".evidence .fit")) == ["Crown lies on top of Volcano, so list it higher."]
 }
 
 test "the readout gives densities only inside a plate, and names only traced patches" {

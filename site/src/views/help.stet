@@ -1,8 +1,8 @@
 // How to play.
+import widgets/dialog
 import ../rules/pigment { Pigment }
 import ../rules/probe { Tool }
 import ./swatch { Swatch }
-import widgets/dialog
 
 pub view Help(on.close) {
   <dialog.Dialog aria-label="How to play" on.close={on.close()}>
@@ -14,7 +14,9 @@ pub view Help(on.close) {
       <h3>"1. Examine her"</h3>
       <dl>
         <ToolName tool={:pinprick}/>
-        <dd>"Shows the pigment of every layer at one spot, in order. It doesn't show what they depict."</dd>
+        <dd>
+          "Shows the pigment of every layer at one spot, in order. It doesn't show what they depict."
+        </dd>
         <ToolName tool={:infrared}/>
         <dd>
           "Shows the highest patch that blocks it, and nothing under that. These block it:"
@@ -32,7 +34,11 @@ pub view Help(on.close) {
           </span>
         </dd>
       </dl>
-      <p>"No scan sees " <Swatch pigment={:madder}/> ". A patch of it may be buried where only a pinprick can count it."</p>
+      <p>
+        "No scan sees "
+        <Swatch pigment={:madder}/>
+        ". A patch of it may be buried where only a pinprick can count it."
+      </p>
       <h3>"2. Put the patches in order"</h3>
       <p>
         "A patch that shows well in a scan is traced, and joins your list. Match the list to your samples. Two patches of one pigment look alike in a sample, so prick where just one of them lies."

@@ -1,6 +1,6 @@
 // The title, the purse and the buttons along the top.
-import ./help { Help }
 import icons { Icon }
+import ./help { Help }
 import ../game
 import ./casebook { Casebook }
 
@@ -16,7 +16,9 @@ pub view Masthead() {
     </p>
     <Purse/>
     <nav>
-      <button class="ghost small" on.click={@shows_help = true}><Icon name={icons.circle_question_mark}/>"Help"</button>
+      <button class="ghost small" on.click={@shows_help = true}>
+        <Icon name={icons.circle_question_mark}/>"Help"
+      </button>
       <button class="ghost small" on.click={@shows_casebook = true}>
         <Icon name={icons.book_open}/>"Casebook"
       </button>

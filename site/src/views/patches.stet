@@ -5,6 +5,7 @@ import ../bench
 import ../draw/tracing
 import ../game
 import ../rules/motif { Motif }
+import ./checks { Checks }
 import ./swatch { Swatch }
 
 pub view Patches() {
@@ -22,6 +23,7 @@ pub view Patches() {
       view row(motif) { <Card motif={motif}/> }
     </Sortable>
     <p class="original">"The original portrait"</p>
+    <Checks/>
   </section>
 }
 
