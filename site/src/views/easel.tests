@@ -74,3 +74,11 @@ test "two tabs spend from one purse" {
   use(first, "Pinprick 1", sky)
   expect purse(first) == "9 florins left" and purse(second) == "9 florins left"
 }
+
+test "the second click of a double click is ignored" {
+  tab = open_tab("/")
+  tab.click(role(:tab, "Pinprick 1"))
+  tab.double_click(css(".stage"))
+  expect purse(tab) == "14 florins left"
+  expect not tab.is_visible("You've already examined just that place.")
+}
