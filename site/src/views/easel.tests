@@ -37,6 +37,14 @@ test "an X-ray is paler where there's more dense paint, and shows nothing outsid
   expect cheek.r > cheek.b + 20
 }
 
+test "one coat of lead white is paler in an X-ray than one of Naples yellow" {
+  tab = open_tab("/")
+  use(tab, "X-ray 3", (200.0, 245.0))
+
+  // These are plain parts of the smirk's patch and the frigate's, and both are over her skin.
+  expect color(tab, (198.0, 305.0)).b > color(tab, (198.0, 182.0)).b + 10
+}
+
 test "infrared shows the straw hat through the crown and the frigate" {
   tab = open_tab("/")
   use(tab, "Infrared 2", (200.0, 100.0))
