@@ -16,6 +16,21 @@ pub fn conflict(seen: [Pair], order: [Motif]) -> Pair? {
   seen.first_where(pair => lists_before(order, pair.newer, pair.older))
 }
 
+// Puts the motifs in an order that fits the sightings, from the newest. Where those leave a choice,
+// the motifs stay as they were given.
+pub fn newest_first(motifs: [Motif], seen: [Pair]) -> List<Motif> {
+  var rest: List<Motif> = motifs, sorted = List<Motif>()
+  while rest.find_where(motif => not is_under_any(motif, rest, seen)) is some(top) {
+    sorted.push(rest.remove(top))
+  }
+
+  sorted + rest
+}
+
+fn is_under_any(motif: Motif, others: [Motif], seen: [Pair]) -> Bool {
+  seen.any(pair => pair.older == motif and others.has(pair.newer))
+}
+
 // The traced patches that cover a spot, in the player's order.
 pub fn traced_at(painting: Painting, spot: Spot, order: [Motif]) -> List<Layer> {
   stack = painting.stack(spot)

@@ -43,3 +43,8 @@ test "an order conflicts with the surface if it buries what's on top" {
   expect conflict(seen, [:sea, :crown, :turban]) is none
   expect conflict(seen, [:sea, :turban, :crown]) == some(Pair { older: :crown, newer: :turban })
 }
+
+test "what's in plain sight can be put in an order that fits it" {
+  sorted = newest_first([:frown, :sea, :crown, :turban], by_eye.pairs(sample()))
+  expect sorted == [:frown, :turban, :crown, :sea]
+}

@@ -1,6 +1,7 @@
 // All that a player has done to one portrait. Only this file can change a Study, and once it's
 // committed nothing here does.
 import json { Json }
+import ./evidence
 import ./motif { Motif }
 import ./painting { Painting }
 import ./probe { Probe, cost_of }
@@ -32,7 +33,8 @@ pub Study is Json
 pub fn Study.new(painting: Painting, budget: u8) -> Study {
   claim result.budget == budget and result.probes.is_empty() and result.removed().is_empty()
 
-  Study { budget, order: with_finds([], by_eye.finding(painting).traced) }
+  on_surface = evidence.newest_first(by_eye.finding(painting).traced, by_eye.pairs(painting))
+  Study { budget, order: with_finds([], on_surface) }
 }
 
 pub fn Study.funds(self) -> Int {

@@ -9,7 +9,7 @@ test "the next case starts afresh, and is the one that a reload comes back to" {
   finish(tab, ["Crown"], 6)
   tab.click(role(:tab, "Every layer"))
   tab.click("Next case: Lady Beatrix van Oost")
-  expect cards(tab) == ["Quiet smile", "Plumed hat", "Parkland"] and purse(tab) == "13 florins left"
+  expect cards(tab) == ["Quiet smile", "Parkland", "Plumed hat"] and purse(tab) == "13 florins left"
   expect tab.attribute(role(:tab, "Look"), "aria-selected") == some("true")
   tab.reload()
   expect tab.texts(css(".case-name")) == ["Case 2: Lady Beatrix van Oost Journeyman"]

@@ -21,10 +21,11 @@ test "the summary names each piece of evidence that the order goes against" {
 // In case 6, a window lies over a top hat, and that over a straw hat. All three block infrared.
 test "an order that turns an infrared scan upside down goes against it" {
   tab = open_case(6)
+  expect summary(tab) == "This order fits the evidence so far."
   use(tab, "X-ray 3", hat)
   use(tab, "Infrared 2", hat)
   expect summary(tab).contains("Infrared 2")
   shift_card(tab, "Top hat", -4)
-  expect cards(tab)[3..6] == ["Window", "Top hat", "Straw hat"]
+  expect cards(tab)[3..6] == ["Library", "Top hat", "Straw hat"]
   expect not summary(tab).contains("Infrared 2")
 }

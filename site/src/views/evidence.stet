@@ -51,7 +51,7 @@ view Sighting(of: Viewing) {
   if evidence.conflict(@pairs, game.study.order) is some(pair) {
     <Fit
       fits={false}
-      words="{pair.newer.label} lies on top of {pair.older.label}, so list it higher."
+      words="{pair.newer.label} was painted after {pair.older.label}, so list it higher."
     />
   } else if @pairs.any(pair => is_listed(pair)) {
     <Fit fits words="Your order fits."/>

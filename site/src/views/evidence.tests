@@ -64,7 +64,7 @@ test "an order that buries what's in plain sight is pointed out" {
   tab = open_tab("/")
   expect tab.texts(css(".evidence .fit")) == ["Your order fits."]
   shift_card(tab, "Volcano", -1)
-  expect tab.texts(css(".evidence .fit")) == ["Crown lies on top of Volcano, so list it higher."]
+  expect tab.texts(css(".evidence .fit")) == ["Crown was painted after Volcano, so list it higher."]
 }
 
 test "the readout gives densities only inside a plate, and names only traced patches" {
