@@ -100,7 +100,9 @@ h2 {
 
 main {
   display: grid;
-  grid-template-columns: minmax(19rem, 25rem) minmax(20rem, var(--easel-width)) minmax(19rem, 25rem);
+  grid-template-columns: minmax(19rem, 1fr) minmax(20rem, var(--easel-width)) minmax(19rem, 1fr);
+  max-width: calc(var(--easel-width) + 54rem);
+  margin-inline: auto;
   justify-content: center;
   align-items: start;
   gap: 1.25rem;
@@ -149,6 +151,11 @@ main {
   .desk {
     max-height: none;
     overflow: visible;
+  }
+
+  /* The report would otherwise be a long way from the portrait. */
+  main:has(.report) .evidence {
+    display: none;
   }
 }
 

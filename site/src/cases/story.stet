@@ -78,6 +78,15 @@ fn latest(case: Case, part: motif.Part) -> Motif {
 
 fn still_wet(case: Case) -> Motif { case.painting.motifs()[case.letter_age - 1] }
 
+// Names a patch that the letter has already described.
+fn reminder(motif: Motif) -> Passage {
+  if motif.part == :hat {
+    Passage { text: "what she has on her head", is_clue: true }
+  } else {
+    clue(motif)
+  }
+}
+
 fn full_letter(case: Case, name: Str) -> List<Passage> {
   var body: List<Passage> = [
     plain("I have been to see dear {name}'s portrait, and hardly knew her. She is "),
@@ -93,7 +102,7 @@ fn full_letter(case: Case, name: Str) -> List<Passage> {
 
   body + [
     plain(". The last touch was "),
-    clue(still_wet(case)),
+    reminder(still_wet(case)),
     plain(", which is still wet. Never let them change her again!"),
   ]
 }

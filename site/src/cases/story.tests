@@ -3,8 +3,8 @@ fn clues(number: case.CaseNumber) -> List<Text> {
 }
 
 test "a full letter names all that showed, and then what was wet" {
-  expect clues(1)
-    == [Motif.smirk, :straw_hat, :volcano, :straw_hat].map(motif => Text(phrase(motif)))
+  expect clues(1)[..3] == [Motif.smirk, :straw_hat, :volcano].map(motif => Text(phrase(motif)))
+  expect clues(1)[3..] == ["what she has on her head"]
 }
 
 // Case 8 had a fool's cap, the sea, a beauty spot, a plumed hat, a frown, a volcano and a window.

@@ -9,7 +9,7 @@ pub view Help(on.close) {
     <div class="help">
       <h2 tabindex="-1" autofocus>"How to play"</h2>
       <p>
-        "Each time that an owner had her smile, hat or background changed, a painter added one patch, on a coat of one pigment. They're all still there."
+        "Each time that an owner had her smile, hat or background changed, a painter added one patch, on a coat of one pigment. They're all still there. A new hat painted out the last one, and a new background went around whatever hat she had on."
       </p>
       <h3>"1. Examine her"</h3>
       <dl>
