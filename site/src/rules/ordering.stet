@@ -8,6 +8,10 @@ pub data Pair { older: Motif, newer: Motif }
 
 // Whether both are listed, and `first` comes before `second`.
 pub fn lists_before(order: [Motif], first: Motif, second: Motif) -> Bool {
+  claim result
+    == (order.has(second)
+      and any at in 0..order.size { order[at] == first and not order[..at + 1].has(second) })
+
   (order.find(first) else return false) < (order.find(second) else return false)
 }
 

@@ -47,12 +47,22 @@ pub fn Painting.density(self, spot: Spot) -> Int {
 
 // What infrared sees at a spot, which is none where it gets down to the original.
 pub fn Painting.infrared(self, spot: Spot) -> Layer? {
+  spec layers = @stack(spot)
+  claim (result is none) == every layer in layers { not layer.pigment.blocks_infrared }
+  claim if result is some(seen) {
+    seen.pigment.blocks_infrared and any depth in 0..layers.size {
+      layers[depth] == seen
+        and every above in depth + 1..layers.size { not layers[above].pigment.blocks_infrared }
+    }
+  }
+
   @stack(spot).last_where(layer => layer.pigment.blocks_infrared)
 }
 
 // What a pinprick brings up, from the bottom up. It shows pigments, and not what they depict.
 pub fn Painting.core(self, spot: Spot) -> List<Pigment> {
   claim result.size == @patches.count(patch => patch.area[spot])
+  claim every depth, layer in @stack(spot) { result[depth] == layer.pigment }
 
   @stack(spot).map(layer => layer.pigment)
 }
