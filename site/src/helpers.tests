@@ -1,17 +1,21 @@
 // Steps that the page tests share. Case 1 was repainted, in this order, with a volcano (vermilion),
 // a smirk (lead white), a straw hat (bone black), a tongue (bone black), a frigate (Naples yellow)
 // and a crown (madder). Its letter was written after the straw hat.
-import test_tabs { BrowserTab, TestColor, css, open_tab, role }
+import test_tabs { BrowserTab, TestColor, css, open_blank_tab, role }
 
 // Places on the picture, which is 400 across and 500 down.
 pub const hat = (200.0, 110.0)
 pub const mouth = (200.0, 287.0)
 pub const sky = (20.0, 20.0)
 
+// The place of the spot in this column and row of the grid.
+pub fn place_of(column: Int, row: Int) -> (F64, F64) { (F64(5 * column), F64(5 * row)) }
+
+// This goes by the storage, since the casebook offers only the first few cases.
 pub fn open_case(number: Int) -> BrowserTab {
-  tab = open_tab("/")
-  tab.click("Casebook")
-  tab.click(css("dialog li:nth-child({number}) button"))
+  tab = open_blank_tab()
+  tab.store(:local, "casebook", `{"last_opened":` + "{number}" + `}`)
+  tab.visit("/")
   tab
 }
 

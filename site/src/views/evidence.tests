@@ -1,5 +1,5 @@
 import test_tabs { BrowserTab, css, open_tab, role }
-import ../helpers { hat, mouth, point, shift_card, use }
+import ../helpers { hat, mouth, open_case, place_of, point, shift_card, use }
 
 with test_tabs
 
@@ -29,6 +29,100 @@ test "a sample lists every layer from the top, and names the bands as they're tr
   shift_card(tab, "Volcano", 2)
   expect tab.count(css(".evidence .fit.danger")) == 0
   expect bands(tab)[1..3] == ["Naples yellow Frigate", "Bone black Straw hat"]
+}
+
+test "the top band is the patch that Look names, though a lower one has its pigment" {
+  tab = open_case(6)
+  point(tab, hat)
+  expect readout(tab) == "On top here: Fool's cap."
+  use(tab, "Pinprick 1", hat)
+  expect bands(tab) == [
+    "Naples yellow Fool's cap",
+    "Bone black Not traced: try infrared",
+    "Azurite Not traced: try either scan",
+    "Vermilion Not traced: try X-ray",
+    "Naples yellow Not traced: try X-ray",
+    "The original",
+  ]
+}
+
+test "the same goes for a patch whose twin is in the middle of the sample" {
+  tab = open_case(5)
+  use(tab, "Pinprick 1", hat)
+  expect bands(tab) == [
+    "Naples yellow Plumed hat",
+    "Bone black Not traced: try infrared",
+    "Naples yellow Not traced: try X-ray",
+    "Azurite Not traced: try either scan",
+    "The original",
+  ]
+}
+
+test "a buried patch that could be either of two bands is offered for both" {
+  tab = open_case(4)
+  use(tab, "Pinprick 1", place_of(11, 36))
+  expect bands(tab) == [
+    "Azurite Column",
+    "Naples yellow Open sea, or not traced",
+    "Vermilion Not traced: try X-ray",
+    "Naples yellow Open sea, or not traced",
+    "Bone black Not traced: try infrared",
+    "The original",
+  ]
+}
+
+test "where Look names no patch, the top band is left as open as any other" {
+  tab = open_case(6)
+  point(tab, place_of(45, 36))
+  expect readout(tab) == "On top here: some retouching."
+  use(tab, "Pinprick 1", place_of(45, 36))
+  expect bands(tab) == [
+    "Naples yellow Fool's cap, or not traced",
+    "Bone black Not traced: try infrared",
+    "Azurite Not traced: try either scan",
+    "Naples yellow Fool's cap, or not traced",
+    "The original",
+  ]
+}
+
+test "Look settles one pair of twins, and leaves another open" {
+  tab = open_case(16)
+  use(tab, "X-ray 3", mouth)
+  use(tab, "Pinprick 1", place_of(69, 29))
+  expect bands(tab) == [
+    "Vermilion Starry night",
+    "Vermilion Not traced: try X-ray",
+    "Lead white Tapestry, or not traced",
+    "Bone black Not traced: try infrared",
+    "Lead white Tapestry, or not traced",
+    "The original",
+  ]
+}
+
+test "twins are told apart by a listed patch that lies between them" {
+  tab = open_case(4)
+  use(tab, "Pinprick 1", hat)
+  expect bands(tab) == [
+    "Naples yellow Open sea",
+    "Green earth Frigate",
+    "Vermilion Not traced: try X-ray",
+    "Naples yellow Not traced: try X-ray",
+    "Bone black Not traced: try infrared",
+    "The original",
+  ]
+}
+
+test "a sample that the list doesn't fit names no band, not even the one that Look names" {
+  tab = open_tab("/")
+  use(tab, "Pinprick 1", hat)
+  use(tab, "X-ray 3", hat)
+  expect bands(tab) == [
+    "Madder ?",
+    "Naples yellow ?",
+    "Bone black Not traced: try infrared",
+    "Vermilion ?",
+    "The original",
+  ]
 }
 
 test "a sample's picture has its bands in the same order as its list" {
