@@ -1,5 +1,6 @@
 // Checks the solver's reasoning by brute force, with the checks that the page shows to the player.
 import ../rules/evidence
+import ../rules/grid { spot_count }
 import ../rules/motif { Motif }
 import ../rules/ordering { Pair }
 import ../rules/study { Study }
@@ -44,6 +45,35 @@ test "any order that fits the solver's evidence is right, and agrees on what to 
     expect ordering.mixups(case.painting, order).is_empty()
     for motif in order {
       expect ordering.lists_before(order, named, motif) == motifs[case.letter_age..].has(motif)
+    }
+  }
+}
+
+test "a list in a true order gets no false name from a sample, however much has been traced" (
+  number: CaseNumber,
+) {
+  set_time_limit(120s)
+  case = case.numbered(number)
+  var study = Study(case.painting, case.budget)
+  expect_true_names(case, study.order)
+  for probe in case.solution {
+    if probe.tool == :pinprick { continue }
+    study.examine(case.painting, probe)
+    expect_true_names(case, study.order)
+  }
+}
+
+// Neighboring spots mostly have the same layers, so this tries a scattering of them.
+fn expect_true_names(case: Case, traced: [Motif]) {
+  order = case.painting.motifs().filter(motif => traced.has(motif))
+  for spot in 0..spot_count by 37 {
+    bands = evidence.sample_at(case.painting, spot, order).bands
+    for depth, layer in case.painting.stack(spot) {
+      expect match bands[depth].source {
+        :patch(motif) => motif == layer.motif
+        :untraced => not traced.has(layer.motif)
+        :unclear => false
+      }
     }
   }
 }

@@ -71,7 +71,26 @@ fn unmatched(pigment: Pigment, expected: [Layer]) -> Band {
 }
 
 pub fn sample_at(painting: Painting, spot: Spot, order: [Motif]) -> Sample {
+  spec stack = painting.stack(spot)
   claim result.bands.map(band => band.pigment) == painting.core(spot)
 
+  // If the patches under the needle are listed as they lie, the sample says nothing false.
+  claim if traced_at(painting, spot, order) == listed(stack, order) {
+    result.fits
+      and every depth, layer in stack { is_true_of(result.bands[depth].source, layer, order) }
+  }
+
   explain(painting.core(spot), traced_at(painting, spot, order))
+}
+
+spec fn listed(stack: [Layer], order: [Motif]) -> [Layer] {
+  stack.filter(layer => order.has(layer.motif))
+}
+
+spec fn is_true_of(source: Source, layer: Layer, order: [Motif]) -> Bool {
+  match source {
+    :patch(motif) => motif == layer.motif
+    :untraced => not order.has(layer.motif)
+    :unclear => false
+  }
 }

@@ -1,4 +1,5 @@
 import ./fixtures { band, in_column, sample }
+import ./painting { Patch }
 import ./viewing { by_eye }
 
 fn names(found: Sample) -> List<Str> {
@@ -36,6 +37,63 @@ test "the true order fits every sample, whichever patches are traced" (
 ) {
   expected = layers.filter(layer => layer.1).map(layer => Layer { motif: :sea, pigment: layer.0 })
   expect explain(layers.map(layer => layer.0), expected).fits
+}
+
+// Every way to give these layers a band each, in order, as the name that each band then has.
+fn matchings(core: [Pigment], layers: [Layer]) -> List<List<Text>> {
+  if core.is_empty() {
+    return if layers.is_empty() { [[]] } else { [] }
+  }
+
+  var ways = List<List<Text>>()
+  for rest in matchings(core[1..], layers) { ways.push(["untraced"] + rest) }
+  if layers.first() is some(lowest) and lowest.pigment == core[0] {
+    for rest in matchings(core[1..], layers[1..]) { ways.push(["{lowest.motif.name}"] + rest) }
+  }
+
+  ways
+}
+
+// One layer of a made-up stack. With so few pigments, most stacks have twins. The layers that have
+// a rank are listed by it, so the list may be in any order.
+data Coat { is_yellow: Bool, is_white: Bool, rank: Rank? }
+type Rank = Int where 0 <= it <= 2
+type Coats = List<Coat> where it.size <= 7
+
+test "a band is offered just the names that some way of matching the list gives it" (
+  coats: Coats,
+  shows_its_motif: Bool,
+) {
+  var patches = List<Patch>(), ranked = List<(Rank, Layer)>()
+  for at, coat in coats {
+    pigment: Pigment = if coat.is_yellow {
+      :naples_yellow
+    } else if coat.is_white {
+      :lead_white
+    } else {
+      :azurite
+    }
+
+    patch = band(Motif.all[at], pigment, 0, 20)
+    if coat.rank is some(rank) { ranked.push((rank, patch.layer)) }
+    figure = band(Motif.all[at], pigment, if shows_its_motif { 0 } else { 10 }, 20).figure
+    patches.push(Patch { ..patch, figure })
+  }
+
+  list = ranked.sorted_by(entry => entry.0).map(entry => entry.1)
+  found = sample_at(Painting { patches }, in_column(5), list.map(layer => layer.motif))
+  var ways = matchings(patches.map(patch => patch.layer.pigment), list)
+  expect found.fits == not ways.is_empty()
+  if not found.fits { return }
+
+  if shows_its_motif and list.last() is some(highest) and highest == patches.last()?.layer {
+    ways.retain(way => way[way.size - 1] == highest.motif.name)
+  }
+
+  choices = list.reversed().map(layer => "{layer.motif.name}") + ["untraced"]
+  for depth, name in names(found) {
+    expect name == choices.filter(choice => ways.any(way => way[depth] == choice)).join(" or ")
+  }
 }
 
 test "an order conflicts with the surface if it buries what's on top" {
