@@ -71,6 +71,7 @@ fn expect_true_names(case: Case, traced: [Motif]) {
     for depth, layer in case.painting.stack(spot) {
       expect match bands[depth].source {
         :patch(motif) => motif == layer.motif
+        :perhaps(motifs) => motifs.has(layer.motif) or not traced.has(layer.motif)
         :untraced => not traced.has(layer.motif)
         :unclear => false
       }

@@ -2,9 +2,10 @@ import ./fixtures { band, in_column, sample }
 import ./painting { Patch }
 import ./viewing { by_eye }
 
-fn names(found: Sample) -> List<Str> {
+fn names(found: Sample) -> List<Text> {
   found.bands.map(band => match band.source {
     :patch(motif) => motif.name
+    :perhaps(motifs) => "{motifs.reversed().map(motif => motif.name).join(" or ")} or untraced"
     :untraced => "untraced"
     :unclear => "?"
   })
@@ -36,7 +37,7 @@ test "the true order fits every sample, whichever patches are traced" (
   layers: List<(Pigment, Bool)>,
 ) {
   expected = layers.filter(layer => layer.1).map(layer => Layer { motif: :sea, pigment: layer.0 })
-  expect explain(layers.map(layer => layer.0), expected).fits
+  expect explain(layers.map(layer => layer.0), expected, none).fits
 }
 
 // Every way to give these layers a band each, in order, as the name that each band then has.

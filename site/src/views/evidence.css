@@ -36,19 +36,22 @@ h3 {
 
 .sample {
   display: flex;
-  align-items: start;
   gap: 0.6rem;
 }
 
-/* A band is drawn as tall as a line of the list beside it. */
+/* A band is drawn as tall as a row of the list beside it. Long names narrow the picture, and wrap
+   only if that isn't enough. */
 canvas {
-  flex: none;
-  width: 4rem;
+  flex: 100 0 auto;
+  width: 1.25rem;
+  max-width: 4rem;
   border-radius: 0 0 8px 8px;
 }
 
 ol {
-  flex: 1;
+  display: grid;
+  flex: auto;
+  grid-auto-rows: 1fr;
   padding: 0;
   list-style: none;
 }
@@ -64,6 +67,8 @@ ol li {
 
 small {
   color: var(--muted-foreground);
+  text-align: end;
+  white-space: normal;
 }
 
 .untraced {

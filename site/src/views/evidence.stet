@@ -96,6 +96,9 @@ view Sample(spot: Spot) {
 view BandName(band: Band) {
   match band.source {
     :patch(motif) => <small>{motif.label}</small>
+    :perhaps(motifs) => <small class="untraced">
+      "{motifs.reversed().map(motif => motif.label).join(", ")}, or not traced"
+    </small>
     :untraced => <small class="untraced">"Not traced: {advice(band.pigment)}"</small>
     :unclear => <small>"?"</small>
   }

@@ -134,6 +134,20 @@ test "a sample's picture has its bands in the same order as its list" {
   expect tab.color_at(css(".sample canvas"), 30.0, 32.0).b > 150
 }
 
+test "a sample's longest names fit a narrow column, beside their bands" {
+  tab = open_case(6)
+  use(tab, "Pinprick 1", place_of(45, 36))
+  for (width, column) in [(1280, ".desk"), (1060, ".desk"), (710, ".desk"), (320, ".evidence")] {
+    tab.resize(width, 800)
+    expect not tab.overflows_horizontally(css("html"))
+    expect not tab.overflows_horizontally(css(column))
+    picture = tab.bounding_box(css(".sample canvas"))
+    for at, row in tab.bounding_boxes(css(".sample li")) {
+      expect (row.y - (picture.y + picture.height * F64(at) / 5.0)).abs() < 1.0
+    }
+  }
+}
+
 test "each scan says what it showed, with the latest first" {
   tab = open_tab("/")
   use(tab, "X-ray 3", hat)

@@ -60,11 +60,10 @@ fn is_scanned(tool: Tool, spot: Spot) -> Bool {
   game.study.probes.any(probe => probe.tool == tool and probe.plate().has(spot))
 }
 
-// A patch can be named only if it's been traced, and its motif shows at this spot.
 fn name_of(seen: Layer?, spot: Spot) -> Str {
-  motif = seen?.motif else return "the original"
-  is_known = game.study.order.has(motif) and game.case.painting.patch(motif).figure[spot]
-  if is_known { motif.label } else { "some retouching" }
+  if seen is none { return "the original" }
+  evidence.recognized(game.case.painting, seen, spot, game.study.order)?.label
+    else "some retouching"
 }
 
 fn under_needle(spot: Spot) -> Text {
