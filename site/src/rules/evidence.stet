@@ -89,15 +89,19 @@ fn matched(core: [Pigment], expected: [Layer]) -> List<Band> {
   })
 }
 
-// If a band could be either of two patches, then the list also fits without it.
+// A band that could be either of two patches could be an untraced one too, since the list then fits
+// without it.
 fn source_of(core: [Pigment], depth: Size, expected: [Layer]) -> Source {
   require depth < core.size
+
+  // No patch that the band could be is left out.
   claim every at, layer in expected {
     if could_be(core, depth, expected, at) { is_true_of(result, layer, [layer.motif]) }
   }
 
+  // It gets a name outright only if the list can't do without it.
+  claim if result is :patch(_) { not fits(core[..depth] + core[depth + 1..], expected) }
   claim result != :unclear
-    and if result is :patch(_) { not fits(core[..depth] + core[depth + 1..], expected) }
 
   var candidates = List<Motif>()
   for at, layer in expected {
@@ -194,7 +198,6 @@ proof fn true_order_is_explained(
     true_order_is_matched(stack, order, core, expected)
   } else {
     top = stack.size - 1
-    prove expected == listed(stack[..top], order) + [stack[top]]
     true_order_is_matched(stack[..top], order, core[..top], expected[..expected.size - 1])
   }
 }
@@ -221,14 +224,10 @@ proof fn true_source_is_offered(
   claim is_true_of(source_of(core, depth, expected), stack[depth], order)
 
   (under, over) = (stack[..depth], stack[depth + 1..])
-  prove stack == under + [stack[depth]] + over
   if order.has(stack[depth].motif) {
     at = listed(under, order).size
-    prove expected == listed(under, order) + [stack[depth]] + listed(over, order)
-    prove expected[at] == stack[depth]
     true_order_fits(under, order, core[..depth], expected[..at])
     true_order_fits(over, order, core[depth + 1..], expected[at + 1..])
-    prove could_be(core, depth, expected, at)
   } else {
     true_order_fits(under + over, order, core[..depth] + core[depth + 1..], expected)
   }
