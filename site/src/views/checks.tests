@@ -1,5 +1,5 @@
-import test_tabs { BrowserTab, css, open_tab }
-import ../helpers { cards, hat, mouth, open_case, scan_everything, shift_card, use }
+import test_tabs { BrowserTab, css, open_tab, wait }
+import ../helpers { cards, hat, mouth, open_case, place_of, scan_everything, shift_card, use }
 
 with test_tabs
 
@@ -30,9 +30,10 @@ test "an order that turns an infrared scan upside down goes against it" {
   expect not summary(tab).contains("Infrared 2")
 }
 
+// The browser scrolls by whole pixels, so part of one may be left outside.
 fn is_in_window(tab: BrowserTab, target: Str, height: Int) -> Bool {
   box = tab.bounding_box(target)
-  box.y >= 0.0 and box.y + box.height <= F64(height)
+  box.y > -1.0 and box.y + box.height < F64(height) + 1.0
 }
 
 // Pointing at the target fails the test if it's covered, and moves it if it had to be scrolled to.
@@ -64,4 +65,77 @@ test "on a phone, the warning can be read once the button has been scrolled to" 
   expect summary(tab) == "This order goes against Infrared 3."
   expect is_in_window(tab, css(".commit button"), 800)
   expect is_in_plain_view(tab, css(".checks"), 800)
+}
+
+// Desks, tablets and phones, some of them very low.
+const windows = [
+  (1920, 1080), (1280, 800), (1060, 600), (1280, 320), (768, 900), (844, 390), (360, 640),
+]
+
+// Eleven cards are the most that a case has, and the pinpricks make the warning run over a line.
+fn crowd_the_list(tab: BrowserTab) {
+  scan_everything(tab)
+  for column in 39..=41 { use(tab, "Pinprick 1", place_of(column, 22)) }
+}
+
+fn expect_warning_with_button(tab: BrowserTab) {
+  for (width, height) in windows {
+    tab.resize(width, height)
+    var sightings = 0
+    for scrolled in [css("main"), css(".patches")] {
+      for distance in [-9000.0, 9000.0, -40.0, -80.0, -160.0] {
+        tab.scroll_by(scrolled, 0.0, distance)
+        if not is_in_window(tab, css(".commit button"), height) { continue }
+        expect is_in_plain_view(tab, css(".checks"), height)
+        sightings += 1
+      }
+    }
+
+    expect sightings > 0
+  }
+}
+
+test "wherever the button that commits is in view, so is the line about a short list" {
+  set_time_limit(120s)
+  expect_warning_with_button(open_case(6))
+}
+
+test "wherever the button that commits is in view, so is the line about the longest list" {
+  set_time_limit(120s)
+  tab = open_case(6)
+  crowd_the_list(tab)
+  expect summary(tab) == "This order goes against Infrared 3, Pinprick 5, Pinprick 6, Pinprick 7."
+  expect_warning_with_button(tab)
+}
+
+test "every card of the longest list comes into plain view when it gets the focus" {
+  set_time_limit(120s)
+  tab = open_case(6)
+  crowd_the_list(tab)
+  for (width, height) in windows {
+    tab.resize(width, height)
+    for name in cards(tab) {
+      tab.focus("Move {name}")
+      expect is_in_plain_view(tab, "Move {name}", height)
+    }
+
+    last_card = tab.bounding_box(css(".patches li:last-of-type"))
+    expect tab.bounding_box(css(".original")).y >= last_card.y + last_card.height
+  }
+}
+
+test "a card can be dragged from one end of the longest list to the other, and back" {
+  tab = open_case(6)
+  tab.resize(1280, 600)
+  crowd_the_list(tab)
+  before = cards(tab)
+  for (y, after) in [(530.0, before[1..] + [before[0]]), (5.0, before)] {
+    tab.hover("Move {before[0]}")
+    tab.pointer_down()
+    tab.point_at(css(".conclusions"), 30.0, 200.0)
+    tab.point_at(css(".conclusions"), 30.0, y)
+    wait(3s)
+    tab.pointer_up()
+    expect cards(tab) == after
+  }
 }
