@@ -40,6 +40,8 @@ It's written in Stet, whose pages are experimental. This one has been tried only
 **The budget is small, and can't be overspent.**
 - Proved: an examination goes ahead exactly when the case is open, it's new and it can be afforded. It costs its price, and a refused one changes nothing.
 
+**The line that says whether your order fits is in view whenever the button that commits is.** It's just above that button, and their box covers no card. This is only tested, in windows from a phone's to a large desk's.
+
 **Every case can be won.** This is only tested, on a sample of the numbers. A solver has to find probes within the budget before a case is set, and a test checks its reasoning by trying every order that fits them.
 
 Nothing about the drawing is proved. The canvas is painted from outlines, and the rules go by a grid of 80 by 100 spots made from those outlines, so the two can differ by part of a spot along an edge. Page tests read back pixels, lists and figures.

@@ -118,6 +118,28 @@ main {
   scrollbar-width: thin;
 }
 
+/* A long list scrolls by itself, so that the box that commits stays in view and covers no card. */
+@media (width >= 66rem) {
+  .conclusions:has(.patches) {
+    position: sticky;
+    top: 0;
+    grid-template-rows: minmax(5rem, 1fr) auto;
+    gap: 0.4rem;
+    padding: 0;
+  }
+
+  .conclusions > .patches {
+    grid-auto-rows: max-content;
+    padding: 0.5rem;
+    overflow-y: auto;
+    scrollbar-width: thin;
+  }
+
+  .conclusions > .commit {
+    margin-inline: 0.5rem;
+  }
+}
+
 .brief {
   font: 1.05rem / 1.35 var(--font-heading);
 }

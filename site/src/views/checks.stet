@@ -1,5 +1,5 @@
-// Sums up the evidence beside the list, since the piece that an order goes against may be out of
-// sight.
+// Sums up the evidence beside the button that commits, since the piece that an order goes against
+// may be out of sight.
 import icons { Icon }
 import ../game
 import ../rules/evidence

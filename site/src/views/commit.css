@@ -7,14 +7,6 @@
   background: #1c201c;
 }
 
-/* The button stays in view under a long list. */
-@media (width >= 66rem) {
-  .commit {
-    position: sticky;
-    bottom: -1rem;
-  }
-}
-
 label {
   display: flex;
   align-items: center;

@@ -3,6 +3,7 @@ import widgets/dialog
 import ../game
 import ../solvent
 import ../rules/study { Count, highest_count }
+import ./checks { Checks }
 
 pub view Commit() {
   live marked = game.study.marked.size
@@ -19,6 +20,7 @@ pub view Commit() {
       </select>
     </label>
     <small class="muted">"Each patch is one repainting, whether or not you've traced it."</small>
+    <Checks/>
     <button
       class="primary"
       disabled={game.study.count is none or @marked == 0}

@@ -5,7 +5,6 @@ import ../bench
 import ../draw/tracing
 import ../game
 import ../rules/motif { Motif }
-import ./checks { Checks }
 import ./swatch { Swatch }
 
 pub view Patches() {
@@ -23,7 +22,6 @@ pub view Patches() {
       view row(motif) { <Card motif={motif}/> }
     </Sortable>
     <p class="original">"The original portrait"</p>
-    <Checks/>
   </section>
 }
 
