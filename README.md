@@ -21,7 +21,7 @@ It's written in Stet, whose pages are experimental. This one has been tried only
 - Proved: the layers at a spot are just the listed patches that cover it, in order. An X-ray's reading is the sum of their densities. Infrared stops at the highest that blocks it. A sample has each one's pigment, in order, whatever order the player has listed.
 - Only tested: when enough of a patch shows for it to be traced, and whether an order is said to fit the evidence.
 
-**A sample names a band only when you could be sure of it.** While your list fits a sample, the top band is the patch that Look names at that spot, if you've listed it highest there. Any other band gets a patch's name, or "Not traced", only if every way of matching the list to the sample agrees. So a sample can't always tell a listed patch from an untraced one of the same pigment. It then says "Open sea, or not traced", and doesn't guess or go by what you haven't seen. If the list doesn't fit, no band is named.
+**A sample names a band only when your list leaves no doubt.** While your list fits a sample, the top band is the patch that Look names at that spot, if you've listed it highest there. Any other band gets a patch's name, or "Not traced", only if every way of matching the list to the sample agrees. So a sample can't always tell a listed patch from an untraced one of the same pigment. It then says "Open sea, or not traced", and doesn't guess or go by what you haven't seen. If the list doesn't fit, no band is named.
 - Proved: if the patches under the needle are listed as they lie, the sample fits and says nothing false about which patch a band is. The top band follows Look, as above. The names depend only on the sample's pigments, your listed patches at that spot and what Look names there.
 - Only tested: picking out the listed patches under the needle, when Look can name one, that a band is named whenever every way of matching agrees, and the advice on which scan to try.
 
