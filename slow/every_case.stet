@@ -1,13 +1,18 @@
-// Makes up all 9,999 cases, and checks that each is the one that it's always been. That takes too
-// long for the gate, so run it after any change to art/, cases/ or rules/:
+// Makes up all 9,999 cases, and checks that each can be won and is the one that it's always been.
+// That takes too long for the gate, so run it after any change to art/, cases/ or rules/:
 //
 //     stet build slow/every_case.stet && tmp/every_case
 import parallel
+import /site/src/audit/fairness
 import /site/src/audit/pins
 
 fn faults_in(run: Size) -> List<Text> {
   cases = pins.cases_in(run)
   var faults = List<Text>()
+  for case in cases {
+    fairness.audit(case) catch flaw { faults.push("Case {case.number} is unfair: {flaw}.") }
+  }
+
   found = pins.fingerprint(cases)
   if found != pins.pin_of(run) {
     faults.push("The run from case {cases[0].number} is {found}, and was {pins.pin_of(run)}.")
