@@ -5,7 +5,8 @@ import ../rules/ordering { overlap }
 import ../rules/painting { Layer, Painting }
 import ../rules/pigment { Pigment }
 import ../rules/probe { Probe, Tool, cost_of }
-import ../rules/viewing { by_eye }
+import ../rules/study { highest_count }
+import ../rules/viewing { by_eye, is_traced }
 import ./grade { Grade }
 import ./region { Region, patch_of, region_of }
 import ./solver { Solution }
@@ -35,10 +36,29 @@ const dearest_solution = 13
 // Shapes are slower to work out than pigments, so each history gets several tries.
 const colorings_to_try = 6
 
+// No number needs more than 25.
+const histories_to_try = 100
+
 pub fn numbered(number: CaseNumber) -> Case {
+  claim result.number == number and is_within_reach(result)
+
+  search(number, histories_to_try) else panic("every number has a case")
+}
+
+// The solver's probes are within a small budget, and they trace all that has to be removed.
+spec fn is_within_reach(case: Case) -> Bool {
+  motifs = case.painting.motifs()
+  cost_of(case.solution) <= case.budget <= 19
+    and 0 < case.letter_age < motifs.size <= highest_count
+    and every motif in motifs[case.letter_age..] { is_traced(case.painting, case.solution, motif) }
+}
+
+fn search(number: CaseNumber, histories: Size) -> Case? {
+  claim if result is some(found) { found.number == number and is_within_reach(found) }
+
   var rng = random.new(number)
   grade = grade.of(number)
-  loop {
+  for _ in 0..histories {
     motifs = choose_motifs(grade, edit rng)
     regions = List.filled_by(motifs.size, at => region_of(motifs[at], motifs[..at]))
     var painting = Painting {
@@ -66,9 +86,13 @@ pub fn numbered(number: CaseNumber) -> Case {
       }
     }
   }
+
+  none
 }
 
 fn choose_motifs(grade: Grade, edit rng: Rng) -> List<Motif> {
+  claim result.size <= highest_count
+
   var motifs = List<Motif>()
   extras = rng.sample([Part.smile, :hat, :prop], rng.between(0, grade.extras))
   wanted = [
@@ -88,6 +112,8 @@ fn choose_motifs(grade: Grade, edit rng: Rng) -> List<Motif> {
 
 // Pigments are dealt from a shuffled pack, one pack for the smiles and one for the rest.
 fn choose_pigments(edit painting: Painting, grade: Grade, edit rng: Rng) {
+  claim painting.patches.size == (old painting).patches.size
+
   twins = if grade.has_twins {
     rng.sample([Pigment.lead_white, :vermilion, :naples_yellow], 2)
   } else {
@@ -122,6 +148,11 @@ fn is_worth_playing(painting: Painting, grade: Grade, solution: Solution) -> Boo
 
 // The moments in the portrait's history at which a letter could have been written.
 fn letter_ages(painting: Painting, grade: Grade, solution: Solution) -> List<Size> {
+  claim every age in result {
+    0 < age < painting.patches.size
+      and every motif in painting.motifs()[age..] { solution.traced.has(motif) }
+  }
+
   ages = List.filled_by(painting.patches.size, age => Size(age))
   ages.filter(
     age => age > 0

@@ -45,3 +45,8 @@ test "a patch that can't be traced is always madder, and older than the letter" 
 
   expect ghosts > 0
 }
+
+test "the search gives up at its limit, and the number that needs most tries is well within it" {
+  expect search(6570, 24) is none
+  expect search(6570, 25)?.painting == numbered(6570).painting
+}

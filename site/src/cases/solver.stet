@@ -4,7 +4,7 @@ import ../rules/motif { Motif }
 import ../rules/ordering { Pair, overlap }
 import ../rules/painting { Painting }
 import ../rules/probe { Probe, Tool, aimed, cost_of }
-import ../rules/viewing { by_eye }
+import ../rules/viewing { by_eye, is_traced }
 import ./deduction { Band, Knowledge }
 
 // After `probes`, the order of every two `traced` patches that overlap is in `knowledge`.
@@ -22,6 +22,10 @@ const smallest_site = 10
 const scan_spots = [spot_at(40, 22), spot_at(40, 57), spot_at(0, 22), spot_at(79, 22)]
 
 pub fn solve(painting: Painting) -> Solution? {
+  claim if result is some(found) {
+    every motif in found.traced { is_traced(painting, found.probes, motif) }
+  }
+
   on_surface = by_eye.finding(painting).traced
   scans = cheapest_scans(painting, on_surface)
   traced = painting.motifs().filter(motif => {
@@ -34,6 +38,7 @@ pub fn solve(painting: Painting) -> Solution? {
     knowledge: Knowledge(painting.patches.size),
   }
 
+  prove every motif in solution.traced { is_traced(painting, solution.probes, motif) }
   for view in [by_eye] + solution.probes.filter_map(viewing.of) {
     for pair in view.pairs(painting) { solution.learn(painting, pair) }
   }
@@ -43,9 +48,15 @@ pub fn solve(painting: Painting) -> Solution? {
 
 // The cheapest choice of scans that traces as much as all of them would.
 fn cheapest_scans(painting: Painting, on_surface: [Motif]) -> List<Scan> {
+  claim every scan in result { scan.is_true_of(painting) }
+
   var scans = List<Scan>()
   for spot in scan_spots {
+    invariant every scan in scans { scan.is_true_of(painting) }
+
     for tool in [Tool.infrared, :xray] {
+      invariant every scan in scans { scan.is_true_of(painting) }
+
       probe = aimed(tool, spot)
       found = (viewing.of(probe) else continue).finding(painting).traced
       scans.push(Scan { probe, traced: found.filter(motif => not on_surface.has(motif)) })
@@ -59,7 +70,16 @@ fn cheapest_scans(painting: Painting, on_surface: [Motif]) -> List<Scan> {
     else panic("taking every scan traces all that's wanted")
 }
 
+spec fn Scan.is_true_of(self, painting: Painting) -> Bool {
+  viewing.of(@probe) is some(view)
+    and every motif in @traced { view.finding(painting).traced.has(motif) }
+}
+
 fn subsets(scans: [Scan]) -> List<List<Scan>> {
+  claim every chosen in result {
+    every scan in chosen { scans.has(scan) }
+  }
+
   var all: List<List<Scan>> = [[]]
   for scan in scans { all.append(all.map(chosen => chosen + [scan])) }
   all
@@ -73,6 +93,8 @@ fn Solution.learn(edit self, painting: Painting, pair: Pair) {
 
 // Keeps pricking where there's most to learn. Returns false if that leaves the order in doubt.
 fn Solution.add_pinpricks(edit self, painting: Painting) -> Bool {
+  claim @traced == old @traced and every probe in old @probes { @probes.has(probe) }
+
   sites = sites_of(painting)
   wanted = @overlapping(painting)
   var samples = List<List<Band>>()

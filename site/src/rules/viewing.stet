@@ -74,6 +74,13 @@ pub fn Viewing.finding(self, painting: Painting) -> Finding {
   }
 }
 
+// Whether a patch has been traced by the eye, or by one of these scans.
+pub spec fn is_traced(painting: Painting, probes: [Probe], motif: Motif) -> Bool {
+  by_eye.finding(painting).traced.has(motif) or any probe in probes {
+    of(probe) is some(scan) and scan.finding(painting).traced.has(motif)
+  }
+}
+
 // Which patches are seen to lie on top of which. A patch that shows is newer than any other there
 // that this light would have picked up. An X-ray only adds, so it says nothing about order.
 pub fn Viewing.pairs(self, painting: Painting) -> List<Pair> {
