@@ -1,25 +1,16 @@
 // The case that's open, and the player's study of it. Studies live in the browser's storage, so a
 // reload refunds nothing and undoes nothing.
-import json { Json }
 import storage
 import widgets/toasts
 import ./cases/case { Case, CaseNumber }
+import ./cases/casebook { blank }
 import ./cases/story as cases_story
 import ./rules/motif { Motif }
 import ./rules/probe { Probe }
 import ./rules/study { Count, Study }
 import ./rules/verdict { Verdict, judge }
 
-data Casebook {
-  last_opened: CaseNumber = 1,
-  studies: Map<Int, Study> = Map(),
-  // How many each closed case earned. They're noted here, since making up a case to judge is slow.
-  seals: Map<Int, Int> = Map(),
-}
-
-Casebook is Json
-
-live casebook = storage.slot("casebook", Casebook {})
+live casebook = storage.slot("casebook", blank)
 
 // Each tab has its own, so that one tab can't swap the portrait under another's hands.
 pub var number: CaseNumber = @casebook.value.last_opened
@@ -38,20 +29,9 @@ pub live verdict: Verdict? = if @study.is_committed {
   none
 }
 
-// A saved study that names patches the painting doesn't have is of no use.
-fn Casebook.study_of(self, of: Case, untouched: Study) -> Study {
-  saved = @studies.get(of.number) else return untouched
-  motifs = of.painting.motifs()
-  if saved.order.all(motif => motifs.has(motif)) { saved } else { untouched }
-}
-
 fn change<E>(make_change: pure fn(edit Study) fails E) {
   (current, fresh) = (@case, @untouched)
-  @casebook.change(book => {
-    var changed = book.study_of(current, fresh)
-    make_change(edit changed)
-    book.studies[current.number] = changed
-  })
+  @casebook.change(book => book.change(current, fresh, make_change))
 }
 
 pub fn examine(probe: Probe) {
@@ -71,7 +51,7 @@ pub fn commit(agreed: Study) {
   change(it => if it == agreed { it.commit() })
   if @verdict is some(verdict) {
     (closed, earned) = (@number, verdict.seals().size)
-    @casebook.change(book => book.seals[closed] = earned)
+    @casebook.change(book => book.note_seals(closed, earned))
   } else {
     toasts.show("Your notes changed in another tab, so nothing was removed.", kind: :warning)
   }
@@ -79,7 +59,7 @@ pub fn commit(agreed: Study) {
 
 pub fn open(opened: CaseNumber) {
   @number = opened
-  @casebook.change(book => book.last_opened = opened)
+  @casebook.change(book => book.open(opened))
 }
 
 pub type Standing = unopened | begun | closed(seals: Int)

@@ -42,6 +42,17 @@ test "a saved study of some other painting is set aside" {
   expect cards(tab) == ["Rude tongue", "Crown", "Volcano"]
 }
 
+test "a closed study of some other painting stays closed" {
+  tab = open_blank_tab()
+  closed =
+    `{"budget":15,"order":["turban","crown"],"marked":["turban","crown"],"is_committed":true}`
+  tab.store(:local, "casebook", `{"studies":[[1,` + closed + `]]}`)
+  tab.visit("/")
+  expect tab.is_visible("She's still in there somewhere.") and cards(tab).is_empty()
+  expect tab.texts(css(".history li:first-child .badge")) == ["Removed"]
+  expect not tab.is_visible(role(:tab, "X-ray 3"))
+}
+
 test "the game goes on when the browser has no room to save it" {
   tab = open_tab("/")
   tab.set_storage_full(true)
