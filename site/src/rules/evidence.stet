@@ -33,6 +33,10 @@ fn is_under_any(motif: Motif, others: [Motif], seen: [Pair]) -> Bool {
 
 // The traced patches that cover a spot, in the player's order.
 pub fn traced_at(painting: Painting, spot: Spot, order: [Motif]) -> List<Layer> {
+  claim result.map(layer => layer.motif)
+    == order.filter(motif => painting.stack(spot).any(layer => layer.motif == motif))
+  claim every layer in result { painting.stack(spot).has(layer) }
+
   stack = painting.stack(spot)
   order.filter_map(motif => stack.first_where(layer => layer.motif == motif))
 }
@@ -163,11 +167,11 @@ pub proof fn names_give_nothing_away(one: Painting, other: Painting, spot: Spot,
   claim sample_at(one, spot, order) == sample_at(other, spot, order)
 }
 
-spec fn listed(stack: [Layer], order: [Motif]) -> [Layer] {
+pub spec fn listed(stack: [Layer], order: [Motif]) -> [Layer] {
   stack.filter(layer => order.has(layer.motif))
 }
 
-spec fn is_true_of(source: Source, layer: Layer, order: [Motif]) -> Bool {
+pub spec fn is_true_of(source: Source, layer: Layer, order: [Motif]) -> Bool {
   match source {
     :patch(motif) => motif == layer.motif
     :perhaps(motifs) => motifs.has(layer.motif) or not order.has(layer.motif)

@@ -15,6 +15,13 @@ pub data Painting { patches: List<Patch> }
 
 pub fn Painting.motifs(self) -> List<Motif> { @patches.map(patch => patch.layer.motif) }
 
+// This is so of every case, which is why a motif can name a patch.
+pub spec fn Painting.has_no_repeats(self) -> Bool {
+  every newer in 0..@patches.size {
+    every older in 0..newer { @patches[older].layer.motif != @patches[newer].layer.motif }
+  }
+}
+
 pub fn Painting.patch(self, motif: Motif) -> read Patch {
   @patches.first_where(patch => patch.layer.motif == motif)
     else panic("the painting has no such patch")
@@ -88,7 +95,7 @@ pub proof fn removal_reveals_what_lay_beneath(painting: Painting, removed: [Moti
   removal_filters_the_stack(painting.patches, removed, spot)
 }
 
-spec fn layers_at(patches: [Patch], spot: Spot) -> [Layer] {
+pub spec fn layers_at(patches: [Patch], spot: Spot) -> [Layer] {
   patches.filter(patch => patch.area[spot]).map(patch => patch.layer)
 }
 

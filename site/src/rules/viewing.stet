@@ -39,6 +39,11 @@ pub fn Light.picks_up(self, layer: Layer) -> Bool {
 pub fn Light.shown(self, painting: Painting, spot: Spot) -> List<Layer> {
   claim every layer in result { painting.stack(spot).has(layer) and @picks_up(layer) }
 
+  // The eye and infrared get no further than the highest layer that they pick up.
+  claim self == :xray or every layer in result {
+    painting.stack(spot).filter(other => @picks_up(other)).last() == layer
+  }
+
   match self {
     :daylight => [painting.surface(spot) else return []]
     :infrared => [painting.infrared(spot) else return []]
@@ -48,6 +53,10 @@ pub fn Light.shown(self, painting: Painting, spot: Spot) -> List<Layer> {
 
 // The spots at which a patch's motif can be made out.
 fn Viewing.sightings(self, painting: Painting, patch: Patch) -> List<Spot> {
+  claim every at in result {
+    @field.has(at) and @light.shown(painting, at).has(patch.layer)
+  }
+
   if not @light.picks_up(patch.layer) { return [] }
   @field.spots().filter(at => patch.figure[at] and @light.shown(painting, at).has(patch.layer))
 }
@@ -81,9 +90,25 @@ pub spec fn is_traced(painting: Painting, probes: [Probe], motif: Motif) -> Bool
   }
 }
 
+// The newer patch shows at some spot in the field that the older one covers.
+pub spec fn Viewing.sees(self, painting: Painting, pair: Pair) -> Bool {
+  @light != :xray and any top in painting.patches {
+    any hidden in painting.patches {
+      pair == Pair { older: hidden.layer.motif, newer: top.layer.motif }
+        and hidden.layer != top.layer
+        and @light.picks_up(hidden.layer)
+        and any at: Spot {
+          @field.has(at) and hidden.area[at] and @light.shown(painting, at).has(top.layer)
+        }
+    }
+  }
+}
+
 // Which patches are seen to lie on top of which. A patch that shows is newer than any other there
 // that this light would have picked up. An X-ray only adds, so it says nothing about order.
 pub fn Viewing.pairs(self, painting: Painting) -> List<Pair> {
+  claim every pair in result { @sees(painting, pair) }
+
   if @light == :xray { return [] }
 
   var pairs = List<Pair>()
