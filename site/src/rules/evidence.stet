@@ -6,19 +6,43 @@ import ./ordering { Pair, lists_before }
 import ./painting { Layer, Painting }
 import ./pigment { Pigment }
 
-// The first of these sightings that the order goes against.
+// The sightings that are about two of these patches. They're put in the order of `Motif.all`, since
+// the order in which they were found would give away the patches' ages.
+fn among(seen: [Pair], motifs: [Motif]) -> List<Pair> {
+  claim every pair: Pair { result.has(pair) == is_among(pair, seen, motifs) }
+
+  every_pair().filter(pair => is_among(pair, seen, motifs))
+}
+
+fn is_among(pair: Pair, seen: [Pair], motifs: [Motif]) -> Bool {
+  motifs.has(pair.newer) and motifs.has(pair.older) and seen.has(pair)
+}
+
+fn every_pair() -> List<Pair> {
+  claim every pair: Pair { result.has(pair) }
+
+  Motif.all.flat_map(newer => Motif.all.map(older => Pair { older, newer }))
+}
+
+// One of these sightings that the order goes against.
 pub fn conflict(seen: [Pair], order: [Motif]) -> Pair? {
   claim (result is none) == every pair in seen { not lists_before(order, pair.newer, pair.older) }
   claim if result is some(pair) {
     seen.has(pair) and lists_before(order, pair.newer, pair.older)
   }
 
-  seen.first_where(pair => lists_before(order, pair.newer, pair.older))
+  among(seen, order).first_where(pair => lists_before(order, pair.newer, pair.older))
 }
 
 // Puts the motifs in an order that fits the sightings, from the newest. Where those leave a choice,
 // the motifs stay as they were given.
 pub fn newest_first(motifs: [Motif], seen: [Pair]) -> List<Motif> {
+  claim every motif in Motif.all { result.has(motif) == motifs.has(motif) }
+
+  sorted_under(motifs, among(seen, motifs))
+}
+
+fn sorted_under(motifs: [Motif], seen: [Pair]) -> List<Motif> {
   var rest: List<Motif> = motifs, sorted = List<Motif>()
   while rest.find_where(motif => not is_under_any(motif, rest, seen)) is some(top) {
     sorted.push(rest.remove(top))
@@ -29,6 +53,23 @@ pub fn newest_first(motifs: [Motif], seen: [Pair]) -> List<Motif> {
 
 fn is_under_any(motif: Motif, others: [Motif], seen: [Pair]) -> Bool {
   seen.any(pair => pair.older == motif and others.has(pair.newer))
+}
+
+// A warning, and the order that the list starts in, depend only on which listed patches were seen
+// over which.
+pub proof fn sightings_give_nothing_away(one: [Pair], other: [Pair], motifs: [Motif]) {
+  require every pair: Pair {
+    if motifs.has(pair.older) and motifs.has(pair.newer) { one.has(pair) == other.has(pair) }
+  }
+
+  claim conflict(one, motifs) == conflict(other, motifs)
+  claim newest_first(motifs, one) == newest_first(motifs, other)
+
+  filter_same(
+    every_pair(),
+    pair => is_among(pair, one, motifs),
+    pair => is_among(pair, other, motifs),
+  )
 }
 
 // The traced patches that cover a spot, in the player's order.

@@ -107,3 +107,14 @@ test "what's in plain sight can be put in an order that fits it" {
   sorted = newest_first([:frown, :sea, :crown, :turban], by_eye.pairs(sample()))
   expect sorted == [:frown, :turban, :crown, :sea]
 }
+
+// The crown and the turban overlap only under the column, so the eye can't tell which is older.
+test "of two sightings that an order goes against, the one that's named doesn't depend on age" {
+  (sea, column) = (band(:sea, :azurite, 0, 80), band(:column, :madder, 25, 45))
+  (crown, turban) = (band(:crown, :madder, 10, 40), band(:turban, :madder, 30, 60))
+  one = Painting { patches: [sea, crown, turban, column] }
+  other = Painting { patches: [sea, turban, crown, column] }
+  order = [Motif.crown, :turban, :sea, :column]
+  expect conflict(by_eye.pairs(one), order) == some(Pair { older: :sea, newer: :crown })
+  expect conflict(by_eye.pairs(other), order) == some(Pair { older: :sea, newer: :crown })
+}

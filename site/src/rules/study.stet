@@ -5,7 +5,7 @@ import ./evidence
 import ./motif { Motif }
 import ./painting { Painting }
 import ./probe { Probe, cost_of }
-import ./viewing { by_eye }
+import ./viewing { by_eye, is_traced }
 
 pub const highest_count = 15
 
@@ -32,9 +32,19 @@ pub Study is Json
 
 pub fn Study.new(painting: Painting, budget: u8) -> Study {
   claim result.budget == budget and result.probes.is_empty() and result.removed().is_empty()
+  claim not result.is_committed and result.lists_what_was_paid_for(painting)
+  claim result.order == with_finds(
+    [],
+    evidence.newest_first(by_eye.finding(painting).traced, by_eye.pairs(painting)),
+  )
 
   on_surface = evidence.newest_first(by_eye.finding(painting).traced, by_eye.pairs(painting))
   Study { budget, order: with_finds([], on_surface) }
+}
+
+// The list has just the patches that the eye or a scan that was paid for has traced.
+spec fn Study.lists_what_was_paid_for(self, painting: Painting) -> Bool {
+  every motif in Motif.all { @order.has(motif) == is_traced(painting, @probes, motif) }
 }
 
 pub fn Study.funds(self) -> Int {
@@ -55,12 +65,29 @@ pub fn Study.examine(edit self, painting: Painting, probe: Probe) {
   claim if succeeds { @funds() == old @funds() - probe.tool.cost }
   claim identical(self, Study { ..old self, probes: @probes, order: @order })
   claim (old @order).size <= @order.size and @order[@order.size - (old @order).size..] == old @order
+  claim if succeeds { @probes == old @probes + [probe] }
+  claim if (old self).lists_what_was_paid_for(painting) { @lists_what_was_paid_for(painting) }
+
+  // Where the finds go depends on which they are, and not on how they lie.
+  claim if succeeds {
+    match viewing.of(probe) {
+      some(scan) => @order == with_finds(
+        old @order,
+        Motif.all.filter(motif => scan.finding(painting).traced.has(motif)),
+      )
+      none => @order == old @order
+    }
+  }
 
   if @is_committed { fail Refusal.committed }
   if @probes.has(probe) { fail Refusal.repeated }
   if probe.tool.cost > @funds() { fail Refusal.too_costly }
   if viewing.of(probe) is some(scan) { @order = with_finds(@order, scan.finding(painting).traced) }
   @probes.push(probe)
+  prove every motif in Motif.all {
+    is_traced(painting, @probes, motif)
+      == (is_traced(painting, old @probes, motif) or viewing.probe_traces(painting, probe, motif))
+  }
 }
 
 // New finds go in as the oldest, since they were buried.

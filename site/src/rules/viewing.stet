@@ -66,10 +66,19 @@ fn Viewing.sightings(self, painting: Painting, patch: Patch) -> List<Spot> {
 pub data Finding { traced: List<Motif>, glimpsed: List<Motif> }
 
 pub fn Viewing.finding(self, painting: Painting) -> Finding {
+  claim result.traced == Motif.all.filter(motif => result.traced.has(motif))
+  claim every motif in result.traced + result.glimpsed { @shows(painting, motif) }
+
   var traced = List<Motif>(), glimpsed = List<Motif>()
   for patch in painting.patches {
+    invariant every motif in traced { @shows(painting, motif) }
+    invariant every motif in glimpsed { @shows(painting, motif) }
+
     seen = @sightings(painting, patch).size
     if seen < spots_to_notice { continue }
+    spec first = @sightings(painting, patch)[0]
+    prove @field.has(first) and @light.shown(painting, first).has(patch.layer)
+    prove @shows(painting, patch.layer.motif)
     if seen >= spots_to_trace or 2 * seen >= patch.figure.count(is_inside => is_inside) {
       traced.push(patch.layer.motif)
     } else {
@@ -83,11 +92,21 @@ pub fn Viewing.finding(self, painting: Painting) -> Finding {
   }
 }
 
+// The patch is part of the picture somewhere in the field.
+spec fn Viewing.shows(self, painting: Painting, motif: Motif) -> Bool {
+  any at: Spot {
+    @field.has(at) and any layer in @light.shown(painting, at) { layer.motif == motif }
+  }
+}
+
 // Whether a patch has been traced by the eye, or by one of these scans.
 pub spec fn is_traced(painting: Painting, probes: [Probe], motif: Motif) -> Bool {
-  by_eye.finding(painting).traced.has(motif) or any probe in probes {
-    of(probe) is some(scan) and scan.finding(painting).traced.has(motif)
-  }
+  by_eye.finding(painting).traced.has(motif)
+    or probes.any(probe => probe_traces(painting, probe, motif))
+}
+
+pub spec fn probe_traces(painting: Painting, probe: Probe, motif: Motif) -> Bool {
+  of(probe) is some(scan) and scan.finding(painting).traced.has(motif)
 }
 
 // The newer patch shows at some spot in the field that the older one covers.
