@@ -7,4 +7,11 @@ limits site
   // The casebook is saved by one module.
   only site/src/game may use storage.slot, Storage
 
+  // A view gets what lies at a spot from the rules, which know what's been paid for.
+  only site/src/rules/, site/src/audit/ may use site/src/rules/painting.Painting.stack
+  only site/src/rules/, site/src/audit/ may use site/src/rules/painting.Painting.surface
+  only site/src/rules/, site/src/audit/ may use site/src/rules/painting.Painting.density
+  only site/src/rules/, site/src/audit/ may use site/src/rules/painting.Painting.infrared
+  only site/src/rules/, site/src/audit/ may use site/src/rules/painting.Painting.core
+
 ui site/

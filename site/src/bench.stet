@@ -1,13 +1,11 @@
 // What the player has in hand, and where they're pointing it. None of this is saved.
 import widgets/toasts
 import ./game
+import ./rules/display { Mode }
 import ./rules/grid { Spot, column_of, row_of, spot_at }
 import ./rules/motif { Motif }
-import ./rules/probe { Probe, Tool, aimed }
+import ./rules/probe { Probe, aimed }
 import ./rules/study { Refusal }
-
-// The last three are for a closed case. `:archive` shows how she looked after so many repaintings.
-pub type Mode = look | use(Tool) | preview | result | archive(age: Size) | layers
 
 var chosen = Mode.look
 pub var aim: Spot? = none
@@ -15,8 +13,7 @@ pub var aim: Spot? = none
 // The patch whose card is under the pointer.
 var pointed_at: Motif? = none
 
-// A card that goes from under the pointer never hears it leave.
-pub live lit = if game.study.is_committed { none } else { @pointed_at }
+pub live lit = display.lit(game.study, @pointed_at)
 
 pub live modes: List<Mode> = if game.study.is_committed {
   [:result, :archive(if @chosen is :archive(age) { age } else { game.case.letter_age }), :layers]

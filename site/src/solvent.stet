@@ -1,11 +1,9 @@
 // Plays out a removal, one patch at a time. It's only a show, since the study is already committed.
 import ./game
+import ./rules/display { Cleaning }
 import ./rules/motif { Motif }
 
 const milliseconds_for_a_patch = 1100.0
-
-// `going` is `progress` of the way off, from 0 to 1.
-pub data Cleaning { gone: List<Motif>, going: Motif, progress: F64 }
 
 pub var cleaning: Cleaning? = none
 

@@ -2,8 +2,9 @@
 import icons { Icon }
 import widgets/tabs
 import ./readout { Readout }
-import ../bench { Mode }
+import ../bench
 import ../game
+import ../rules/display { Mode }
 import ../rules/grid { Spot, column_of, columns, row_of, rows, spot_at }
 import ../rules/probe { Probe, Tool }
 import ./portrait { Outlines, Portrait }

@@ -1,5 +1,6 @@
 import test_tabs { BrowserTab, css, open_tab, role }
-import ../helpers { hat, mouth, open_case, place_of, point, shift_card, use }
+import ../cases/case
+import ../helpers { cards, hat, mouth, open_case, place_of, point, shift_card, use }
 
 with test_tabs
 
@@ -194,4 +195,23 @@ test "the readout gives densities only inside a plate, and names only traced pat
 
   use(tab, "Infrared 2", hat)
   expect readout(tab) == "Infrared stops here at: Straw hat."
+}
+
+test "nothing on the page names a patch until it's been traced, whatever tool is in hand" {
+  set_time_limit(120s)
+  labels = case.numbered(6).painting.motifs().map(motif => motif.label)
+  tab = open_case(6)
+  for (tool, traced) in [("Pinprick 1", 4), ("Infrared 2", 5), ("X-ray 3", 9)] {
+    use(tab, tool, hat)
+    listed = cards(tab)
+    expect listed.size == traced
+    for mode in ["Look", "Pinprick 1", "Infrared 2", "X-ray 3", "Preview"] {
+      tab.click(role(:tab, mode))
+      for place in [hat, mouth, place_of(14, 30), place_of(66, 30)] {
+        point(tab, place)
+        screen = tab.screen()
+        for label in labels { expect screen.contains(label) == listed.has(label) }
+      }
+    }
+  }
 }

@@ -6,36 +6,16 @@ import ../draw/oils { Oils }
 import ../draw/scans
 import ../draw/tracing
 import ../draw/swab
-import ../solvent { Cleaning }
+import ../solvent
 import ../game
+import ../rules/display { Picture }
 import ../rules/grid { Field }
-import ../rules/motif { Motif }
-import ../rules/probe { Tool }
-
-type Picture =
-  | daylight(removed: List<Motif>)
-  | cleaning(Cleaning)
-  | xray(plates: List<Field>)
-  | infrared(plates: List<Field>)
-  | tracings(List<Motif>)
-  | layers
 
 // These are slow to paint, so that's done once for each case.
 data Sheets { oils: Oils, xray: Pen, infrared: Pen }
 
-live picture: Picture = match bench.mode {
-  :use(:xray) => :xray(plates_of(:xray))
-  :use(:infrared) => :infrared(plates_of(:infrared))
-  :preview => :tracings(game.study.order.filter(motif => not game.study.marked.has(motif)))
-  :result if solvent.cleaning is some(now) => :cleaning(now)
-  :archive(age) => :daylight(game.case.painting.motifs()[age..])
-  :layers => :layers
-  else => :daylight(game.study.removed())
-}
-
-fn plates_of(tool: Tool) -> List<Field> {
-  game.study.probes.filter(probe => probe.tool == tool).map(probe => probe.plate())
-}
+live picture =
+  display.picture(game.study, bench.mode, game.case.painting.motifs(), solvent.cleaning)
 
 fn draw(pen: Pen, sheets: Sheets, shown: Picture) {
   match shown {
@@ -82,10 +62,7 @@ pub view Portrait() {
   ></canvas>
 }
 
-// The needle is aimed by the outlines of the traced patches. They're in a fixed order, so that how
-// they cross says nothing about age.
-live outlined =
-  Motif.all.filter(motif => bench.mode == :use(:pinprick) and game.study.order.has(motif))
+live outlined = display.outlined(game.study, bench.mode)
 
 fn keep_outlined(canvas: HTMLCanvasElement) {
   pen = brush.picture_pen(canvas)

@@ -4,6 +4,7 @@ import ../cases/case
 import ../cases/outline { middle_of }
 import ../helpers { on_screen, open_case, scan_everything }
 import ../rules/grid { Spot, column_of, row_of, spot_at }
+import ../rules/motif { Motif }
 
 with test_tabs
 

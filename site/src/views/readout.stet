@@ -1,16 +1,18 @@
 // The line under the easel, which says what a tool does, or what's under it.
 import ../bench
 import ../game
-import ../rules/evidence
-import ../rules/grid { Spot }
-import ../rules/painting { Layer }
+import ../rules/display { Reading, Sight }
 import ../rules/pigment { Pigment }
-import ../rules/probe { Tool }
 import ./swatch { Swatch }
 
 pub view Readout() {
   <p class="readout" aria-live="polite">
-    if bench.aim is some(spot) and reading(spot) is some(words) { {words} } else { <Advice/> }
+    if bench.aim is some(spot)
+        and display.reading(game.case.painting, game.study, bench.mode, spot) is some(reading) {
+      {words_for(reading)}
+    } else {
+      <Advice/>
+    }
   </p>
 }
 
@@ -42,32 +44,21 @@ view Swatches(of: [Pigment]) {
   }
 }
 
-// A scan can only be read where it's been paid for.
-fn reading(spot: Spot) -> Text? {
-  painting = game.case.painting
-  match bench.mode {
-    :look => "On top here: {name_of(painting.surface(spot), spot)}."
-    :use(:pinprick) => under_needle(spot)
-    :use(:infrared) if is_scanned(:infrared, spot) =>
-      "Infrared stops here at: {name_of(painting.infrared(spot), spot)}."
-    :use(:xray) if is_scanned(:xray, spot) =>
-      "The density here adds up to {painting.density(spot)}."
-    else => none
+fn words_for(reading: Reading) -> Text {
+  match reading {
+    :on_top(sight) => "On top here: {name_of(sight)}."
+    :under_needle([]) => "No traced patch is under the needle."
+    :under_needle(motifs) =>
+      "Under the needle: {motifs.reversed().map(motif => motif.label).join(", ")}."
+    :infrared(sight) => "Infrared stops here at: {name_of(sight)}."
+    :density(sum) => "The density here adds up to {sum}."
   }
 }
 
-fn is_scanned(tool: Tool, spot: Spot) -> Bool {
-  game.study.probes.any(probe => probe.tool == tool and probe.plate().has(spot))
-}
-
-fn name_of(seen: Layer?, spot: Spot) -> Str {
-  if seen is none { return "the original" }
-  evidence.recognized(game.case.painting, seen, spot, game.study.order)?.label
-    else "some retouching"
-}
-
-fn under_needle(spot: Spot) -> Text {
-  traced = evidence.traced_at(game.case.painting, spot, game.study.order).reversed()
-  if traced.is_empty() { return "No traced patch is under the needle." }
-  "Under the needle: {traced.map(layer => layer.motif.label).join(", ")}."
+fn name_of(sight: Sight) -> Str {
+  match sight {
+    :original => "the original"
+    :retouching => "some retouching"
+    :patch(motif) => motif.label
+  }
 }
