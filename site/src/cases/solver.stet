@@ -55,8 +55,6 @@ fn cheapest_scans(painting: Painting, on_surface: [Motif]) -> List<Scan> {
     invariant every scan in scans { scan.is_true_of(painting) }
 
     for tool in [Tool.infrared, :xray] {
-      invariant every scan in scans { scan.is_true_of(painting) }
-
       probe = aimed(tool, spot)
       found = (viewing.of(probe) else continue).finding(painting).traced
       scans.push(Scan { probe, traced: found.filter(motif => not on_surface.has(motif)) })

@@ -147,14 +147,10 @@ proof fn part_follows(order: [Motif], stack: [Layer]) {
   newest = order.last() else return
   rest = order[..order.size - 1]
   part_follows(rest, stack)
-  prove Motif.all.has(newest)
   prove order.count(other => other == newest) <= 1
-  prove order == rest + [newest]
   prove rest.count(other => other == newest) == 0
   prove not rest.has(newest)
-  prove place(order, newest) == rest.size
   prove every motif in rest { place(order, motif) == place(rest, motif) < rest.size }
   spec kept = rest.filter(motif => stack.any(layer => layer.motif == motif))
-  prove part == kept or part == kept + [newest]
   prove every at in 0..kept.size { rest.has(kept[at]) and part[at] == kept[at] }
 }
