@@ -13,21 +13,35 @@ Then you're judged on the face, your care, the order and the count, and told wha
     stet prove
     stet release        # writes the site to site/dist
 
+After a change to art/, cases/ or rules/, also check all 9,999 cases. That takes about a minute on four cores, so `stet test` doesn't do it.
+
+    stet build slow/every_case.stet && tmp/every_case
+
 It's written in Stet, whose pages are experimental. This one has been tried only in Chromium.
 
 ## The rules, and how they're checked
 
 **Every scan and sample comes from one fixed list of overlapping patches.**
 - Proved: the layers at a spot are just the listed patches that cover it, in order. An X-ray's reading is the sum of their densities. Infrared stops at the highest that blocks it. A sample has each one's pigment, in order, whatever order the player has listed.
-- Only tested: when enough of a patch shows for it to be traced, and whether an order is said to fit the evidence.
+- Only tested: when enough of a patch shows for it to be traced, or to be seen over another.
+
+**A true order is never said to go against the evidence.**
+- Proved: a list that would earn the seal for the order fits what the eye sees, every scan and every sample, however few patches it has. That's for any painting with no motif twice, which is tested of all 9,999 cases.
+- Only tested: that a wrong order is noticed, and the line that sums up the evidence.
+
+**An open case shows only what the eye sees and what's been paid for.** Tracing a patch gives you its whole outline and its pigment, even if the scan caught only part of it.
+- Proved of the line under the easel: it reads a scan exactly where a plate of that scan has been bought, and names only listed patches. It reads the same for any two paintings that agree on what you've seen and traced at that spot.
+- Proved of the canvas: it's asked for the untouched portrait, for just the plates that were bought, or for your unmarked tracings in your order. It's never asked for the archive or the layers. Only listed patches are outlined or lit up, and the outlines go in a fixed order.
+- Proved of the list: it starts with what the eye traces and gains what each scan traces, and a traced patch does show in that light and that plate. Where new finds go depends only on which they are. The starting order, and which mistake a warning names, depend only on which listed patches were seen over which.
+- Only tested: that the views put those answers into words and pictures, and add nothing. package.stet keeps them from calling a painting's own measurements, but they can still read its patches. The letter has no claim, and a saved list that's been edited by hand is believed.
 
 **A sample names a band only when your list leaves no doubt.** While your list fits a sample, the top band is the patch that Look names at that spot, if you've listed it highest there. Any other band gets a patch's name, or "Not traced", only if every way of matching the list to the sample agrees. So a sample can't always tell a listed patch from an untraced one of the same pigment. It then says "Open sea, or not traced", and doesn't guess or go by what you haven't seen. If the list doesn't fit, no band is named.
-- Proved: if the patches under the needle are listed as they lie, the sample fits and says nothing false about which patch a band is. The top band follows Look, as above. The names depend only on the sample's pigments, your listed patches at that spot and what Look names there.
-- Only tested: picking out the listed patches under the needle, when Look can name one, that a band is named whenever every way of matching agrees, and the advice on which scan to try.
+- Proved: the patches taken to be under the needle are just the listed ones that cover the spot, in your order. If they're listed as they lie, which they are in any true order, the sample fits and says nothing false about which patch a band is. The top band follows Look, as above. The names depend only on the sample's pigments, your listed patches at that spot and what Look names there.
+- Only tested: when Look can name one, that a band is named whenever every way of matching agrees, and the advice on which scan to try.
 
 **Patches whose order can't affect any observation may be listed either way.**
 - Proved: an order is accepted exactly when no two listed patches that share a spot are the wrong way round. Swapping two neighbors that share no spot changes the layers at no spot.
-- Only tested: in these cases the order of every two traced patches that overlap can be found out.
+- Only tested, but of all 9,999 cases: the order of every two traced patches that overlap can be found out.
 
 **Removing a patch reveals exactly what lay beneath it.**
 - Proved: a removal leaves the other layers at each spot as they lay, with the highest of them on top. The seals for the face and for care are both earned exactly when every later patch is removed and no earlier one is.
@@ -35,16 +49,22 @@ It's written in Stet, whose pages are experimental. This one has been tried only
 
 **A removal can't be undone after committing.**
 - Proved: none of the operations on a committed study changes it, and the page commits only after the player has said yes to a question.
-- Only tested: that this holds over a reload and across tabs. Clearing the browser's storage does start everything again, and so does a reload if the browser couldn't save.
+- Proved: no operation on the saved casebook changes or drops a closed study, and that study is the one that's given for its case, even if it names patches that the painting doesn't have.
+- Only tested: that the page changes the casebook by those operations alone, that it reads back as it was saved, and that all this holds over a reload and across tabs.
+- Not promised: everything starts again if the browser's storage is cleared or damaged, and a reload loses what the browser couldn't save. If two tabs save within a few milliseconds, one's change may be lost.
 
 **The budget is small, and can't be overspent.**
 - Proved: an examination goes ahead exactly when the case is open, it's new and it can be afforded. It costs its price, and a refused one changes nothing.
 
 **The line that says whether your order fits is in view whenever the button that commits is.** It's just above that button, and their box covers no card. This is only tested, in windows from a phone's to a large desk's.
 
-**Every case can be won.** This is only tested, on a sample of the numbers. A solver has to find probes within the budget before a case is set, and a test checks its reasoning by trying every order that fits them.
+**Every case can be won.** A solver has to find probes for a case before it's set. The search gives up with a panic after 100 histories, and no number needs more than 25.
+- Proved: a case that's set has a budget of at most 19, which covers the solver's probes. With the eye, those trace every patch that has to be removed. The true count is one that the page offers.
+- Only tested, but of all 9,999 cases: the search finds one, and all four seals can be earned. Every order that fits the solver's probes is a true one, and agrees with the letter on what to remove. A patch that can't be traced turns up in a sample. `stet test` tries the first 30 cases and a sample of the rest, and slow/every_case.stet tries them all.
 
-Nothing about the drawing is proved. The canvas is painted from outlines, and the rules go by a grid of 80 by 100 spots made from those outlines, so the two can differ by part of a spot along an edge. Page tests read back pixels, lists and figures.
+**A case's number always gives the same painting,** since a saved study names its case by number. This is only tested. Every case's motifs, pigments, shapes, letter's age and budget are pinned in audit/pins.txt. `stet test` checks 224 cases and every shape that a patch can take, and slow/every_case.stet checks them all. Those run as native code. The page's JavaScript was run by hand on all 9,999, and gave the same.
+
+**The pictures follow the rules.** Nothing about the drawing is proved. The canvas is painted from outlines, and the rules go by a grid of 80 by 100 spots made from those outlines, so the two can differ by part of a spot along an edge. In a few cases, page tests read back the scans, the preview and the outlines at every spot that's clear of an edge, and the archive and removals at every other such spot. A scan's tone is checked exactly where the paint is plain, and within a range where it shows a motif.
 
 ## Choices that the brief left open
 
@@ -53,14 +73,15 @@ Nothing about the drawing is proved. The canvas is painted from outlines, and th
 - The order is judged only on the patches that you traced.
 - From case 6 on, one patch from before the letter may be buried madder, which no scan sees. It still counts.
 - After a case is closed, an archive shows every version. The portrait itself stays as you left it.
-- A saved study names its case by number. So a change to the motifs' shapes, the solver or the generator can change the paintings under people's saved games. A test pins two cases to warn of that.
+- A change to the motifs' shapes, the solver or the generator can change the paintings under people's saved games. If an open study then names a patch that's gone, it gives way to a fresh one. A closed study stays closed, and its report is about the new painting.
 
 ## The code
 
 | In site/src | What's there |
 |-|-|
-| rules/ | The painting, the probes, the player's study and the verdict, with the claims about them |
-| cases/ | Making up a case: the patches' shapes, the solver and the letter |
+| rules/ | The painting, the probes, the player's study, what the easel may show and the verdict, with the claims about them |
+| cases/ | Making up a case: the patches' shapes, the solver and the letter. Also the saved casebook |
+| audit/ | Checks of a whole case, for the tests and slow/every_case.stet. The page doesn't use them |
 | art/ | The sitter and the motifs, as lists of marks |
 | draw/ | Putting those on a canvas, by daylight, in a scan or as a tracing |
 | game.stet, bench.stet, solvent.stet | The page's state: what's saved, the tool in hand and the cleaning |
