@@ -1,5 +1,5 @@
-import test_tabs { BrowserTab, css, open_blank_tab, open_tab }
-import ./helpers { finish }
+import test_tabs { BrowserTab, TabStorageArea, css, open_blank_tab, open_tab }
+import ./helpers { finish, hat, shift_card, use }
 
 with test_tabs
 
@@ -16,4 +16,31 @@ test "a removal isn't undone when the browser is killed" {
   tab = open_tab("/")
   finish(tab, ["Crown"], 4)
   expect after_a_kill(tab).is_visible(css(".report"))
+}
+
+fn expect_it_outlasts_a_kill(tab: BrowserTab) {
+  notes = css(".masthead, .desk")
+  restarted = after_a_kill(tab)
+  expect restarted.texts(notes) == tab.texts(notes)
+  restarted.close()
+}
+
+test "each thing that a player does outlasts a killed browser as soon as it's done" {
+  set_time_limit(120s)
+  tab = open_tab("/")
+  use(tab, "X-ray 3", hat)
+  expect_it_outlasts_a_kill(tab)
+  shift_card(tab, "Volcano", 1)
+  expect_it_outlasts_a_kill(tab)
+  tab.click("Remove Crown")
+  expect_it_outlasts_a_kill(tab)
+  tab.type("How many times was she repainted?", "6")
+  expect_it_outlasts_a_kill(tab)
+  finish(tab, [], 6)
+  expect_it_outlasts_a_kill(tab)
+  tab.click("Next case: Lady Beatrix van Oost")
+  expect_it_outlasts_a_kill(tab)
+
+  // Nothing else is kept where a kill could take it, either.
+  for area in [TabStorageArea.local, :session, :device, :tab] { expect tab.stored_keys(area) == [] }
 }
