@@ -50,7 +50,7 @@ It's written in Stet, whose pages are experimental. This one has been tried only
 **A removal can't be undone after committing.**
 - Proved: none of the operations on a committed study changes it, and the page commits only after the player has said yes to a question.
 - Proved: no operation on the saved casebook changes or drops a closed study, and that study is the one that's given for its case, even if it names patches that the painting doesn't have.
-- Only tested: that the page changes the casebook by those operations alone, that it reads back as it was saved, and that all this holds over a reload and across tabs.
+- Only tested: that the page changes the casebook by those operations alone, that it reads back as it was saved, and that all this holds over a reload and across tabs. It's kept in the storage that outlasts a killed browser. The tests check where it's kept, and a real Chromium was killed by hand.
 - Not promised: everything starts again if the browser's storage is cleared or damaged, and a reload loses what the browser couldn't save. If two tabs save within a few milliseconds, one's change may be lost.
 
 **The budget is small, and can't be overspent.**

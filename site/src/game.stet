@@ -1,5 +1,5 @@
 // The case that's open, and the player's study of it. Studies live in the browser's storage, so a
-// reload refunds nothing and undoes nothing.
+// reload or a crash refunds nothing and undoes nothing.
 import storage
 import widgets/toasts
 import ./cases/case { Case, CaseNumber }
@@ -10,7 +10,10 @@ import ./rules/probe { Probe }
 import ./rules/study { Count, Study }
 import ./rules/verdict { Verdict, judge }
 
-live casebook = storage.slot("casebook", blank)
+// A browser that's killed can lose a minute of saves in any area but `:unsent`. The casebook used
+// to be kept in `:local`, so one that's there stands in until the next save.
+live earlier_casebook = storage.slot("casebook", blank)
+live casebook = storage.slot("casebook", @earlier_casebook.value, area: :unsent)
 
 // Each tab has its own, so that one tab can't swap the portrait under another's hands.
 pub var number: CaseNumber = @casebook.value.last_opened

@@ -1,14 +1,14 @@
 import test_tabs { BrowserTab, TabStorageArea, css, open_blank_tab, open_tab }
-import ./helpers { finish, hat, shift_card, use }
+import ./helpers { finish, hat, purse, shift_card, use }
 
 with test_tabs
 
 // A browser that's killed can lose the last minute of every area but `:unsent`. So this opens the
 // page in a new browser that has only what's kept there.
 fn after_a_kill(tab: BrowserTab) -> BrowserTab {
-  restarted = open_blank_tab(browser: "restarted {tab.screen()}")
+  restarted = open_tab("/", browser: "restarted {tab.screen()}")
   for key in tab.stored_keys(:unsent) { restarted.store(:unsent, key, tab.stored(:unsent, key)) }
-  restarted.visit("/")
+  restarted.reload()
   restarted
 }
 
@@ -19,7 +19,7 @@ test "a removal isn't undone when the browser is killed" {
 }
 
 fn expect_it_outlasts_a_kill(tab: BrowserTab) {
-  notes = css(".masthead, .desk")
+  notes = css(".masthead, .evidence, .patch, .commit, .report")
   restarted = after_a_kill(tab)
   expect restarted.texts(notes) == tab.texts(notes)
   restarted.close()
@@ -43,4 +43,19 @@ test "each thing that a player does outlasts a killed browser as soon as it's do
 
   // Nothing else is kept where a kill could take it, either.
   for area in [TabStorageArea.local, :session, :device, :tab] { expect tab.stored_keys(area) == [] }
+}
+
+test "a casebook that an earlier version saved is carried on with" {
+  tab = open_blank_tab()
+  closed = `{"budget":15,"order":["crown"],"marked":["crown"],"is_committed":true}`
+  tab.store(:local, "casebook", `{"last_opened":2,"seals":[[1,2]],"studies":[[1,` + closed + `]]}`)
+  tab.visit("/")
+  use(tab, "X-ray 3", hat)
+
+  restarted = after_a_kill(tab)
+  expect purse(restarted) == "10 florins left"
+  restarted.click("Casebook")
+  expect restarted.texts(css(".standing"))[..3] == ["2 of 4 seals", "Begun", ""]
+  restarted.click(css("dialog li:nth-child(1) button"))
+  expect restarted.is_visible(css(".report"))
 }
