@@ -23,6 +23,23 @@ test "a case can be won outright within its budget" (number: CaseNumber) {
   expect study.order.size >= motifs.size - 1
 }
 
+fn seals_after_losing(number: CaseNumber, lost: [Motif]) -> List<verdict.Seal> {
+  case = numbered(number)
+  var study = Study(case.painting, case.budget)
+  for probe in case.solution { study.examine(case.painting, probe) }
+  for motif in lost + case.painting.motifs()[case.letter_age..] { study.mark(motif, true) }
+  study.commit()
+  verdict.judge(case.painting, case.letter_age, study).seals()
+}
+
+test "the face isn't uncovered if an older hat pokes out, or the bare wall shows through" {
+  expect not seals_after_losing(964, [:tricorn]).has(:face)
+
+  // The library went around the plumed hat, and the turban painted that out.
+  expect not seals_after_losing(309, [:volcano, :plumed_hat, :turban]).has(:face)
+  expect seals_after_losing(309, [:volcano, :plumed_hat]).has(:face)
+}
+
 test "twins and untraceable patches are kept out of the first cases" {
   for number in 1..=3 {
     case = numbered(number)
