@@ -1,4 +1,5 @@
 // Compares a committed study with the portrait's true history.
+import ./grid { Spot }
 import ./motif { Motif }
 import ./ordering { Pair }
 import ./painting { Painting }
@@ -37,6 +38,14 @@ pub fn judge(painting: Painting, letter_age: Size, study: Study) -> Verdict {
     every at in letter_age..was_removed.size { was_removed[at] }
   }
 
+  // Whatever was lost, an uncovered face has all of the letter's smile and hat, and no part of any
+  // other.
+  claim if result.earns(:face) {
+    every spot: Spot {
+      worn_at(painting.without(study.removed()), spot) == worn_at(painting.at_age(letter_age), spot)
+    }
+  }
+
   claim result.earns(:count) == (study.count is some(count) and count == painting.patches.size)
   claim result.earns(:order) == ordering.mixups(painting, study.order).is_empty()
 
@@ -56,6 +65,12 @@ pub fn judge(painting: Painting, letter_age: Size, study: Study) -> Verdict {
     left_on,
     lost,
   }
+}
+
+// The smile or hat that shows at a spot.
+spec fn worn_at(painting: Painting, spot: Spot) -> Motif? {
+  top = try painting.patches.last_where(patch => patch.area[spot])
+  if top.figure[spot] and top.layer.motif.part is :smile | :hat { top.layer.motif } else { none }
 }
 
 pub fn Verdict.earns(self, seal: Seal) -> Bool {

@@ -4,7 +4,7 @@ import ../cases/case { Case }
 import ../rules/grid { Spot, column_of, row_of }
 import ../rules/motif { Motif }
 import ../rules/study { Study }
-import ./pixels { clear_spots, colors, distance, open_study }
+import ./pixels { clear_spots, colors, distance, every_spot, open_study }
 
 with test_tabs
 
@@ -91,6 +91,33 @@ test "until the commit, she looks as she was last painted, whatever has been tra
   expect colors(tab, spots) == untouched
   tab.click(role(:tab, "Pinprick 1"))
   expect colors(tab, spots) == untouched
+}
+
+// A coat's pigment tints what was painted to match by up to 9 in 255, which is no change to the
+// picture.
+fn look_alike(one: BrowserTab, other: BrowserTab, spots: [Spot]) -> Bool {
+  spots.all(spot => distance(colors(one, [spot])[0], colors(other, [spot])[0]) <= 9)
+}
+
+// This tries every way of losing the hats and backgrounds before the letter's last touch. Spots
+// that keep their top patch are left to the test of removals above.
+test "the face is called uncovered exactly when the canvas looks as it did for the letter" {
+  set_time_limit(4m)
+  case = case.numbered(each(96, 309))
+  (motifs, age) = (case.painting.motifs(), case.letter_age)
+  var removals: List<List<Motif>> = [motifs[age..]]
+  for motif in motifs[..age - 1].filter(motif => motif.part != :smile) {
+    removals.append(removals.map(removed => removed + [motif]))
+  }
+
+  (wanted, flawless) = (case.painting.at_age(age), open_closed(case, motifs[age..]))
+  for removed in removals[1..] {
+    (cleaned, tab) = (case.painting.without(removed), open_closed(case, removed))
+    changed = every_spot().filter(spot => cleaned.surface(spot) != wanted.surface(spot))
+    expect tab.is_visible("The face. This is the version in the letter.")
+      == look_alike(tab, flawless, changed)
+    tab.close()
+  }
 }
 
 // The swab hides a few spots, and the edges of its track are only half rubbed.
