@@ -45,7 +45,8 @@ It's written in Stet, whose pages are experimental. This one has been tried only
 
 **Removing a patch reveals exactly what lay beneath it.**
 - Proved: a removal leaves the other layers at each spot as they lay, with the highest of them on top. The seals for the face and for care are both earned exactly when every later patch is removed and no earlier one is.
-- Only tested: whether the face counts as uncovered when an earlier patch was lost too.
+- Proved: if the seal for the face is earned, the letter's smile and hat show at just the spots where they did then, and no other smile or hat shows at any.
+- Only tested: that the background has to look the same too, and that losing an earlier patch doesn't cost that seal if the picture is unchanged. A smile's faint creases don't count as part of it.
 
 **A removal can't be undone after committing.**
 - Proved: none of the operations on a committed study changes it, and the page commits only after the player has said yes to a question.

@@ -32,12 +32,13 @@ pub fn region_of(motif: Motif, earlier: [Motif]) -> Region {
 
 pub fn patch_of(layer: Layer, region: Region) -> Patch {
   area = mask_of([region.outline], spared: region.spared)
-  figure = match layer.motif.part {
-    :smile | :hat => mask_of(silhouette(marks_of(layer.motif)))
-    :scene | :prop => area
+  if layer.motif.part is :scene | :prop {
+    design = mask_of([region.outline], spared: silhouette(sitter.figure(sitter.any_looks)))
+    return Patch { layer, area, figure: area, design }
   }
 
-  Patch { layer, area, figure }
+  figure = mask_of(silhouette(marks_of(layer.motif)))
+  Patch { layer, area, figure, design: figure }
 }
 
 fn solids(marks: [Mark]) -> List<Mark> { marks.filter(mark => mark.touch == :solid) }

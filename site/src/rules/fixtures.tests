@@ -7,7 +7,7 @@ import ./pigment { Pigment }
 // A patch that covers these columns, in the top 20 rows.
 pub fn band(motif: Motif, pigment: Pigment, from: Int, to: Int) -> Patch {
   area: Mask = List.filled_by(spot_count, at => from <= column_of(at) < to and row_of(at) < 20)
-  Patch { layer: Layer { motif, pigment }, area, figure: area }
+  Patch { layer: Layer { motif, pigment }, area, figure: area, design: area }
 }
 
 pub fn in_column(column: Int) -> Spot { spot_at(column, 10) }

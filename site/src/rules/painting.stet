@@ -7,8 +7,9 @@ import ./pigment { Pigment }
 pub data Layer { motif: Motif, pigment: Pigment }
 
 // `area` is all that the patch covers. `figure` is the part of that where its motif can be made
-// out, and the rest was painted to match its surroundings.
-pub data Patch { layer: Layer, area: Mask, figure: Mask }
+// out, and the rest was painted to match its surroundings. `design` is the figure, along with any
+// gap that a background left for a hat, which the next hat's painter filled in to match.
+pub data Patch { layer: Layer, area: Mask, figure: Mask, design: Mask }
 
 // The oldest patch comes first.
 pub data Painting { patches: List<Patch> }

@@ -1,10 +1,9 @@
 // Compares a committed study with the portrait's true history.
-import ./grid { Spot }
+import ./grid { Spot, spot_count }
 import ./motif { Motif }
 import ./ordering { Pair }
 import ./painting { Painting }
 import ./study { Study }
-import ./viewing { by_eye }
 
 // A study can earn each of these.
 pub table Seal | label: Str {
@@ -55,8 +54,7 @@ pub fn judge(painting: Painting, letter_age: Size, study: Study) -> Verdict {
   lost = motifs[..letter_age].filter(motif => removed.has(motif))
 
   // Losing a patch that was already buried is careless, but needn't change the face.
-  looks_right = lost.is_empty()
-    or by_eye.finding(painting.without(removed)) == by_eye.finding(painting.at_age(letter_age))
+  looks_right = lost.is_empty() or looks_the_same(painting.at_age(letter_age), removed)
 
   Verdict {
     is_face_uncovered: left_on.is_empty() and looks_right,
@@ -65,6 +63,35 @@ pub fn judge(painting: Painting, letter_age: Size, study: Study) -> Verdict {
     left_on,
     lost,
   }
+}
+
+fn looks_the_same(painting: Painting, removed: [Motif]) -> Bool {
+  claim result == every spot: Spot {
+    depicted(painting, removed, spot) == depicted(painting, [], spot)
+  }
+
+  for spot in 0..spot_count {
+    if depicted(painting, removed, spot) != depicted(painting, [], spot) { return false }
+  }
+
+  true
+}
+
+// What a spot is a picture of after a removal, which is none for the sitter and her plain wall.
+// Paint that only matches its surroundings shows the background of its day, even one that's gone.
+fn depicted(painting: Painting, removed: [Motif], spot: Spot) -> Motif? {
+  claim worn_at(painting.without(removed), spot)
+    == if result?.part is some(:smile | :hat) { result } else { none }
+
+  patches = painting.patches
+  top = try patches.find_last_where(
+    patch => patch.area[spot] and not removed.has(patch.layer.motif)
+  )
+  if patches[top].figure[spot] { return patches[top].layer.motif }
+  matched = try patches[..top].find_last_where(
+    patch => patch.layer.motif.part is :scene | :prop and patch.design[spot]
+  )
+  patches[matched].layer.motif
 }
 
 // The smile or hat that shows at a spot.
