@@ -1,4 +1,4 @@
-import test_tabs { css, open_blank_tab, open_tab, role }
+import test_tabs { BrowserTab, css, open_blank_tab, open_tab, role }
 import ../helpers { cards, finish, hat, purse, use }
 
 with test_tabs
@@ -60,4 +60,20 @@ test "the game goes on when the browser has no room to save it" {
   expect purse(tab) == "12 florins left"
   finish(tab, ["Crown"], 6)
   expect tab.is_visible(css(".report"))
+}
+
+// This study earns two seals: the care and the order.
+fn open_noted(seals: Str) -> BrowserTab {
+  tab = open_blank_tab(browser: "noted {seals}")
+  closed = `{"budget":15,"order":["crown"],"marked":["crown"],"is_committed":true}`
+  tab.store(:local, "casebook", `{"seals":[` + seals + `],"studies":[[1,` + closed + `]]}`)
+  tab.visit("/")
+  tab
+}
+
+test "the casebook doesn't keep a seal that the report no longer gives" {
+  tab = open_noted("[1,3]")
+  expect tab.count(css(".earned")) == 2
+  tab.click("Casebook")
+  expect tab.texts(css(".standing"))[0] == "2 of 4 seals"
 }
