@@ -77,3 +77,15 @@ test "the casebook doesn't keep a seal that the report no longer gives" {
   tab.click("Casebook")
   expect tab.texts(css(".standing"))[0] == "2 of 4 seals"
 }
+
+test "once a closed case has been looked at, the casebook has its report's seals, whatever was noted" {
+  set_time_limit(120s)
+  tab = open_noted(each("", "[1,0]", "[1,2]", "[1,4]"))
+  earned = "{tab.count(css(".earned"))} of 4 seals"
+  tab.click("Casebook")
+  expect tab.texts(css(".standing"))[0] == earned
+  tab.click(css("dialog li:nth-child(2) button"))
+  tab.reload()
+  tab.click("Casebook")
+  expect tab.texts(css(".standing"))[..2] == [earned, ""]
+}
