@@ -74,7 +74,7 @@ It's written in Stet, whose pages are experimental. This one has been tried only
 - The order is judged only on the patches that you traced.
 - From case 6 on, one patch from before the letter may be buried madder, which no scan sees. It still counts.
 - After a case is closed, an archive shows every version. The portrait itself stays as you left it.
-- A change to the motifs' shapes, the solver or the generator can change the paintings under people's saved games. If an open study then names a patch that's gone, it gives way to a fresh one. A closed study stays closed, and its report is about the new painting.
+- A change to the motifs' shapes, the solver or the generator can change the paintings under people's saved games. If an open study then names a patch that's gone, it gives way to a fresh one. A closed study stays closed, and its report is about the new painting. The casebook's count of its seals catches up when it's next opened.
 
 ## The code
 

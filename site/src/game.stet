@@ -52,15 +52,20 @@ pub fn set_count(count: Count?) { change(it => it.set_count(count)) }
 // removed.
 pub fn commit(agreed: Study) {
   change(it => if it == agreed { it.commit() })
-  if @verdict is some(verdict) {
-    (closed, earned) = (@number, verdict.seals().size)
-    @casebook.change(book => book.note_seals(closed, earned))
-  } else {
+  note_seals()
+  if @verdict is none {
     toasts.show("Your notes changed in another tab, so nothing was removed.", kind: :warning)
   }
 }
 
+fn note_seals() {
+  (closed, earned) = (@number, @verdict?.seals().size else return)
+  @casebook.change(book => book.note_seals(closed, earned))
+}
+
+// The seals are noted again on leaving a case, since another version may have judged it otherwise.
 pub fn open(opened: CaseNumber) {
+  note_seals()
   @number = opened
   @casebook.change(book => book.open(opened))
 }
@@ -68,6 +73,7 @@ pub fn open(opened: CaseNumber) {
 pub type Standing = unopened | begun | closed(seals: Int)
 
 pub fn standing(of: CaseNumber) -> Standing {
+  if of == @number and @verdict is some(verdict) { return :closed(verdict.seals().size) }
   if @casebook.value.seals.get(of) is some(seals) { return :closed(seals) }
   if @casebook.value.studies.has(of) { :begun } else { :unopened }
 }
