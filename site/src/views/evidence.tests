@@ -126,6 +126,18 @@ test "a sample that the list doesn't fit names no band, not even the one that Lo
   ]
 }
 
+// The top hat's bone black covers all of the straw hat's azurite.
+test "infrared isn't advised for azurite that lies under a pigment that blocks it" {
+  tab = open_case(6)
+  use(tab, "Pinprick 1", hat)
+  expect bands(tab)[1..3]
+    == ["Bone black Not traced: try infrared", "Azurite Not traced: try X-ray"]
+  use(tab, "Infrared 2", hat)
+  expect not cards(tab).has("Straw hat")
+  use(tab, "X-ray 3", hat)
+  expect cards(tab).has("Straw hat")
+}
+
 test "a sample's picture has its bands in the same order as its list" {
   tab = open_tab("/")
   use(tab, "Pinprick 1", mouth)
