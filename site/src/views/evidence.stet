@@ -3,10 +3,10 @@ import browser
 import ../draw/section
 import ../game
 import ./checks { Fit }
+import ../rules/advice { Advice, for_band }
 import ../rules/evidence { Band }
 import ../rules/grid { Spot }
 import ../rules/ordering { Pair }
-import ../rules/pigment { Pigment }
 import ../rules/viewing { Viewing, by_eye }
 
 pub view Evidence() {
@@ -64,6 +64,7 @@ fn is_listed(pair: Pair) -> Bool {
 
 view Sample(spot: Spot) {
   live sample = evidence.sample_at(game.case.painting, spot, game.study.order)
+  live core = @sample.bands.map(band => band.pigment)
   live bands = @sample.bands.reversed()
   live traced = evidence.traced_at(game.case.painting, spot, game.study.order).reversed()
 
@@ -77,7 +78,8 @@ view Sample(spot: Spot) {
     <ol aria-label="Layers, from the top">
       for at, band in @bands key at {
         <li>
-          "{band.pigment.label} " <BandName band={band}/>
+          "{band.pigment.label} "
+          <BandName band={band} advice={for_band(@core, @core.size - 1 - at)}/>
         </li>
       }
       <li class="muted">"The original"</li>
@@ -93,22 +95,20 @@ view Sample(spot: Spot) {
   }
 }
 
-view BandName(band: Band) {
+view BandName(band: Band, advice: Advice) {
   match band.source {
     :patch(motif) => <small>{motif.label}</small>
     :perhaps(motifs) => <small class="untraced">
       "{motifs.reversed().map(motif => motif.label).join(", ")}, or not traced"
     </small>
-    :untraced => <small class="untraced">"Not traced: {advice(band.pigment)}"</small>
+    :untraced => <small class="untraced">"Not traced: {words_for(advice)}"</small>
     :unclear => <small>"?"</small>
   }
 }
 
-fn advice(pigment: Pigment) -> Str {
-  match (pigment.density > 0, pigment.blocks_infrared) {
-    (true, true) => "try either scan"
-    (true, false) => "try X-ray"
-    (false, true) => "try infrared"
-    (false, false) => "no scan sees it"
-  }
+table words_for(advice: Advice) -> Str {
+  :either_scan => "try either scan"
+  :xray        => "try X-ray"
+  :infrared    => "try infrared"
+  :no_scan     => "no scan sees it"
 }
