@@ -37,7 +37,8 @@ It's written in Stet, whose pages are experimental. This one has been tried only
 
 **A sample names a band only when your list leaves no doubt.** While your list fits a sample, the top band is the patch that Look names at that spot, if you've listed it highest there. Any other band gets a patch's name, or "Not traced", only if every way of matching the list to the sample agrees. So a sample can't always tell a listed patch from an untraced one of the same pigment. It then says "Open sea, or not traced", and doesn't guess or go by what you haven't seen. If the list doesn't fit, no band is named.
 - Proved: the patches taken to be under the needle are just the listed ones that cover the spot, in your order. If they're listed as they lie, which they are in any true order, the sample fits and says nothing false about which patch a band is. The top band follows Look, as above. The names depend only on the sample's pigments, your listed patches at that spot and what Look names there.
-- Only tested: when Look can name one, that a band is named whenever every way of matching agrees, and the advice on which scan to try.
+- Proved: a band that isn't traced is sent to the X-ray exactly if that shows it there, and to "either scan" exactly if both do. "No scan sees it" is true. Otherwise the advice is infrared, which may have to find the patch somewhere else.
+- Only tested: when Look can name one, and that a band is named whenever every way of matching agrees.
 
 **Patches whose order can't affect any observation may be listed either way.**
 - Proved: an order is accepted exactly when no two listed patches that share a spot are the wrong way round. Swapping two neighbors that share no spot changes the layers at no spot.

@@ -40,7 +40,7 @@ test "the top band is the patch that Look names, though a lower one has its pigm
   expect bands(tab) == [
     "Naples yellow Fool's cap",
     "Bone black Not traced: try infrared",
-    "Azurite Not traced: try either scan",
+    "Azurite Not traced: try X-ray",
     "Vermilion Not traced: try X-ray",
     "Naples yellow Not traced: try X-ray",
     "The original",
@@ -54,7 +54,7 @@ test "the same goes for a patch whose twin is in the middle of the sample" {
     "Naples yellow Plumed hat",
     "Bone black Not traced: try infrared",
     "Naples yellow Not traced: try X-ray",
-    "Azurite Not traced: try either scan",
+    "Azurite Not traced: try X-ray",
     "The original",
   ]
 }
@@ -80,7 +80,7 @@ test "where Look names no patch, the top band is left as open as any other" {
   expect bands(tab) == [
     "Naples yellow Fool's cap, or not traced",
     "Bone black Not traced: try infrared",
-    "Azurite Not traced: try either scan",
+    "Azurite Not traced: try X-ray",
     "Naples yellow Fool's cap, or not traced",
     "The original",
   ]
@@ -136,6 +136,15 @@ test "infrared isn't advised for azurite that lies under a pigment that blocks i
   expect not cards(tab).has("Straw hat")
   use(tab, "X-ray 3", hat)
   expect cards(tab).has("Straw hat")
+}
+
+test "either scan is advised for azurite that infrared can reach" {
+  tab = open_case(4)
+  use(tab, "Pinprick 1", mouth)
+  expect bands(tab)[1] == "Azurite Not traced: try either scan"
+  listed = cards(tab).size
+  use(tab, "Infrared 2", mouth)
+  expect cards(tab).size > listed and not bands(tab)[1].contains("Not traced")
 }
 
 test "a sample's picture has its bands in the same order as its list" {
