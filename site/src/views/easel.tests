@@ -1,4 +1,4 @@
-import test_tabs { css, open_blank_tab, open_tab, role }
+import test_tabs { BrowserTab, css, open_blank_tab, open_tab, role }
 import ../helpers { color, hat, mouth, point, purse, sky, touch, use }
 
 with test_tabs
@@ -73,6 +73,23 @@ test "a finger only aims, and pays by a button" {
   expect purse(tab) == "15 florins left"
   tab.tap("X-ray here, for 3 florins")
   expect purse(tab) == "12 florins left" and not tab.is_visible("X-ray here, for 3 florins")
+}
+
+fn open_by_touch(width: Int, height: Int) -> BrowserTab {
+  tab = open_blank_tab(browser: "{width} by {height}")
+  tab.add_touch_screen()
+  tab.resize(width, height)
+  tab.visit("/")
+  tab.tap(role(:tab, "X-ray 3"))
+  tab
+}
+
+test "on a phone that's held sideways, a tap brings up the button that pays" {
+  tab = open_by_touch(844, 390)
+  tab.scroll_by(css(".stage"), 0.0, 300.0)
+  touch(tab, hat)
+  button = tab.bounding_box("X-ray here, for 3 florins")
+  expect button.y + button.height <= 390.0
 }
 
 test "two tabs spend from one purse" {
