@@ -1,4 +1,5 @@
 import test_tabs { BrowserTab, css, open_tab, wait }
+import ./windows { is_in_plain_view, is_in_window, windows }
 import ../helpers { cards, hat, mouth, open_case, place_of, scan_everything, shift_card, use }
 
 with test_tabs
@@ -30,23 +31,6 @@ test "an order that turns an infrared scan upside down goes against it" {
   expect not summary(tab).contains("Infrared 2")
 }
 
-// The browser scrolls by whole pixels, so part of one may be left outside.
-fn is_in_window(tab: BrowserTab, target: Str, height: Int) -> Bool {
-  box = tab.bounding_box(target)
-  box.y > -1.0 and box.y + box.height < F64(height) + 1.0
-}
-
-// Pointing at the target fails the test if it's covered, and moves it if it had to be scrolled to.
-fn is_in_plain_view(tab: BrowserTab, target: Str, height: Int) -> Bool {
-  if not is_in_window(tab, target, height) { return false }
-  box = tab.bounding_box(target)
-  for y in [2.0, box.height - 2.0] {
-    for x in [8.0, box.width - 8.0] { tab.point_at(target, x, y) }
-  }
-
-  tab.bounding_box(target) == box
-}
-
 test "the warning can be read under eleven cards, with no scrolling" {
   tab = open_case(6)
   tab.resize(1280, 800)
@@ -66,11 +50,6 @@ test "on a phone, the warning can be read once the button has been scrolled to" 
   expect is_in_window(tab, css(".commit button"), 800)
   expect is_in_plain_view(tab, css(".checks"), 800)
 }
-
-// Desks, tablets and phones, some of them very low.
-const windows = [
-  (1920, 1080), (1280, 800), (1060, 600), (1280, 320), (768, 900), (844, 390), (360, 640),
-]
 
 // Eleven cards are the most that a case has, and the pinpricks make the warning run over a line.
 fn crowd_the_list(tab: BrowserTab) {

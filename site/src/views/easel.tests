@@ -1,5 +1,6 @@
 import test_tabs { BrowserTab, css, open_blank_tab, open_tab, role }
 import ../helpers { color, hat, mouth, point, purse, sky, touch, use }
+import ./windows { is_in_plain_view, is_in_window, windows }
 
 with test_tabs
 
@@ -90,6 +91,40 @@ test "on a phone that's held sideways, a tap brings up the button that pays" {
   touch(tab, hat)
   button = tab.bounding_box("X-ray here, for 3 florins")
   expect button.y + button.height <= 390.0
+}
+
+test "wherever the portrait can be tapped, the button that pays comes up in plain view" {
+  set_time_limit(120s)
+  for (width, height) in windows {
+    tab = open_by_touch(width, height)
+    var taps = 0
+    for distance in [-9000.0, 150.0, 150.0, 9000.0] {
+      tab.scroll_by(css("main"), 0.0, distance)
+
+      // This is the middle of what shows of the portrait, below a phone's purse.
+      stage = tab.bounding_box(css(".stage"))
+      (top, bottom) = (max(stage.y, 50.0), min(stage.y + stage.height, F64(height)))
+      if bottom - top < 60.0 { continue }
+      tab.finger_down(css(".stage"), 20.0, (top + bottom) / 2.0 - stage.y)
+      tab.finger_up()
+      expect is_in_plain_view(tab, "X-ray here, for 3 florins", height)
+      taps += 1
+    }
+
+    expect taps > 0
+    tab.close()
+  }
+}
+
+test "in any window, scrolling to where the line under the easel lies brings it into view" {
+  set_time_limit(120s)
+  for (width, height) in windows {
+    tab = open_by_touch(width, height)
+    line = tab.bounding_box(css(".readout"))
+    tab.scroll_by(css("main"), 0.0, max(0.0, line.y + line.height - F64(height)))
+    expect is_in_window(tab, css(".readout"), height)
+    tab.close()
+  }
 }
 
 test "two tabs spend from one purse" {
