@@ -60,6 +60,8 @@ It's written in Stet, whose pages are experimental. This one has been tried only
 
 **The line that says whether your order fits is in view whenever the button that commits is.** It's just above that button, and their box covers no card. This is only tested, in windows from a phone's to a large desk's.
 
+**A finger's tap only aims, and the button that pays then comes up in view.** This is only tested, in the same windows.
+
 **Every case can be won.** A solver has to find probes for a case before it's set. The search gives up with a panic after 100 histories, and no number needs more than 25.
 - Proved: a case that's set has a budget of at most 19, which covers the solver's probes. With the eye, those trace every patch that has to be removed. The true count is one that the page offers.
 - Only tested, but of all 9,999 cases: the search finds one, and all four seals can be earned. Every order that fits the solver's probes is a true one, and agrees with the letter on what to remove. A patch that can't be traced turns up in a sample. `stet test` tries the first 30 cases and a sample of the rest, and slow/every_case.stet tries them all.

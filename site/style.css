@@ -181,6 +181,13 @@ main {
   }
 }
 
+/* An easel that's taller than the window can't stay put, or its foot would never come into view. */
+@media (height < 34rem) {
+  main > .easel {
+    position: static;
+  }
+}
+
 /* On a phone the easel comes between the letter and the evidence. */
 @media (width < 44rem) {
   .studio {

@@ -94,11 +94,20 @@ span:empty {
   text-align: center;
 }
 
-.pay {
+/* The button sits at the foot of the frame, or of the window if that comes first. */
+.till {
   position: absolute;
-  left: 50%;
-  bottom: 0;
-  translate: -50% 25%;
+  inset: 0 0 -0.6rem;
+  display: flex;
+  align-items: end;
+  justify-content: center;
+  pointer-events: none;
+}
+
+.pay {
+  position: sticky;
+  bottom: 0.25rem;
+  pointer-events: auto;
   white-space: nowrap;
   box-shadow: 0 4px 14px #000;
 }

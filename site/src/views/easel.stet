@@ -99,9 +99,11 @@ view Stage() {
     if bench.probe is some(probe) { <Marker probe={probe} is_aim/> }
   </div>
   if @is_touching and bench.probe is some(probe) and not game.study.probes.has(probe) {
-    <button class="primary pay" on.click={bench.fire()}>
-      "{probe.tool.label} here, for {probe.tool.cost.with_noun("florin", "florins")}"
-    </button>
+    <div class="till">
+      <button class="primary pay" on.click={bench.fire()}>
+        "{probe.tool.label} here, for {probe.tool.cost.with_noun("florin", "florins")}"
+      </button>
+    </div>
   }
 }
 
