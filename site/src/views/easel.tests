@@ -65,6 +65,22 @@ test "the keyboard aims and fires" {
   expect tab.attribute(css(".pin:not(.aim)"), "style") == some("left: 49.375%; top: 49.5%;")
 }
 
+test "the keyboard shows where Look is pointing" {
+  tab = open_tab("/")
+  tab.press_in(css(".frame"), "shift+up")
+  expect tab.attribute(css(".pin.aim"), "style") == some("left: 50.625%; top: 39.5%;")
+}
+
+// The volcano lies alone at the left edge, and the frigate is over it in the middle.
+test "the keyboard can read an X-ray out to the side of its plate" {
+  tab = open_tab("/")
+  use(tab, "X-ray 3", (0.0, 110.0))
+  point(tab, hat)
+  tab.focus(css(".frame"))
+  for _ in 0..8 { tab.press("shift+left") }
+  expect tab.texts(css(".readout")) == ["The density here adds up to 2."]
+}
+
 test "a finger only aims, and pays by a button" {
   tab = open_blank_tab()
   tab.add_touch_screen()
