@@ -1,5 +1,5 @@
-import test_tabs { BrowserTab, css, open_blank_tab, open_tab, role }
-import ../helpers { color, hat, mouth, point, purse, sky, touch, use }
+import test_tabs { BoundingBox, BrowserTab, css, open_blank_tab, open_tab, role }
+import ../helpers { color, hat, mouth, place_of, point, purse, sky, touch, use }
 import ./windows { is_in_plain_view, is_in_window, windows }
 
 with test_tabs
@@ -79,6 +79,35 @@ test "the keyboard can read an X-ray out to the side of its plate" {
   tab.focus(css(".frame"))
   for _ in 0..8 { tab.press("shift+left") }
   expect tab.texts(css(".readout")) == ["The density here adds up to 2."]
+}
+
+// The marks that show the aim, and what the line under the easel says of it.
+fn aiming(tab: BrowserTab) -> (List<BoundingBox>, List<Text>) {
+  (tab.bounding_boxes(css(".aim")), tab.texts(css(".readout")))
+}
+
+fn step(tab: BrowserTab, spots: Int, back: Str, forward: Str) {
+  key = if spots < 0 { back } else { forward }
+  for _ in 0..spots.abs() / 5 { tab.press("shift+{key}") }
+  for _ in 0..spots.abs() % 5 { tab.press(key) }
+}
+
+test "with any tool, the keys reach the spots that a mouse does, and show and read the same" {
+  set_time_limit(120s)
+  tab = open_tab("/")
+  for tool in ["X-ray 3", "Infrared 2"] { use(tab, tool, sky) }
+  tab.click(role(:tab, each("Look", "Pinprick 1", "Infrared 2", "X-ray 3")))
+  for (column, row) in [(0, 0), (11, 26), (79, 3), (72, 99)] {
+    point(tab, place_of(column, row))
+    by_mouse = aiming(tab)
+    point(tab, place_of(40, 50))
+    tab.focus(css(".frame"))
+    step(tab, column - 40, "left", "right")
+    step(tab, row - 50, "up", "down")
+    expect aiming(tab) == by_mouse
+    expect tab.attribute(css(".pin.aim"), "style")
+      == some("left: {1.25 * (F64(column) + 0.5)}%; top: {F64(row) + 0.5}%;")
+  }
 }
 
 test "a finger only aims, and pays by a button" {
