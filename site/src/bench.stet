@@ -44,7 +44,7 @@ pub fn light_up(motif: Motif?) { @pointed_at = motif }
 
 // The keyboard's aim starts between the eyes.
 pub fn nudge(across: Int, down: Int) {
-  from = @probe?.spot else @aim else spot_at(40, 44)
+  from = @aim else spot_at(40, 44)
   @aim = spot_at(column_of(from) + across, row_of(from) + down)
 }
 

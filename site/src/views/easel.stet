@@ -94,9 +94,17 @@ view Stage() {
     <Portrait/>
     <Outlines/>
     for at, probe in game.study.probes key at {
-      if bench.mode == :use(probe.tool) { <Marker probe={probe} label="{at + 1}"/> }
+      if bench.mode != :use(probe.tool) { continue }
+      if probe.tool == :pinprick {
+        <Pin spot={probe.spot} label="{at + 1}"/>
+      } else {
+        <Plate probe={probe} label="{at + 1}"/>
+      }
     }
-    if bench.probe is some(probe) { <Marker probe={probe} is_aim/> }
+    if bench.probe is some(probe) and probe.tool != :pinprick { <Plate probe={probe} is_aim/> }
+
+    // This is the spot that the line under the easel is about, which needn't be a plate's middle.
+    if bench.aim is some(spot) and bench.mode is :look | :use(_) { <Pin spot={spot} is_aim/> }
   </div>
   if @is_touching and bench.probe is some(probe) and not game.study.probes.has(probe) {
     <div class="till">
@@ -109,27 +117,28 @@ view Stage() {
 
 fn percent(part: F64, whole: Int) -> F64 { 100.0 * part / F64(whole) }
 
-view Marker(probe: Probe, label: Str = "", is_aim: Bool = false) {
-  if probe.tool == :pinprick {
-    <div
-      class="pin"
-      class.aim={is_aim}
-      style.left="{percent(F64(column_of(probe.spot)) + 0.5, columns)}%"
-      style.top="{percent(F64(row_of(probe.spot)) + 0.5, rows)}%"
-    >
-      <span>{label}</span>
-    </div>
-  } else {
-    plate = probe.plate()
-    <div
-      class="plate"
-      class.aim={is_aim}
-      style.left="{percent(F64(plate.left), columns)}%"
-      style.top="{percent(F64(plate.top), rows)}%"
-      style.width="{percent(F64(plate.right - plate.left), columns)}%"
-      style.height="{percent(F64(plate.bottom - plate.top), rows)}%"
-    >
-      <span>{label}</span>
-    </div>
-  }
+view Pin(spot: Spot, label: Str = "", is_aim: Bool = false) {
+  <div
+    class="pin"
+    class.aim={is_aim}
+    style.left="{percent(F64(column_of(spot)) + 0.5, columns)}%"
+    style.top="{percent(F64(row_of(spot)) + 0.5, rows)}%"
+  >
+    <span>{label}</span>
+  </div>
+}
+
+view Plate(probe: Probe, label: Str = "", is_aim: Bool = false) {
+  plate = probe.plate()
+
+  <div
+    class="plate"
+    class.aim={is_aim}
+    style.left="{percent(F64(plate.left), columns)}%"
+    style.top="{percent(F64(plate.top), rows)}%"
+    style.width="{percent(F64(plate.right - plate.left), columns)}%"
+    style.height="{percent(F64(plate.bottom - plate.top), rows)}%"
+  >
+    <span>{label}</span>
+  </div>
 }
