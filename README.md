@@ -19,6 +19,13 @@ After a change to art/, cases/ or rules/, also check all 9,999 cases. That takes
 
 It's written in Stet, whose pages are experimental. This one has been tried only in Chromium.
 
+## Questions for the owner
+
+- **Should the solvent be refused when the browser can't save?** Today the game goes on, with a notice that it couldn't save. A reload then reopens the case after its answer has been seen. Refusing would keep a removal final, but nobody without storage could finish a case.
+- **Should one damaged study cost the whole casebook?** Today every case starts again without a word, and the old text is kept under "casebook.unread". The page could instead say so, and keep the studies that it can read.
+- **Should a very small overlap count as evidence?** One patch counts as seen over another only at 8 spots or more. In case 38, Look names the crown at 6 spots that the column covers, and a list with the column higher still "fits". Warning from one spot would catch that, and would give away some orders for free.
+- **Should a saved game be checked against its purchases?** Today someone who edits the storage can add florins, or list and remove patches that they never traced.
+
 ## The rules, and how they're checked
 
 **Every scan and sample comes from one fixed list of overlapping patches.**
@@ -37,7 +44,7 @@ It's written in Stet, whose pages are experimental. This one has been tried only
 
 **A sample names a band only when your list leaves no doubt.** While your list fits a sample, the top band is the patch that Look names at that spot, if you've listed it highest there. Any other band gets a patch's name, or "Not traced", only if every way of matching the list to the sample agrees. So a sample can't always tell a listed patch from an untraced one of the same pigment. It then says "Open sea, or not traced", and doesn't guess or go by what you haven't seen. If the list doesn't fit, no band is named.
 - Proved: the patches taken to be under the needle are just the listed ones that cover the spot, in your order. If they're listed as they lie, which they are in any true order, the sample fits and says nothing false about which patch a band is. The top band follows Look, as above. The names depend only on the sample's pigments, your listed patches at that spot and what Look names there.
-- Proved: a band that isn't traced is sent to the X-ray exactly if that shows it there, and to "either scan" exactly if both do. "No scan sees it" is true. Otherwise the advice is infrared, which may have to find the patch somewhere else.
+- Proved, for a painting with no motif twice: an untraced band's advice includes the X-ray exactly if that shows it at that spot, and is "either scan" exactly if both do. "No scan sees it" is said just of a pigment that neither picks up. Any other band is sent to infrared, which may have to find its patch somewhere else.
 - Only tested: when Look can name one, and that a band is named whenever every way of matching agrees.
 
 **Patches whose order can't affect any observation may be listed either way.**
@@ -62,6 +69,8 @@ It's written in Stet, whose pages are experimental. This one has been tried only
 
 **A finger's tap only aims, and the button that pays then comes up in view.** This is only tested, in the same windows.
 
+**The arrow keys reach and read any spot that a mouse can,** and a ring shows which. This is only tested. Only a mouse lights up a patch by pointing at its card, and the pinprick's outlines show the same edges.
+
 **Every case can be won.** A solver has to find probes for a case before it's set. The search gives up with a panic after 100 histories, and no number needs more than 25.
 - Proved: a case that's set has a budget of at most 19, which covers the solver's probes. With the eye, those trace every patch that has to be removed. The true count is one that the page offers.
 - Only tested, but of all 9,999 cases: the search finds one, and all four seals can be earned. Every order that fits the solver's probes is a true one, and agrees with the letter on what to remove. A patch that can't be traced turns up in a sample. `stet test` tries the first 30 cases and a sample of the rest, and slow/every_case.stet tries them all.
@@ -77,13 +86,14 @@ It's written in Stet, whose pages are experimental. This one has been tried only
 - The order is judged only on the patches that you traced.
 - From case 6 on, one patch from before the letter may be buried madder, which no scan sees. It still counts.
 - After a case is closed, an archive shows every version. The portrait itself stays as you left it.
+- A casebook that an earlier version saved is carried on with, in a new place. The old copy is left as it was, so it's what an earlier version would see, and what stands in if the new one is damaged.
 - A change to the motifs' shapes, the solver or the generator can change the paintings under people's saved games. If an open study then names a patch that's gone, it gives way to a fresh one. A closed study stays closed, and its report is about the new painting. The casebook's count of its seals catches up when it's next opened.
 
 ## The code
 
 | In site/src | What's there |
 |-|-|
-| rules/ | The painting, the probes, the player's study, what the easel may show and the verdict, with the claims about them |
+| rules/ | The painting, the probes, the player's study, the evidence and its advice, what the easel may show and the verdict, with the claims about them |
 | cases/ | Making up a case: the patches' shapes, the solver and the letter. Also the saved casebook |
 | audit/ | Checks of a whole case, for the tests and slow/every_case.stet. The page doesn't use them |
 | art/ | The sitter and the motifs, as lists of marks |
