@@ -1,0 +1,82 @@
+import test_tabs { BrowserTab, css, open_tab }
+import ../cases/fixtures { two_cases }
+import ../helpers { finish, hat, purse, scan_everything, shift_card, use }
+
+with test_tabs
+
+fn open_saved(text: Str) -> BrowserTab {
+  tab = open_tab("/")
+  tab.store(:unsent, "casebook", text, is_heard: false)
+  tab.reload()
+  tab
+}
+
+// Which case is open, and its purse.
+fn at_hand(tab: BrowserTab) -> Text { "{tab.texts(css(".case-name"))[0].cut(':').0}, {purse(tab)}" }
+
+fn messages(tab: BrowserTab) -> List<Text> {
+  tab.texts(css(".toast")).map(text => text.trim_suffix("OK").trim())
+}
+
+// Reads the casebook's first two lines, and goes to a case.
+fn turn_to(tab: BrowserTab, number: Int) -> List<Text> {
+  tab.click("Casebook")
+  standings = tab.texts(css(".standing"))
+  tab.click(css("dialog li:nth-child({number}) button"))
+  standings[..2]
+}
+
+test "there's no message on a first visit, or when nothing is spoiled" {
+  set_time_limit(120s)
+  tab = open_tab("/")
+  expect messages(tab) == []
+  scan_everything(tab)
+  shift_card(tab, "Volcano", 3)
+  finish(tab, ["Rude tongue", "Frigate", "Crown"], 6)
+  tab.click("Next case: Lady Beatrix van Oost")
+  use(tab, "X-ray 3", hat)
+  tab.reload()
+  expect messages(tab) == [] and at_hand(tab) == "Case 2, 10 florins left"
+  expect tab.stored(:unsent, "casebook") == two_cases and tab.stored_keys(:unsent) == ["casebook"]
+}
+
+test "an open case whose budget is spoiled starts afresh, and the closed one keeps its seals" {
+  set_time_limit(120s)
+  tab = open_saved(two_cases.replace(`"budget":13`, each(`"budget":"x"`, `"budget":2`)))
+  expect at_hand(tab) == "Case 2, 13 florins left"
+  expect messages(tab) == ["The notes on case 2 couldn't be read, so it starts afresh."]
+  expect turn_to(tab, 1) == ["4 of 4 seals", ""]
+  expect tab.count(css(".report .earned")) == 4
+}
+
+test "a closed case that's spoiled loses its seals, and a dismissed message doesn't come back" {
+  spoiled = two_cases.replace("crown", "crwon")
+  tab = open_saved(spoiled)
+  expect at_hand(tab) == "Case 2, 10 florins left"
+  expect tab.has_text(css(".evidence"), "X-ray")
+  expect messages(tab) == ["The notes on case 1 couldn't be read, so it starts afresh."]
+  tab.click("Dismiss")
+  tab.reload()
+  expect messages(tab) == [] and at_hand(tab) == "Case 2, 10 florins left"
+  expect turn_to(tab, 1) == ["", "Begun"]
+  expect at_hand(tab) == "Case 1, 15 florins left" and not tab.is_visible(css(".report"))
+  expect tab.stored(:unsent, "casebook.unread") == spoiled
+}
+
+test "if it isn't known which case was open, case 1 opens, and nothing is lost or said" {
+  tab = open_saved(two_cases.replace(`"last_opened":2`, `"last_opened":0`))
+  expect at_hand(tab) == "Case 1, 5 florins left" and tab.count(css(".report .earned")) == 4
+  expect messages(tab) == []
+  expect turn_to(tab, 2) == ["4 of 4 seals", "Begun"]
+  expect at_hand(tab) == "Case 2, 10 florins left"
+}
+
+test "a text that's too broken starts the game again, and the page says so" {
+  half = two_cases[..two_cases.size / 2]
+  tab = open_saved(half)
+  expect at_hand(tab) == "Case 1, 15 florins left"
+  expect messages(tab) == ["The saved casebook couldn't be read."]
+  tab.click("Dismiss")
+  tab.reload()
+  expect messages(tab) == [] and tab.stored(:unsent, "casebook.unread") == half
+}
