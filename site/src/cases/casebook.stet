@@ -3,12 +3,15 @@
 import json { Json }
 import ../rules/study { Study }
 import ./case { Case, CaseNumber }
+import ./loss { Loss }
 
 pub type Casebook {
   pub readonly last_opened: CaseNumber = 1,
   pub readonly studies: Map<Int, Study> = Map(),
   // How many each closed case earned. They're noted here, since making up a case to judge is slow.
   pub readonly seals: Map<Int, Int> = Map(),
+  // It's saved with the rest until the player dismisses it, so a reload doesn't hide it.
+  pub readonly loss: Loss? = none,
 }
   claim every method { keeps_closed_studies(old self, self) }
 
@@ -20,6 +23,11 @@ spec fn keeps_closed_studies(before: Casebook, after: Casebook) -> Bool {
   every number, study in before.studies {
     not study.is_committed or after.studies.get(number) == study
   }
+}
+
+// All that can be read of a saved text. `stand_in` is for one that's too broken to read at all.
+pub fn recovered(text: Str, stand_in: Casebook) -> Casebook {
+  json.try_decode<Casebook>(text) else stand_in
 }
 
 // An open study that names patches the painting doesn't have is of no use. A closed one stands

@@ -1,0 +1,116 @@
+// These damage a save at every place, in many ways, and see what's read back.
+import json
+import ../rules/study { Study }
+import ./casebook { Casebook, blank, recovered }
+import ./fixtures { first_notes, second_notes }
+import ./loss { Loss }
+
+const third_notes =
+  `{"budget":14,"probes":[],"order":["rose"],"marked":["rose"],"count":2,"is_committed":true}`
+
+const all_notes: List<Text> = [first_notes, second_notes, third_notes]
+
+fn save(notes: [Text], opened: Str = "2", seals: Str = "[[1,4],[3,1]]") -> Text {
+  studies = "[[1,{notes[0]}],[2,{notes[1]}],[3,{notes[2]}]]"
+  `{"last_opened":` + opened + `,"studies":` + studies + `,"seals":` + seals + `}`
+}
+
+const sound = json.try_decode<Casebook>(save(all_notes)) else panic("nothing is spoiled")
+
+// The text with each byte in turn dropped, replaced or pushed along by something else.
+fn slips_in(text: Str) -> List<Text> {
+  var slips = List<Text>()
+  for at in 0..text.size {
+    for stray in ["", "x", "1", `"`, ",", "[", "]", `{`, `}`, "],["] {
+      slips.push(text[..at] + stray + text[at + 1..])
+      slips.push(text[..at] + stray + text[at..])
+    }
+  }
+
+  slips
+}
+
+// Reads the save with other notes for one case, and expects every other case to be as it was.
+fn with_notes(number: Int, take notes: Text) -> Casebook {
+  var changed = copy all_notes
+  changed[number - 1] = notes
+  book = recovered(save(changed), blank)
+  expect book.last_opened == 2
+  for other in [1, 2, 3].filter(it => it != number) {
+    expect book.studies.get(other) == sound.studies.get(other)
+    expect book.seals.get(other) == sound.seals.get(other)
+  }
+
+  book
+}
+
+fn is_lost(book: Casebook, number: Int) -> Bool {
+  not book.studies.has(number)
+    and not book.seals.has(number)
+    and book.loss is some(loss)
+    and loss.cases.map(it => Int(it)) == [number]
+}
+
+test "any slip in one case's notes leaves the others alone, and it's read as it stands or named" {
+  set_time_limit(120s)
+  number = each(1, 2, 3)
+  for notes in slips_in(all_notes[number - 1]) {
+    book = with_notes(number, notes)
+    if book.studies.get(number) is some(study) {
+      expect json.try_decode<Study>(notes) == study and book.loss is none
+    } else {
+      expect is_lost(book, number)
+    }
+  }
+}
+
+test "whichever word of a case's notes is misspelled, that case is lost and named" {
+  for index, notes in all_notes {
+    for at in 0..notes.size {
+      if notes[at] is not 'a'..='z' { continue }
+      expect is_lost(with_notes(index + 1, notes[..at] + "Q" + notes[at + 1..]), index + 1)
+    }
+  }
+}
+
+test "a slip in which case was open, or in the seals, costs no case and isn't reported" {
+  set_time_limit(120s)
+  for text in slips_in("2").map(opened => save(all_notes, opened: opened))
+      + slips_in("[[1,4],[3,1]]").map(seals => save(all_notes, seals: seals)) {
+    book = recovered(text, blank)
+    expect book.studies == sound.studies and book.loss is none
+    expect book.seals.all((number, seals) => (number == 1 or number == 3) and 0 <= seals <= 4)
+  }
+}
+
+test "wherever a slip is, a case that goes missing is reported" {
+  set_time_limit(120s)
+  for text in slips_in(save(all_notes)) {
+    book = recovered(text, blank)
+    expect book.studies.size == 3 or book.loss is not none
+  }
+}
+
+test "wherever the text is cut off, the cases before that are kept, and the rest is reported" {
+  text = save(all_notes)
+  for size in 0..text.size {
+    book = recovered(text[..size], blank)
+    for index, notes in all_notes {
+      if text[..size].contains(notes + "],[") {
+        expect book.studies.get(index + 1) == sound.studies.get(index + 1)
+      }
+    }
+
+    expect book.studies.all((number, study) => sound.studies.get(number) == study)
+    expect book.studies.size == 3 or (book.loss is some(loss) and loss.unnamed != :nothing)
+  }
+}
+
+test "a case whose number is spoiled doesn't take another's place" {
+  (from, to) = (each(1, 2), each("0", "1", "2", "10000", `"x"`, "x", ""))
+  if to == "{from}" { return }
+  book = recovered(save(all_notes).replace("[{from}," + `{`, "[{to}," + `{`), blank)
+  expect book.studies
+    == Map.of([3 - from, 3], it => (it, sound.studies.get(it) else panic("sound")))
+  expect not book.seals.has(from) and book.loss == Loss { unnamed: :part }
+}
