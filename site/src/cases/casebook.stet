@@ -2,8 +2,10 @@
 // nothing here reopens or alters a study that's closed.
 import json { Json }
 import ../rules/study { Study }
+import ../rules/verdict { Seal }
 import ./case { Case, CaseNumber }
 import ./loss { Loss }
+import ./remains { Entry, Remains }
 
 pub type Casebook {
   pub readonly last_opened: CaseNumber = 1,
@@ -27,7 +29,76 @@ spec fn keeps_closed_studies(before: Casebook, after: Casebook) -> Bool {
 
 // All that can be read of a saved text. `stand_in` is for one that's too broken to read at all.
 pub fn recovered(text: Str, stand_in: Casebook) -> Casebook {
-  json.try_decode<Casebook>(text) else stand_in
+  if remains.of(text) is some(found) { return rebuilt(found) }
+
+  // A casebook needn't have a list of cases.
+  if json.try_decode<Casebook>(text) is some(book) and book.seals.is_empty() { return book }
+  Casebook { ..stand_in, loss: Loss { unnamed: :whole } }
+}
+
+fn rebuilt(found: Remains) -> Casebook {
+  // A case that can be read is kept, whatever has become of the others, and nothing is made up.
+  claim every entry in found.entries {
+    if entry.number is some(number) and entry.study is not none { result.studies.has(number) }
+  }
+
+  claim every number, study in result.studies {
+    any entry in found.entries {
+      entry.number is some(own) and own == number and entry.study == study
+    }
+  }
+
+  // The player is told of each case that isn't kept, and of nothing when they all are.
+  claim every entry in found.entries { result.has_kept(entry) or result.tells_of(entry) }
+  claim if found.entries.all(entry => result.has_kept(entry)) { result.loss == found.earlier_loss }
+
+  // Only a closed case has seals, and it keeps those that were noted.
+  claim every number: Int {
+    result.seals.get(number) == match found.seals.get(number) {
+      some(seals) if result.is_closed(number) and 0 <= seals <= Seal.all.size => some(seals)
+      else => none
+    }
+  }
+
+  var book = Casebook { last_opened: found.last_opened else 1, loss: found.earlier_loss }
+  for entry in found.entries {
+    if entry.number is some(number) and entry.study is some(study) { book.studies[number] = study }
+  }
+
+  for entry in found.entries {
+    if book.has_kept(entry) { continue }
+    var loss = book.loss else Loss {}
+    if entry.number is some(number) and not book.studies.has(number) {
+      if not loss.cases.has(number) { loss.cases.push(number) }
+    } else if loss.unnamed == :nothing {
+      loss.unnamed = :part
+    }
+
+    book.loss = loss
+  }
+
+  for number, seals in found.seals {
+    if book.is_closed(number) and 0 <= seals <= Seal.all.size { book.seals[number] = seals }
+  }
+
+  book
+}
+
+pub fn Casebook.is_closed(self, number: Int) -> Bool {
+  @studies.get(number) is some(study) and study.is_committed
+}
+
+fn Casebook.has_kept(self, entry: Entry) -> Bool {
+  entry.number is some(number) and entry.study is some(study) and @studies.get(number) == study
+}
+
+// A lost case is named, unless its number is unknown or belongs to a case that's been kept.
+spec fn Casebook.tells_of(self, entry: Entry) -> Bool {
+  loss = @loss else return false
+  match entry.number {
+    some(number) if not @studies.has(number) => loss.cases.has(number)
+    else => loss.unnamed != :nothing
+  }
 }
 
 // An open study that names patches the painting doesn't have is of no use. A closed one stands
