@@ -12,6 +12,7 @@ import ./solvent
 import ./views/easel { Easel }
 import ./views/evidence { Evidence }
 import ./views/letter { Letter }
+import ./views/loss { LossNotice }
 
 // Whichever control leads to it, no paint comes off until the player has been asked and said yes.
 claim before Study.commit(_) { dialog.confirm returned true }
@@ -22,6 +23,7 @@ view Page() {
     <Workbench key={game.number}/>
     <dialog.ConfirmDialog/>
     <toasts.ToastList/>
+    <LossNotice/>
   </div>
 }
 

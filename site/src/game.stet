@@ -3,7 +3,8 @@
 import storage
 import widgets/toasts
 import ./cases/case { Case, CaseNumber }
-import ./cases/casebook { blank }
+import ./cases/casebook { blank, recovered, undamaged }
+import ./cases/loss { Loss }
 import ./cases/story as cases_story
 import ./rules/motif { Motif }
 import ./rules/probe { Probe }
@@ -12,8 +13,21 @@ import ./rules/verdict { Verdict, judge }
 
 // A browser that's killed can lose a minute of saves in any area but `:unsent`. The casebook used
 // to be kept in `:local`, so one that's there stands in until the next save.
-live earlier_casebook = storage.slot("casebook", blank)
-live casebook = storage.slot("casebook", @earlier_casebook.value, area: :unsent)
+live earlier_casebook = storage.slot("casebook", blank, from_text: text => recovered(text, blank))
+
+// The slot refuses a damaged text, and so keeps it aside at the next save. It goes on with the last
+// casebook that it could read, or else with its default, which is what can be recovered.
+var saved_text = Storage.get(:unsent, "casebook")
+live other_tabs = storage.watch("casebook", on.outside_change: @saved_text = Storage.get(:unsent, "casebook"))
+live mended = match @saved_text {
+  some(text) => recovered(text, @earlier_casebook.value)
+  none => @earlier_casebook.value
+}
+live casebook = storage.slot("casebook", @mended, from_text: undamaged, area: :unsent)
+
+pub live loss = @casebook.value.loss
+
+pub fn dismiss(seen: Loss) { @casebook.change(book => book.dismiss(seen)) }
 
 // Each tab has its own, so that one tab can't swap the portrait under another's hands.
 pub var number: CaseNumber = @casebook.value.last_opened

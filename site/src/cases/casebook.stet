@@ -36,6 +36,12 @@ pub fn recovered(text: Str, stand_in: Casebook) -> Casebook {
   Casebook { ..stand_in, loss: Loss { unnamed: :whole } }
 }
 
+// This is none if any of the text had to be mended or left out.
+pub fn undamaged(text: Str) -> Casebook? {
+  book = try json.try_decode<Casebook>(text)
+  if recovered(text, blank) == book { book } else { none }
+}
+
 fn rebuilt(found: Remains) -> Casebook {
   // A case that can be read is kept, whatever has become of the others, and nothing is made up.
   claim every entry in found.entries {
@@ -137,3 +143,10 @@ pub fn Casebook.change<E>(
 pub fn Casebook.note_seals(edit self, closed: CaseNumber, earned: Int) { @seals[closed] = earned }
 
 pub fn Casebook.open(edit self, opened: CaseNumber) { @last_opened = opened }
+
+// More may have been lost since the player read the message, and then it stays.
+pub fn Casebook.dismiss(edit self, seen: Loss) {
+  claim identical(self, Casebook { ..old self, loss: if old @loss == seen { none } else { old @loss } })
+
+  if @loss == seen { @loss = none }
+}

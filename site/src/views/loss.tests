@@ -1,4 +1,4 @@
-import test_tabs { BrowserTab, css, open_tab }
+import test_tabs { BrowserTab, css, open_blank_tab, open_tab, wait }
 import ../cases/fixtures { two_cases }
 import ../helpers { finish, hat, purse, scan_everything, shift_card, use }
 
@@ -15,7 +15,7 @@ fn open_saved(text: Str) -> BrowserTab {
 fn at_hand(tab: BrowserTab) -> Text { "{tab.texts(css(".case-name"))[0].cut(':').0}, {purse(tab)}" }
 
 fn messages(tab: BrowserTab) -> List<Text> {
-  tab.texts(css(".toast")).map(text => text.trim_suffix("OK").trim())
+  tab.texts(css(".toast")).map(text => text.trim_suffix(" OK ×"))
 }
 
 // Reads the casebook's first two lines, and goes to a case.
@@ -79,4 +79,93 @@ test "a text that's too broken starts the game again, and the page says so" {
   tab.click("Dismiss")
   tab.reload()
   expect messages(tab) == [] and tab.stored(:unsent, "casebook.unread") == half
+}
+
+const first_is_lost = "The notes on case 1 couldn't be read, so it starts afresh."
+
+test "the message outlasts time, play and a reload, and goes from every tab when it's dismissed" {
+  set_time_limit(120s)
+  tab = open_saved(two_cases.replace("crown", "crwon"))
+  wait(10m)
+  use(tab, "Pinprick 1", hat)
+  tab.reload()
+  other = open_tab("/")
+  expect messages(tab) == [first_is_lost] and messages(other) == [first_is_lost]
+  other.click("OK")
+  expect messages(tab) == [] and messages(other) == []
+  tab.reload()
+  expect messages(tab) == [] and at_hand(tab) == "Case 2, 9 florins left"
+}
+
+test "more damage adds to a message that hasn't been dismissed, and brings back one that has" {
+  set_time_limit(120s)
+  tab = open_saved(two_cases.replace("crown", "crwon"))
+  use(tab, "Pinprick 1", hat)
+  is_dismissed = each(false, true)
+  if is_dismissed { tab.click("OK") }
+  saved = tab.stored(:unsent, "casebook") else panic("it was saved")
+  tab.store(:unsent, "casebook", saved.replace("false", "flase"))
+  tab.reload()
+  expect at_hand(tab) == "Case 2, 13 florins left"
+  expect messages(tab)
+    == if is_dismissed {
+      ["The notes on case 2 couldn't be read, so it starts afresh."]
+    } else {
+      ["The notes on cases 1 and 2 couldn't be read, so they start afresh."]
+    }
+}
+
+test "a page that's open when the text is damaged still has every case, and saves them again" {
+  set_time_limit(120s)
+  tab = open_saved(two_cases)
+  spoiled = two_cases.replace("crown", "crwon")
+  tab.store(:unsent, "casebook", spoiled, is_heard: each(true, false))
+  use(tab, "Pinprick 1", hat)
+  tab.reload()
+  expect at_hand(tab) == "Case 2, 9 florins left" and messages(tab) == []
+  expect turn_to(tab, 2) == ["4 of 4 seals", "Begun"]
+  expect tab.stored(:unsent, "casebook.unread") == spoiled
+}
+
+// After a crash, the text comes back a moment after the page has opened.
+test "a damaged text that turns up late is recovered too, and one that's cleared stays gone" {
+  tab = open_tab("/")
+  tab.store(:unsent, "casebook", two_cases.replace("crown", "crwon"))
+  expect messages(tab) == [first_is_lost] and turn_to(tab, 2) == ["", "Begun"]
+  tab.store(:unsent, "casebook", none)
+  expect messages(tab) == [] and at_hand(tab) == "Case 2, 13 florins left"
+}
+
+test "an earlier version's copy stands in for a broken text, but not for one lost case" {
+  set_time_limit(120s)
+  tab = open_saved(two_cases.replace("crown", "crwon"))
+  tab.store(:local, "casebook", two_cases.replace(`"last_opened":2`, `"last_opened":1`))
+  tab.reload()
+  expect turn_to(tab, 2) == ["", "Begun"] and messages(tab) == [first_is_lost]
+  tab.store(:unsent, "casebook", "?", is_heard: false)
+  tab.reload()
+  expect at_hand(tab) == "Case 1, 5 florins left"
+  expect messages(tab) == ["The saved casebook couldn't be read."]
+}
+
+test "an earlier version's copy is recovered in the same way, and is left as it was" {
+  spoiled = two_cases.replace("crown", "crwon")
+  tab = open_blank_tab()
+  tab.store(:local, "casebook", spoiled)
+  tab.visit("/")
+  expect at_hand(tab) == "Case 2, 10 florins left" and messages(tab) == [first_is_lost]
+  tab.click("OK")
+  tab.reload()
+  expect at_hand(tab) == "Case 2, 10 florins left" and messages(tab) == []
+  expect tab.stored(:local, "casebook") == spoiled
+}
+
+test "with no room to save, the message can still be dismissed, and the damaged text is kept" {
+  spoiled = two_cases.replace("crown", "crwon")
+  tab = open_saved(spoiled)
+  tab.set_storage_full(true)
+  tab.click("OK")
+  use(tab, "Pinprick 1", hat)
+  expect at_hand(tab) == "Case 2, 9 florins left" and not messages(tab).has(first_is_lost)
+  expect tab.stored(:unsent, "casebook") == spoiled
 }
