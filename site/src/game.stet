@@ -18,11 +18,15 @@ live earlier_casebook = storage.slot("casebook", blank, from_text: text => recov
 // The slot refuses a damaged text, and so keeps it aside at the next save. It goes on with the last
 // casebook that it could read, or else with its default, which is what can be recovered.
 var saved_text = Storage.get(:unsent, "casebook")
-live other_tabs = storage.watch("casebook", on.outside_change: @saved_text = Storage.get(:unsent, "casebook"))
+
+live other_tabs =
+  storage.watch("casebook", on.outside_change: @saved_text = Storage.get(:unsent, "casebook"))
+
 live mended = match @saved_text {
   some(text) => recovered(text, @earlier_casebook.value)
   none => @earlier_casebook.value
 }
+
 live casebook = storage.slot("casebook", @mended, from_text: undamaged, area: :unsent)
 
 pub live loss = @casebook.value.loss
@@ -84,10 +88,21 @@ pub fn open(opened: CaseNumber) {
   @casebook.change(book => book.open(opened))
 }
 
-pub type Standing = unopened | begun | closed(seals: Int)
+// Judges one closed case whose count of seals was damaged or never noted. It returns false if
+// there's none.
+pub fn recount_one() -> Bool {
+  (closed, its_study) = @casebook.value.uncounted() else return false
+  judged = case.numbered(closed)
+  earned = judge(judged.painting, judged.letter_age, its_study).seals().size
+  @casebook.change(book => book.note_seals(closed, earned))
+  true
+}
+
+pub type Standing = unopened | begun | uncounted | closed(seals: Int)
 
 pub fn standing(of: CaseNumber) -> Standing {
   if of == @number and @verdict is some(verdict) { return :closed(verdict.seals().size) }
   if @casebook.value.seals.get(of) is some(seals) { return :closed(seals) }
+  if @casebook.value.is_closed(of) { return :uncounted }
   if @casebook.value.studies.has(of) { :begun } else { :unopened }
 }

@@ -140,6 +140,17 @@ pub fn Casebook.change<E>(
   if not was_closed { @studies[of.number] = changed }
 }
 
+// The first closed case that has no count of its seals.
+pub fn Casebook.uncounted(self) -> (CaseNumber, Study)? {
+  for key, study in @studies {
+    if study.is_committed and not @seals.has(key) and CaseNumber.of(key) is some(number) {
+      return (number, study)
+    }
+  }
+
+  none
+}
+
 pub fn Casebook.note_seals(edit self, closed: CaseNumber, earned: Int) { @seals[closed] = earned }
 
 pub fn Casebook.open(edit self, opened: CaseNumber) { @last_opened = opened }

@@ -27,6 +27,11 @@ pub view NextCase() {
 pub view Casebook(on.close) {
   live listed = (game.furthest + 1).clamp(fewest_listed, last_number)
 
+  // Making up a case to judge is slow, so there's one to a frame.
+  task recount {
+    while game.recount_one() { _ = await Window.next_frame() }
+  }
+
   <dialog.Dialog aria-label="Casebook" on.close={on.close()}>
     <h2>"Casebook"</h2>
     <ol>
@@ -54,6 +59,7 @@ fn standing(number: CaseNumber) -> Text {
   match game.standing(number) {
     :unopened => ""
     :begun => "Begun"
+    :uncounted => "Closed"
     :closed(seals) => "{seals} of {Seal.all.size} seals"
   }
 }

@@ -1,5 +1,5 @@
 import test_tabs { BrowserTab, css, open_blank_tab, open_tab, wait }
-import ../cases/fixtures { two_cases }
+import ../cases/fixtures { first_notes, second_notes, two_cases }
 import ../helpers { finish, hat, purse, scan_everything, shift_card, use }
 
 with test_tabs
@@ -168,4 +168,23 @@ test "with no room to save, the message can still be dismissed, and the damaged 
   use(tab, "Pinprick 1", hat)
   expect at_hand(tab) == "Case 2, 9 florins left" and not messages(tab).has(first_is_lost)
   expect tab.stored(:unsent, "casebook") == spoiled
+}
+
+test "a closed case whose count of seals is spoiled has them counted again, with no message" {
+  set_time_limit(120s)
+  tab = open_saved(two_cases.replace("[[1,4]]", each(`[[1,"x"]]`, "[[1,44]]", "[[2,4]]", "x")))
+  expect at_hand(tab) == "Case 2, 10 florins left" and messages(tab) == []
+  expect turn_to(tab, 2) == ["4 of 4 seals", "Begun"]
+}
+
+test "several cases' seals are counted again while the casebook is open" {
+  closed = second_notes.replace("false", "true")
+  tab = open_saved(
+    `{"last_opened":3,"studies":[[1,` + first_notes + "],[2," + closed + `]],"seals":7}`
+  )
+  tab.click("Casebook")
+  wait(1s)
+  listed = tab.texts(css(".standing"))[..2].map(it => Text(it))
+  tab.click(css("dialog li:nth-child(2) button"))
+  expect listed == ["4 of 4 seals", "{tab.count(css(".report .earned"))} of 4 seals"]
 }
