@@ -140,6 +140,12 @@ main {
   }
 }
 
+/* A message that names many lost cases scrolls, so that its buttons stay in the window. */
+.toast > :not(button) {
+  max-height: 40dvh;
+  overflow-y: auto;
+}
+
 .brief {
   font: 1.05rem / 1.35 var(--font-heading);
 }

@@ -1,6 +1,7 @@
 import test_tabs { BrowserTab, css, open_blank_tab, open_tab, wait }
 import ../cases/fixtures { first_notes, second_notes, two_cases }
 import ../helpers { finish, hat, purse, scan_everything, shift_card, use }
+import ./windows { is_in_plain_view }
 
 with test_tabs
 
@@ -187,4 +188,12 @@ test "several cases' seals are counted again while the casebook is open" {
   listed = tab.texts(css(".standing"))[..2].map(it => Text(it))
   tab.click(css("dialog li:nth-child(2) button"))
   expect listed == ["4 of 4 seals", "{tab.count(css(".report .earned"))} of 4 seals"]
+}
+
+test "a message that names hundreds of cases can still be dismissed on a phone" {
+  spoiled = List.filled_by(500, at => "[{at + 1},0]").join(",")
+  tab = open_saved(`{"studies":[` + spoiled + `]}`)
+  tab.resize(360, 640)
+  expect messages(tab)[0].ends_with("499 and 500 couldn't be read, so they start afresh.")
+  expect is_in_plain_view(tab, "OK", 640)
 }
