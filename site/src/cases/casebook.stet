@@ -58,6 +58,12 @@ fn rebuilt(found: Remains) -> Casebook {
   claim every entry in found.entries { result.has_kept(entry) or result.tells_of(entry) }
   claim if found.entries.all(entry => result.has_kept(entry)) { result.loss == found.earlier_loss }
 
+  // What they hadn't yet dismissed is still told.
+  claim if found.earlier_loss is some(earlier) {
+    result.loss is some(loss) and earlier.cases.all(number => loss.cases.has(number))
+      and (earlier.unnamed == :nothing or loss.unnamed == earlier.unnamed)
+  }
+
   // Only a closed case has seals, and it keeps those that were noted.
   claim every number: Int {
     result.seals.get(number) == match found.seals.get(number) {
