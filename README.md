@@ -19,13 +19,6 @@ After a change to art/, cases/ or rules/, also check all 9,999 cases. That takes
 
 It's written in Stet, whose pages are experimental. This one has been tried only in Chromium.
 
-## Questions for the owner
-
-- **Should the solvent be refused when the browser can't save?** Today the game goes on, with a notice that it couldn't save. A reload then reopens the case after its answer has been seen. Refusing would keep a removal final, but nobody without storage could finish a case.
-- **Should one damaged study cost the whole casebook?** Today every case starts again without a word, and the old text is kept under "casebook.unread". The page could instead say so, and keep the studies that it can read.
-- **Should a very small overlap count as evidence?** One patch counts as seen over another only at 8 spots or more. In case 38, Look names the crown at 6 spots that the column covers, and a list with the column higher still "fits". Warning from one spot would catch that, and would give away some orders for free.
-- **Should a saved game be checked against its purchases?** Today someone who edits the storage can add florins, or list and remove patches that they never traced.
-
 ## The rules, and how they're checked
 
 **Every scan and sample comes from one fixed list of overlapping patches.**
@@ -60,7 +53,14 @@ It's written in Stet, whose pages are experimental. This one has been tried only
 - Proved: none of the operations on a committed study changes it, and the page commits only after the player has said yes to a question.
 - Proved: no operation on the saved casebook changes or drops a closed study, and that study is the one that's given for its case, even if it names patches that the painting doesn't have.
 - Only tested: that the page changes the casebook by those operations alone, that it reads back as it was saved, and that all this holds over a reload and across tabs. It's kept in the storage that outlasts a killed browser. The tests check where it's kept, and a real Chromium was killed by hand.
-- Not promised: everything starts again if the browser's storage is cleared or damaged, and a reload loses what the browser couldn't save. If two tabs save within a few milliseconds, one's change may be lost.
+- Not promised: everything starts again if the browser's storage is cleared, and a reload loses what the browser couldn't save. If two tabs save within a few milliseconds, one's change may be lost. Damage can cost a case too, as follows.
+
+**Damage to one case's notes never changes, reopens or loses another case.** A case whose notes can't be read starts afresh and loses its seals, even if it was closed. Damage to which case was open, or to a count of seals, costs no case and gets no message: case 1 opens, and the seals are counted again when the casebook is next shown. If the text is too broken to tell the cases apart, the game starts again, or from an earlier version's copy if there is one.
+
+**If the page couldn't read some saved cases, it says so,** and names those whose numbers it can read. The message stays, through play and reloads, until it's dismissed in any tab. The damaged text is kept under "casebook.unread" at the next save, if there's room.
+- Proved, once the text has been taken apart into cases: each case whose number and notes were read is in the casebook, with notes that were found under that number. Each of the rest is reported, by name unless its number is unknown or is that of a case that's kept. Nothing new is reported when all are kept, and what hadn't been dismissed is still reported. Only closed cases have seals, and they keep any count from 0 to 4 that was read.
+- Only tested: taking the text apart, with a slip at every byte of a save and a cut after every byte. Also counting the seals again, showing the message and keeping the text aside.
+- Not promised: if the punctuation between two cases is spoiled, both may be lost, and the page says so. Damage that leaves a readable save, such as a case's number changed to one that isn't in use, can't be told from an edit by hand.
 
 **The budget is small, and can't be overspent.**
 - Proved: an examination goes ahead exactly when the case is open, it's new and it can be afforded. It costs its price, and a refused one changes nothing.
@@ -86,7 +86,14 @@ It's written in Stet, whose pages are experimental. This one has been tried only
 - The order is judged only on the patches that you traced.
 - From case 6 on, one patch from before the letter may be buried madder, which no scan sees. It still counts.
 - After a case is closed, an archive shows every version. The portrait itself stays as you left it.
-- A casebook that an earlier version saved is carried on with, in a new place. The old copy is left as it was, so it's what an earlier version would see, and what stands in if the new one is damaged.
+- A casebook that an earlier version saved is carried on with, in a new place. The old copy is left as it was, so it's what an earlier version would see, and what stands in if the new one is too broken to tell the cases apart.
+- When the browser can't save, the solvent still goes ahead, with a notice that it couldn't save. A reload then reopens the case.
+- An overlap of fewer than 8 spots isn't evidence, since a player can hardly see it.
+- A save that's been edited by hand, and can still be read, is believed. A case's notes may lack a field or have an unknown one, but both at once is taken for a misspelling, and that case can't be read.
+- A band that could be either of two listed patches reads "A, B, or not traced".
+- A text that's been cut off keeps the cases that come before the cut. If there are none, it's too broken.
+- If two cases in a save have the same number, the one whose list fits that painting is kept.
+- A page that's open when its save is damaged still has every case, and puts them back at its next save.
 - A change to the motifs' shapes, the solver or the generator can change the paintings under people's saved games. If an open study then names a patch that's gone, it gives way to a fresh one. A closed study stays closed, and its report is about the new painting. The casebook's count of its seals catches up when it's next opened.
 
 ## The code
@@ -94,7 +101,7 @@ It's written in Stet, whose pages are experimental. This one has been tried only
 | In site/src | What's there |
 |-|-|
 | rules/ | The painting, the probes, the player's study, the evidence and its advice, what the easel may show and the verdict, with the claims about them |
-| cases/ | Making up a case: the patches' shapes, the solver and the letter. Also the saved casebook |
+| cases/ | Making up a case: the patches' shapes, the solver and the letter. Also the saved casebook, and reading one that's damaged |
 | audit/ | Checks of a whole case, for the tests and slow/every_case.stet. The page doesn't use them |
 | art/ | The sitter and the motifs, as lists of marks |
 | draw/ | Putting those on a canvas, by daylight, in a scan or as a tracing |
