@@ -39,17 +39,17 @@ view ModeLabel(mode: Mode) {
   match mode {
     :look => {
       <Icon name={icons.eye}/>
-      "Look"
+      <span class="name">"Look"</span>
     }
-    :result => "As you left her"
-    :archive(age) => "As she was in {game.story.years[age]}"
-    :layers => "Every layer"
+    :result => <span class="name">"As you left her"</span>
+    :archive(age) => <span class="name">"As she was in {game.story.years[age]}"</span>
+    :layers => <span class="name">"Every layer"</span>
     :preview => {
       <Icon name={icons.layers}/>
-      "Preview"
+      <span class="name">"Preview"</span>
     }
     :use(tool) => {
-      "{tool.label} "
+      <span class="name">"{tool.label} "</span>
       <span class="coin">"{tool.cost}"</span>
     }
   }
