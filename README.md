@@ -69,6 +69,8 @@ It's written in Stet, whose pages are experimental. This one has been tried only
 
 **A finger's tap only aims, and the button that pays then comes up in view.** This is only tested, in the same windows.
 
+**Each price is plainly nearer to its own tool than to the next,** and goes under the tool's name on a narrow easel. Every tool is whole, and at least 44 pixels each way for a finger. This is only tested, in windows from 320 pixels wide.
+
 **The arrow keys reach and read any spot that a mouse can,** and a ring shows which. This is only tested. Only a mouse lights up a patch by pointing at its card, and the pinprick's outlines show the same edges.
 
 **Every case can be won.** A solver has to find probes for a case before it's set. The search gives up with a panic after 100 histories, and no number needs more than 25.

@@ -6,7 +6,14 @@
 
 .easel :global([role="tablist"]) {
   justify-content: center;
-  gap: 0 1.1rem;
+  gap: 0 0.5rem;
+}
+
+/* A price is much nearer to its own tool's name than to the next tool. */
+.easel :global([role="tab"]) {
+  justify-content: center;
+  gap: 0.25rem;
+  padding-inline: 0.35rem;
 }
 
 .easel :global([role="tabpanel"]) {
@@ -112,13 +119,39 @@ span:empty {
   box-shadow: 0 4px 14px #000;
 }
 
-@container (width < 28rem) {
+/* These widths are in ems, since a touch screen has larger text. */
+@container (width < 32em) {
   .easel :global([role="tablist"]) {
-    justify-content: space-between;
     gap: 0;
   }
 
+  .easel :global([role="tab"]) {
+    flex: auto;
+  }
+
+  /* A closed case has longer names. */
+  .name:only-child {
+    white-space: normal;
+  }
+}
+
+@container (26em <= width < 32em) {
   .easel :global([role="tab"] svg) {
     display: none;
+  }
+}
+
+/* With no room beside a name, its price or its icon goes under it. */
+@container (width < 26em) {
+  .easel :global([role="tab"]) {
+    flex-direction: column;
+    gap: 0.1rem;
+    padding-block: 0 0.25rem;
+    line-height: 1.1;
+  }
+
+  .easel :global([role="tab"] svg) {
+    order: 1;
+    height: 1.15rem;
   }
 }
