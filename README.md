@@ -67,6 +67,8 @@ It's written in Stet, whose pages are experimental. This one has been tried only
 
 **The line that says whether your order fits is in view whenever the button that commits is.** It's just above that button, and their box covers no card. This is only tested, in windows from a phone's to a large desk's.
 
+**Where the list scrolls by itself, a scan's new cards come into view,** as many as fit, and neither the easel nor the page moves. The list says "More above" or "More below" at an edge that hides any of it. This is only tested, in case 6.
+
 **A finger's tap only aims, and the button that pays then comes up in view.** This is only tested, in the same windows.
 
 **Each price is plainly nearer to its own tool than to the next,** and goes under the tool's name on a narrow easel. Every tool is whole, and at least 44 pixels each way for a finger. This is only tested, in windows from 320 pixels wide.

@@ -129,6 +129,7 @@ main {
   }
 
   .conclusions > .patches {
+    grid-area: 1 / 1;
     grid-auto-rows: max-content;
     padding: 0.5rem;
     overflow-y: auto;

@@ -53,7 +53,9 @@ fn expect_true_cues(tab: BrowserTab) {
   shown = cues(tab)
   expect shown.has("More above") == rows.any(row => row.y < list.y - 1.0)
   expect shown.has("More below") == rows.any(row => foot(row) > foot(list) + 1.0)
-  for words in shown { expect tab.bounding_box(words).overlaps(list) }
+  for words in shown {
+    expect tab.bounding_box(css("p", text: words)).overlaps(list)
+  }
 }
 
 fn foot(box: BoundingBox) -> F64 { box.y + box.height }
@@ -61,7 +63,7 @@ fn foot(box: BoundingBox) -> F64 { box.y + box.height }
 // The first of the new cards is whole, and so are the rest unless they fill the list.
 fn expect_finds_in_view(tab: BrowserTab, known: Int) {
   list = tab.bounding_box(css(".patches"))
-  covers = cues(tab).map(words => tab.bounding_box(words))
+  covers = cues(tab).map(words => tab.bounding_box(css("p", text: words)))
   finds = tab.bounding_boxes(css(".patches li"))[known..].map(card => card)
   first = finds.first() else return
   expect first.y > list.y - 1.0 and foot(first) < foot(list) + 1.0

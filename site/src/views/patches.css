@@ -1,6 +1,29 @@
 .patches {
   display: grid;
   gap: 0.35rem;
+  /* A card that's scrolled to stops clear of the strips that say there's more. */
+  scroll-padding-block: 1rem;
+}
+
+/* These lie over the list's edges, in its cell of the desk's grid. */
+.more {
+  grid-area: 1 / 1;
+  z-index: 1;
+  display: flex;
+  align-items: center;
+  justify-content: center;
+  gap: 0.2rem;
+  height: 1rem;
+  margin-inline: 0.5rem;
+  background: #121513;
+  box-shadow: 0 0 6px 3px #121513;
+  color: var(--gold);
+  font: 700 0.82rem / 1 var(--font-sans);
+  pointer-events: none;
+}
+
+.more.below {
+  align-self: end;
 }
 
 .patches :global(ul) {
