@@ -30,9 +30,6 @@ spec fn keeps_closed_studies(before: Casebook, after: Casebook) -> Bool {
 // All that can be read of a saved text. `stand_in` is for one that's too broken to read at all.
 pub fn recovered(text: Str, stand_in: Casebook) -> Casebook {
   if remains.of(text) is some(found) { return rebuilt(found) }
-
-  // A casebook needn't have a list of cases.
-  if json.try_decode<Casebook>(text) is some(book) and book.seals.is_empty() { return book }
   Casebook { ..stand_in, loss: Loss { unnamed: :whole } }
 }
 
@@ -60,7 +57,8 @@ fn rebuilt(found: Remains) -> Casebook {
 
   // What they hadn't yet dismissed is still told.
   claim if found.earlier_loss is some(earlier) {
-    result.loss is some(loss) and earlier.cases.all(number => loss.cases.has(number))
+    result.loss is some(loss)
+      and earlier.cases.all(number => loss.cases.has(number))
       and (earlier.unnamed == :nothing or loss.unnamed == earlier.unnamed)
   }
 
@@ -163,7 +161,10 @@ pub fn Casebook.open(edit self, opened: CaseNumber) { @last_opened = opened }
 
 // More may have been lost since the player read the message, and then it stays.
 pub fn Casebook.dismiss(edit self, seen: Loss) {
-  claim identical(self, Casebook { ..old self, loss: if old @loss == seen { none } else { old @loss } })
+  claim identical(self, Casebook {
+    ..old self,
+    loss: if old @loss == seen { none } else { old @loss },
+  })
 
   if @loss == seen { @loss = none }
 }

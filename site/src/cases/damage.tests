@@ -1,7 +1,8 @@
 // These damage a save at every place, in many ways, and see what's read back.
 import json
 import ../rules/study { Study }
-import ./casebook { Casebook, blank, recovered }
+import ./case { CaseNumber }
+import ./casebook { Casebook, blank, recovered, undamaged }
 import ./fixtures { first_notes, second_notes }
 import ./loss { Loss }
 
@@ -113,4 +114,40 @@ test "a case whose number is spoiled doesn't take another's place" {
   expect book.studies
     == Map.of([3 - from, 3], it => (it, sound.studies.get(it) else panic("sound")))
   expect not book.seals.has(from) and book.loss == Loss { unnamed: :part }
+}
+
+test "any cases that were saved read back undamaged" (cases: List<(CaseNumber, Study)>) {
+  studies = Map.of(cases, ((number, study)) => (Int(number), study))
+  book = undamaged(json.fill(`{"last_opened":7,"studies":?,"seals":[]}`, studies))
+  expect book is some(same) and same.studies == studies and same.last_opened == 7
+}
+
+test "a save that's been laid out, added to or pared down by hand is believed" {
+  text = each(
+    json.pretty(save(all_notes)),
+    save(all_notes).replace(`"budget"`, `"remark":"later","budget"`),
+    save(all_notes).replace(`"last_opened"`, `"theme":[[1]],"last_opened"`),
+    save(all_notes).replace(`"marked":[],`, ""),
+  )
+  expect undamaged(text) == sound
+}
+
+test "a save with no list of cases opens, and is reported only if its seals show that it had one" {
+  expect undamaged(`{"last_opened":6}`)?.last_opened == 6
+  expect recovered(`{"last_opened":0}`, sound) == blank
+  sealed = recovered(`{"last_opened":6,"seals":[[1,4]]}`, sound)
+  expect sealed.last_opened == 6 and sealed.loss == Loss { unnamed: :part }
+  for broken in ["", "[]", "7", `{"studies":"x","seals":[[1,4]]}`] {
+    book = recovered(broken, sound)
+    expect book.studies == sound.studies and book.loss == Loss { unnamed: :whole }
+  }
+}
+
+test "a misspelled name outside the cases' notes costs no case" {
+  for name in [`"last_opened"`, `"studies"`, `"seals"`] {
+    for spoiled in [`"x"`, "x"] {
+      book = recovered(save(all_notes).replace(name, spoiled), blank)
+      expect book.studies == sound.studies and book.loss is none
+    }
+  }
 }

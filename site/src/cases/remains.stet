@@ -21,14 +21,25 @@ const unknown = Entry { number: none, study: none }
 
 // This is none if the text is too broken to tell the cases apart.
 pub fn of(text: Str) -> Remains? {
-  if by_json(text) is some(remains) { remains } else { by_seams(text) }
-}
-
-fn by_json(text: Str) -> Remains? {
-  doc = json.parse(text) catch _ { return none }
+  doc = json.parse(text) catch _ { return by_seams(text) }
   var listed = List<Text>()
-  for item in try doc.at("studies").as_list() { listed.push(item.json()) }
-  read(doc.at("last_opened").json(), listed, doc.at("seals").json(), doc.at("loss").json())
+  if doc.at("studies").as_list() is some(items) {
+    for item in items { listed.push(item.json()) }
+  } else if by_seams(text) is some(remains) {
+    return remains
+  } else if doc.at("studies").has_value() or doc.root().as_object() is none {
+    return none
+  }
+
+  var remains =
+    read(doc.at("last_opened").json(), listed, doc.at("seals").json(), doc.at("loss").json())
+
+  // A casebook needn't have a list of cases, but one that has seals did have.
+  if not doc.at("studies").has_value() and not remains.seals.is_empty() {
+    remains.entries.push(unknown)
+  }
+
+  remains
 }
 
 // One stray letter can stop a text from being JSON. The page writes it as
