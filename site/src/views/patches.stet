@@ -1,7 +1,7 @@
 // The patches that have been traced, for the player to put in order and mark for removal.
 import browser
-import extra/sortable { Sortable }
 import icons { Icon }
+import extra/sortable { Sortable }
 import ../bench
 import ../draw/tracing
 import ../game
@@ -59,7 +59,8 @@ pub view Patches() {
 fn show_finds(list: HTMLElement, known: Int) {
   first = list.query_selector("li:nth-of-type({known + 1})") else return
   padding = window.get_computed_style(list).get_property_value("scroll-padding-top")
-  top = list.get_bounding_client_rect().top + (padding.trim_suffix("px").to_float() else panic("the padding is a length"))
+  clearance = padding.trim_suffix("px").to_float() else panic("patches.css gives it a length")
+  top = list.get_bounding_client_rect().top + clearance
   list.scroll_by(top: first.get_bounding_client_rect().top - top)
 }
 
