@@ -59,7 +59,7 @@ It's written in Stet, whose pages are experimental. This one has been tried only
 
 **If the page couldn't read some saved cases, it says so,** and names those whose numbers it can read. The message stays, through play and reloads, until it's dismissed in any tab. The damaged text is kept under "casebook.unread" at the next save, if there's room.
 - Proved, once the text has been taken apart into cases: each case whose number and notes were read is in the casebook, with notes that were found under that number. Each of the rest is reported, by name unless its number is unknown or is that of a case that's kept. Nothing new is reported when all are kept, and what hadn't been dismissed is still reported. Only closed cases have seals, and they keep any count from 0 to 4 that was read.
-- Only tested: taking the text apart, with a slip at every byte of a save and a cut after every byte. Also counting the seals again, showing the message and keeping the text aside.
+- Only tested: taking the text apart, with a slip at every byte of a save and a cut after every byte. Also choosing between two cases with one number, counting the seals again, showing the message and keeping the text aside.
 - Not promised: if the punctuation between two cases is spoiled, both may be lost, and the page says so. Damage that leaves a readable save, such as a case's number changed to one that isn't in use, can't be told from an edit by hand.
 
 **The budget is small, and can't be overspent.**
