@@ -3,10 +3,10 @@
 A puzzle in a web page. Generations of owners have had a portrait's smile, hat and background repainted, and an old letter describes one of those versions. You have a few florins with which to find it.
 
 1. **Examine her.** A pinprick (1 florin) shows the pigment of every layer at one spot. Infrared (2) sees through some pigments, and stops at the others. An X-ray (3) adds up the dense ones. A patch that shows well in a scan is *traced*, and joins your list.
-2. **Drag the patches into order of age.** The page says which of your evidence an order goes against.
+2. **Drag the patches into order of age.** The page says which of your evidence an order goes against, and which pairs it leaves in doubt. Choose one of those to see where to prick.
 3. **Mark what came after the letter,** say how many repaintings there were, and apply the solvent. You get one try at each portrait.
 
-Then you're judged on the face, your care, the order and the count, and told what really happened. There are 9,999 cases, each made up from its number, and they get harder up to the sixth. A mouse, a finger or the keyboard will do. Progress is kept in the browser.
+Then you're judged on the face, your care, the order, the count and the proof, and told what really happened. There are 9,999 cases, each made up from its number, and they get harder up to the sixth. A mouse, a finger or the keyboard will do. Progress is kept in the browser.
 
     stet run --watch    # serves it at http://127.0.0.1:8080
     stet test           # needs Node 22.15 or later, and Chromium
@@ -28,6 +28,12 @@ It's written in Stet, whose pages are experimental. This one has been tried only
 **A true order is never said to go against the evidence.**
 - Proved: a list that would earn the seal for the order fits what the eye sees, every scan and every sample, however few patches it has. That's for any painting with no motif twice, which is tested of all 9,999 cases.
 - Only tested: that a wrong order is noticed, and the line that sums up the evidence.
+
+**Two listed patches are in doubt if they share a spot, and orders that fit all the evidence have them either way round.** An open case lists its doubts alphabetically, for nothing. The line above the button that commits counts them if your order fits, and so does the question before the solvent.
+
+**Choosing a doubt shows where to prick.** The easel outlines just the two patches, and any listed patch that overlaps one of them and has its pigment. It shades where both lie, or where just one does if they share a pigment.
+
+**The seal for the proof** takes the seals for the order and the count, no pair in doubt, and every patch traced, except that a buried madder need only have been in a sample. A case that was closed when there were four seals is judged for it from its saved notes.
 
 **An open case shows only what the eye sees and what's been paid for.** Tracing a patch gives you its whole outline and its pigment, even if the scan caught only part of it.
 - Proved of the line under the easel: it reads a scan exactly where a plate of that scan has been bought, and names only listed patches. It reads the same for any two paintings that agree on what you've seen and traced at that spot.
@@ -77,7 +83,7 @@ It's written in Stet, whose pages are experimental. This one has been tried only
 
 **Every case can be won.** A solver has to find probes for a case before it's set. The search gives up with a panic after 100 histories, and no number needs more than 25.
 - Proved: a case that's set has a budget of at most 19, which covers the solver's probes. With the eye, those trace every patch that has to be removed. The true count is one that the page offers.
-- Only tested, but of all 9,999 cases: the search finds one, and all four seals can be earned. Every order that fits the solver's probes is a true one, and agrees with the letter on what to remove. A patch that can't be traced turns up in a sample. `stet test` tries the first 30 cases and a sample of the rest, and slow/every_case.stet tries them all.
+- Only tested, but of all 9,999 cases: the search finds one, and all five seals can be earned. Every order that fits the solver's probes is a true one, and agrees with the letter on what to remove. A patch that can't be traced turns up in a sample. `stet test` tries the first 30 cases and a sample of the rest, and slow/every_case.stet tries them all.
 
 **A case's number always gives the same painting,** since a saved study names its case by number. This is only tested. Every case's motifs, pigments, shapes, letter's age and budget are pinned in audit/pins.txt. `stet test` checks 224 cases and every shape that a patch can take, and slow/every_case.stet checks them all. Those run as native code. The page's JavaScript was run by hand on all 9,999, and gave the same.
 
