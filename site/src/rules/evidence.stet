@@ -8,7 +8,7 @@ import ./pigment { Pigment }
 
 // The sightings that are about two of these patches. They're put in the order of `Motif.all`, since
 // the order in which they were found would give away the patches' ages.
-fn among(seen: [Pair], motifs: [Motif]) -> List<Pair> {
+pub fn among(seen: [Pair], motifs: [Motif]) -> List<Pair> {
   claim every pair: Pair { result.has(pair) == is_among(pair, seen, motifs) }
 
   every_pair().filter(pair => is_among(pair, seen, motifs))
@@ -103,7 +103,7 @@ pub data Sample { bands: List<Band>, fits: Bool }
 
 // An order fits if its patches' pigments turn up in the core in that order. Any bands that are left
 // over belong to patches that haven't been traced.
-fn fits(core: [Pigment], expected: [Layer]) -> Bool {
+pub fn fits(core: [Pigment], expected: [Layer]) -> Bool {
   lowest = expected.first() else return true
   depth = core.find(lowest.pigment) else return false
   fits(core[depth + 1..], expected[1..])
