@@ -6,6 +6,7 @@ import ./cases/case { Case, CaseNumber }
 import ./cases/casebook { blank, recovered, undamaged }
 import ./cases/loss { Loss }
 import ./cases/story as cases_story
+import ./rules/doubt { Doubt }
 import ./rules/motif { Motif }
 import ./rules/probe { Probe }
 import ./rules/study { Count, Study }
@@ -42,6 +43,14 @@ pub live case = case.numbered(@number)
 pub live story = cases_story.of(@case)
 live untouched = Study(@case.painting, @case.budget)
 pub live study = @casebook.value.study_of(@case, @untouched)
+
+// These are apart from the order and the marks, so that a move doesn't set off another search.
+live probes = @study.probes
+live traced = Motif.all.filter(motif => @study.order.has(motif))
+live is_open = not @study.is_committed
+
+// A closed case's doubts are in its verdict.
+pub live doubts: List<Doubt> = if @is_open { doubt.doubts(@case.painting, @probes, @traced) } else { [] }
 
 // There's none until the study is committed, so nothing can give the answer away before then.
 pub live verdict: Verdict? = if @study.is_committed {

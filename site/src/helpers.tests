@@ -60,6 +60,15 @@ pub fn scan_everything(tab: BrowserTab) {
   }
 }
 
+// These trace every patch of cases 1 and 6, for 8 florins.
+pub fn scan_hat_and_mouth(tab: BrowserTab) {
+  use(tab, "X-ray 3", hat)
+  use(tab, "X-ray 3", mouth)
+  use(tab, "Infrared 2", hat)
+}
+
+pub fn doubts(tab: BrowserTab) -> List<Text> { tab.texts(css(".doubts li")) }
+
 // Moves a card down by so many rows, or up if that's negative.
 pub fn shift_card(tab: BrowserTab, name: Str, rows: Int) {
   row = cards(tab).find(name) else panic("there's no such card")

@@ -6,6 +6,7 @@ import ../rules/evidence
 import ../rules/ordering { Pair }
 import ../rules/probe { Probe }
 import ../rules/viewing { by_eye }
+import ./doubts { tally }
 
 // These are apart from the order, so that they aren't worked out again at each move.
 live probes = game.study.probes
@@ -37,10 +38,15 @@ pub view Checks() {
   live against = misfits()
 
   <div class="checks" role="status">
-    if @against.is_empty() {
+    if not @against.is_empty() {
+      <Fit fits={false} words="This order goes against {@against.join(", ")}."/>
+    } else if game.doubts.is_empty() {
       <Fit fits words="This order fits the evidence so far."/>
     } else {
-      <Fit fits={false} words="This order goes against {@against.join(", ")}."/>
+      <p class="fit warning">
+        <Icon name={icons.circle_question_mark}/>
+        "This order fits, but {tally(game.doubts)}."
+      </p>
     }
   </div>
 }

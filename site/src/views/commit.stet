@@ -4,6 +4,7 @@ import ../game
 import ../solvent
 import ../rules/study { Count, highest_count }
 import ./checks { Checks }
+import ./doubts { tally }
 
 pub view Commit() {
   live marked = game.study.marked.size
@@ -44,9 +45,10 @@ action ask_to_commit() {
 
   asked = copy game.study
   names = asked.order.reversed().filter(motif => asked.marked.has(motif)).map(motif => motif.label)
+  warning = if game.doubts.is_empty() { "" } else { " {tally(game.doubts)}." }
   is_sure = await dialog.confirm(
     "There's no undoing this",
-    detail: "The solvent will take off: {names.join(", ")}. Your order and your count become final too.",
+    detail: "The solvent will take off: {names.join(", ")}. Your order and your count become final too.{warning}",
     accept: "Apply the solvent",
     decline: "Not yet",
     is_destructive: true,

@@ -12,6 +12,11 @@ article {
   animation: arrive 0.4s ease-out;
 }
 
+/* The doubts come just after the newest evidence, so however many there are, they can't bury it. */
+article ~ article {
+  order: 1;
+}
+
 @keyframes arrive {
   from {
     translate: 0 -0.5rem;

@@ -3,6 +3,7 @@ import browser
 import ../draw/section
 import ../game
 import ./checks { Fit }
+import ./doubts { Doubts }
 import ../rules/advice { Advice, for_band }
 import ../rules/evidence { Band }
 import ../rules/grid { Spot }
@@ -31,6 +32,7 @@ pub view Evidence() {
       <h3>"By eye"</h3>
       <Sighting of={by_eye}/>
     </article>
+    if not game.study.is_committed { <Doubts/> }
   </section>
 }
 
