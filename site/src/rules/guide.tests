@@ -1,0 +1,49 @@
+import ../cases/case
+import ./fixtures { band, in_column }
+import ./grid { spot_at }
+
+fn in_case(number: case.CaseNumber, first: Motif, second: Motif) -> Guide {
+  painting = case.numbered(number).painting
+  of(painting, painting.motifs(), Doubt { first, second })
+}
+
+fn outlined(guide: Guide) -> List<Motif> { guide.outlines.map(outline => outline.motif) }
+
+test "the shade is where both patches lie" {
+  guide = in_case(1, :frigate, :volcano)
+  expect outlined(guide) == [:frigate, :volcano] and guide.shade[spot_at(40, 22)]
+  expect not guide.shade[spot_at(5, 50)] and not guide.shade[spot_at(40, 57)]
+}
+
+test "a patch that could be taken for one of the pair is outlined too" {
+  guide = in_case(6, :frigate, :tapestry)
+  expect outlined(guide) == [:frigate, :tapestry, :fools_cap]
+  expect guide.shade[spot_at(56, 18)] and not guide.shade[spot_at(40, 22)]
+}
+
+test "for two patches of one pigment, the shade is where just one lies" {
+  guide = in_case(8, :plumed_hat, :top_hat)
+  expect guide.shares_pigment and guide.shade[spot_at(27, 5)] and not guide.shade[spot_at(40, 22)]
+}
+
+test "a twin has to be listed, and to overlap the very patch whose pigment it has" {
+  painting = Painting {
+    patches: [
+      band(:crown, :lead_white, 0, 30),
+      band(:sea, :vermilion, 20, 60),
+      band(:turban, :lead_white, 40, 50),
+      band(:column, :vermilion, 50, 70),
+      band(:tricorn, :lead_white, 0, 10),
+    ],
+  }
+
+  doubt = Doubt { first: :crown, second: :sea }
+  expect of(painting, painting.motifs(), doubt).outlines[2..] == [
+    Outline { motif: :tricorn, role: :twin_of_first },
+    Outline { motif: :column, role: :twin_of_second },
+  ]
+  unlisted = of(painting, [:crown, :sea, :turban], doubt)
+  expect outlined(unlisted) == [:crown, :sea]
+  expect [19, 20, 29, 30].map(column => unlisted.shade[in_column(column)])
+    == [false, true, true, false]
+}
