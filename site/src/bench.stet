@@ -2,7 +2,9 @@
 import widgets/toasts
 import ./game
 import ./rules/display { Mode }
+import ./rules/doubt { Doubt }
 import ./rules/grid { Spot, column_of, row_of, spot_at }
+import ./rules/guide { Guide }
 import ./rules/motif { Motif }
 import ./rules/probe { Probe, aimed }
 import ./rules/study { Refusal }
@@ -30,10 +32,30 @@ pub live probe: Probe? = if @mode is :use(tool) and @aim is some(spot) {
   none
 }
 
-pub fn choose(mode: Mode) { @chosen = mode }
+var chosen_doubt: Doubt? = none
+
+// The doubt that the easel shows, until it's settled.
+pub live doubt: Doubt? = game.doubts.first_where(listed => listed == @chosen_doubt)
+
+pub live guide: Guide? = @doubt.map(shown => guide.of(game.case.painting, game.study.order, shown))
+
+pub fn choose(mode: Mode) {
+  if mode != @chosen { @chosen_doubt = none }
+  @chosen = mode
+}
+
+// Choosing a doubt again puts it down, and leaves the pinprick in hand.
+pub fn choose_doubt(wanted: Doubt) {
+  @chosen_doubt = if @doubt == wanted { none } else { wanted }
+  @chosen = :use(:pinprick)
+
+  // A finger's last aim would otherwise bring up the button that pays, for some other place.
+  @aim = none
+}
 
 pub fn clear() {
   @chosen = :look
+  @chosen_doubt = none
   @aim = none
   @pointed_at = none
 }

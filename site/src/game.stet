@@ -50,7 +50,11 @@ live traced = Motif.all.filter(motif => @study.order.has(motif))
 live is_open = not @study.is_committed
 
 // A closed case's doubts are in its verdict.
-pub live doubts: List<Doubt> = if @is_open { doubt.doubts(@case.painting, @probes, @traced) } else { [] }
+pub live doubts: List<Doubt> = if @is_open {
+  doubt.doubts(@case.painting, @probes, @traced)
+} else {
+  []
+}
 
 // There's none until the study is committed, so nothing can give the answer away before then.
 pub live verdict: Verdict? = if @study.is_committed {

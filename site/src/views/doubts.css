@@ -22,3 +22,20 @@ ul {
 li {
   margin: 0;
 }
+
+/* A button that gets the focus stops clear of a phone's purse. */
+button {
+  scroll-margin-top: 3.5rem;
+}
+
+button[aria-pressed="true"] {
+  border-color: var(--gold);
+  background: var(--gold);
+  color: var(--ink);
+}
+
+@media (pointer: coarse) {
+  button {
+    min-height: 44px;
+  }
+}

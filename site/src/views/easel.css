@@ -33,6 +33,12 @@
     0 18px 50px rgb(0 0 0 / 0.6);
 }
 
+/* The frame gives up some room to a doubt's legend, so that the easel still fits in the window. */
+.guiding .frame {
+  max-width: max(20rem, (100dvh - 13.6rem) * 0.81);
+  margin-inline: auto;
+}
+
 .stage {
   position: relative;
   overflow: hidden;

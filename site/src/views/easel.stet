@@ -1,6 +1,7 @@
 // The framed portrait, the tools that can be used on it, and the marks that they leave.
 import icons { Icon }
 import widgets/tabs
+import ./legend { Legend }
 import ./readout { Readout }
 import ../bench
 import ../game
@@ -10,7 +11,7 @@ import ../rules/probe { Probe, Tool }
 import ./portrait { Outlines, Portrait }
 
 pub view Easel() {
-  <section id="easel" class="easel" aria-label="The easel">
+  <section id="easel" class="easel" class.guiding={bench.guide is not none} aria-label="The easel">
     <tabs.Tabs
       id="tools"
       aria-label="Tools"
@@ -31,6 +32,7 @@ pub view Easel() {
         <Stage/>
       </div>
     </tabs.Panel>
+    if bench.guide is some(guide) { <Legend guide={guide}/> }
     <Readout/>
   </section>
 }
@@ -80,6 +82,7 @@ view Stage() {
   var is_touching = false
 
   <div
+    id="stage"
     class="stage"
     class.armed={bench.mode is :use(_)}
     role="presentation"

@@ -2,6 +2,7 @@
 import browser
 import ../bench
 import ../draw/brush { Pen }
+import ../draw/guides
 import ../draw/oils { Oils }
 import ../draw/scans
 import ../draw/tracing
@@ -67,11 +68,16 @@ live outlined = display.outlined(game.study, bench.mode)
 fn keep_outlined(canvas: HTMLCanvasElement) {
   pen = brush.picture_pen(canvas)
   loop {
-    (motifs, lit) = (copy @outlined, bench.lit)
+    (motifs, guide, lit) = (copy @outlined, copy bench.guide, bench.lit)
     brush.clear(pen)
-    for motif in motifs { tracing.outline(pen, game.case, motif) }
+    if guide is some(shown) {
+      guides.draw(pen, game.case, shown)
+    } else {
+      for motif in motifs { tracing.outline(pen, game.case, motif) }
+    }
+
     if lit is some(motif) { tracing.highlight(pen, game.case, motif) }
-    await until @outlined != motifs or bench.lit != lit
+    await until @outlined != motifs or bench.guide != guide or bench.lit != lit
   }
 }
 

@@ -1,0 +1,202 @@
+// Choosing a doubt, and what the easel then shows.
+import json
+import test_tabs { BrowserTab, css, open_blank_tab, open_tab, role }
+import ../cases/case
+import ../helpers {
+  doubts, hat, mouth, open_case, place_of, purse, scan_hat_and_mouth, shift_card, touch, use,
+}
+import ../rules/grid { Spot, spot_at }
+import ../rules/motif { Motif }
+import ../rules/painting { Painting, Patch }
+import ../rules/probe { aimed }
+import ../rules/study { Study }
+import ./pixels { clear_spots, colors, distance, every_spot, is_clear_of, open_study, rgb }
+import ./windows { is_in_plain_view, is_in_window, windows }
+
+with test_tabs
+
+fn legend(tab: BrowserTab) -> List<Text> { tab.texts(css(".legend li, .legend p")) }
+
+fn chosen(tab: BrowserTab) -> List<Text> { tab.texts(css(`.doubts [aria-pressed="true"]`)) }
+
+fn in_hand(tab: BrowserTab) -> List<Text> { tab.texts(css(`[role="tab"][aria-selected="true"]`)) }
+
+fn is_inked(tab: BrowserTab, spots: [Spot]) -> List<Bool> {
+  colors(tab, spots, canvas: "canvas.outlines").map(color => color.a > 0)
+}
+
+// This runs down the middle of the portrait, where it crosses every hat and smile.
+fn overlay(tab: BrowserTab) -> List<test_tabs.TestColor> {
+  colors(tab, List.filled_by(70, row => spot_at(40, row)), canvas: "canvas.outlines")
+}
+
+test "choosing a doubt takes up the pinprick for nothing, and settling it brings the outlines back" {
+  set_time_limit(120s)
+  tab = open_tab("/")
+  scan_hat_and_mouth(tab)
+  shift_card(tab, "Volcano", 3)
+  tab.click(role(:tab, "Pinprick 1"))
+  usual = overlay(tab)
+  tab.click(role(:tab, "Look"))
+  tab.click("Frigate and Volcano")
+  expect in_hand(tab) == ["Pinprick 1"] and purse(tab) == "7 florins left"
+  expect legend(tab) == ["Frigate", "Volcano", "The shade is where both lie."]
+  expect is_inked(tab, [spot_at(40, 22), spot_at(5, 50), spot_at(40, 57)]) == [true, false, false]
+  use(tab, "Pinprick 1", hat)
+  expect doubts(tab) == [] and legend(tab) == [] and overlay(tab) == usual
+  expect tab.texts(css(".checks .success")) == ["This order fits the evidence so far."]
+}
+
+test "the outlines come back on choosing it again, changing tool or case, or reloading" {
+  set_time_limit(120s)
+  tab = open_tab("/")
+  use(tab, "X-ray 3", hat)
+  tab.click(role(:tab, "Pinprick 1"))
+  usual = overlay(tab)
+  tab.click("Frigate and Volcano")
+  expect overlay(tab) != usual
+  match each(0..4) {
+    0 => tab.click("Frigate and Volcano")
+    1 => tab.click(role(:tab, "X-ray 3"))
+    2 => for number in [2, 1] {
+      tab.click("Casebook")
+      tab.click(css("dialog li:nth-child({number}) button"))
+    }
+    else => tab.reload()
+  }
+
+  tab.click(role(:tab, "Pinprick 1"))
+  expect chosen(tab) == [] and legend(tab) == [] and overlay(tab) == usual
+}
+
+test "a doubt stays chosen through a move and a prick outside the shade, until another is chosen" {
+  set_time_limit(120s)
+  tab = open_tab("/")
+  scan_hat_and_mouth(tab)
+  tab.press_in("Frigate and Volcano", "enter")
+  shift_card(tab, "Volcano", 3)
+  use(tab, "Pinprick 1", mouth)
+  expect chosen(tab) == ["Frigate and Volcano"] and purse(tab) == "6 florins left"
+  tab.press_in("Frigate and Straw hat", "space")
+  expect chosen(tab) == ["Frigate and Straw hat"] and legend(tab)[..2] == ["Frigate", "Straw hat"]
+  tab.press("enter")
+  expect chosen(tab) == [] and in_hand(tab) == ["Pinprick 1"] and purse(tab) == "6 florins left"
+}
+
+test "a doubt that another tab settles is put down" {
+  (first, second) = (open_tab("/"), open_tab("/"))
+  use(first, "X-ray 3", hat)
+  first.click("Frigate and Volcano")
+  use(second, "Pinprick 1", hat)
+  expect doubts(first) == [] and legend(first) == []
+}
+
+// Both X-rays, infrared at this spot, and then pinpricks at the hat and the mouth.
+fn examined(number: case.CaseNumber, infrared_at: Spot) -> Study {
+  played = case.numbered(number)
+  var study = Study(played.painting, played.budget)
+  for spot in [spot_at(40, 22), spot_at(40, 57)] {
+    study.examine(played.painting, aimed(:xray, spot))
+  }
+
+  study.examine(played.painting, aimed(:infrared, infrared_at))
+  study.examine(played.painting, aimed(:pinprick, spot_at(40, 22)))
+  study
+}
+
+// Away from these patches' edges, just the shade is drawn. Along each edge is a line of the color
+// that the legend gives that patch, and no other patch has that color.
+fn expect_drawn(tab: BrowserTab, patches: [Patch], is_shaded: fn(Spot) -> Bool) {
+  drawn = colors(tab, every_spot(), canvas: "canvas.outlines")
+  clear = clear_spots(Painting { patches })
+  expect clear.filter(spot => (drawn[spot].a > 0) != is_shaded(spot)) == []
+  expect clear.count(spot => is_shaded(spot)) > 20
+  for at, patch in patches {
+    stroke = tab.attribute(css(".legend li:nth-child({at + 1}) line"), "stroke") else panic("none")
+    color = rgb(stroke.trim_prefix("#").parse_digits(16) else panic("it's in hex"))
+    line = every_spot().filter(spot => drawn[spot].a > 200 and distance(drawn[spot], color) < 30)
+    expect line.size > 5
+    expect line.filter(spot => is_clear_of(patch.area, spot) and not is_by_frame(spot)) == []
+  }
+}
+
+fn is_by_frame(spot: Spot) -> Bool {
+  grid.column_of(spot) is 0 | 79 or grid.row_of(spot) is 0 | 99
+}
+
+test "the easel outlines the pair and a twin of one, and shades where both lie" {
+  set_time_limit(4m)
+  painting = case.numbered(6).painting
+  tab = open_study(6, examined(6, spot_at(40, 22)))
+  tab.click("Frigate and Tapestry")
+  expect legend(tab)
+    == ["Frigate", "Tapestry", "Fool's cap (also Naples yellow)", "The shade is where both lie."]
+  patches: List<Patch> =
+    [Motif.frigate, :tapestry, :fools_cap].map(motif => copy painting.patch(motif))
+  expect_drawn(tab, patches, spot => patches[0].area[spot] and patches[1].area[spot])
+  expect is_inked(tab, [spot_at(56, 18), spot_at(40, 22)]) == [true, false]
+}
+
+test "for two patches of one pigment, it shades where just one lies, and says why" {
+  set_time_limit(4m)
+  painting = case.numbered(8).painting
+  tab = open_study(8, examined(8, spot_at(40, 57)))
+  expect doubts(tab).size == 7
+  tab.click("Plumed hat and Top hat")
+  expect legend(tab) == [
+    "Plumed hat",
+    "Top hat",
+    "Both are Lead white, and look alike in a sample, so the shade is where just one lies.",
+  ]
+  patches: List<Patch> = [Motif.plumed_hat, :top_hat].map(motif => copy painting.patch(motif))
+  expect_drawn(tab, patches, spot => patches[0].area[spot] != patches[1].area[spot])
+  expect is_inked(tab, [spot_at(27, 5), spot_at(40, 22)]) == [true, false]
+  use(tab, "Pinprick 1", place_of(27, 5))
+  expect doubts(tab).size == 4 and legend(tab) == []
+}
+
+fn open_by_touch(width: Int, height: Int) -> BrowserTab {
+  tab = open_blank_tab(browser: "{width} by {height}")
+  tab.add_touch_screen()
+  tab.resize(width, height)
+  notes = json.encode(examined(6, spot_at(40, 22)))
+  tab.store(:local, "casebook", `{"last_opened":6,"studies":[[6,` + notes + `]]}`)
+  tab.visit("/")
+  tab
+}
+
+test "on a phone, choosing a doubt brings the easel into view, and a tap there still only aims" {
+  set_time_limit(120s)
+  tab = open_by_touch(390, 800)
+  touch(tab, mouth)
+  tab.scroll_by(css("main"), 0.0, tab.bounding_box(css(".doubts")).y - 100.0)
+  expect not is_in_window(tab, css(".stage"), 800)
+  expect tab.bounding_box("Frigate and Tapestry").height >= 44.0
+  tab.tap("Frigate and Tapestry")
+  expect not tab.is_visible("Pinprick here, for 1 florin")
+  expect is_in_plain_view(tab, css(".stage"), 800) and is_in_window(tab, css(".legend"), 800)
+  touch(tab, place_of(56, 18))
+  expect purse(tab) == "4 florins left" and chosen(tab) == ["Frigate and Tapestry"]
+  tab.tap("Pinprick here, for 1 florin")
+  expect purse(tab) == "3 florins left" and doubts(tab) == ["Smirk and Toothy grin"]
+}
+
+test "in any window, the portrait and its legend come into view, as far as they fit" {
+  set_time_limit(120s)
+  for (width, height) in windows {
+    tab = open_by_touch(width, height)
+    tab.scroll_by(css("main"), 0.0, 9000.0)
+    tab.focus("Frigate and Tapestry")
+    tab.tap("Frigate and Tapestry")
+    stage = tab.bounding_box(css(".stage"))
+    if stage.height <= F64(height) {
+      expect is_in_plain_view(tab, css(".stage"), height)
+    } else {
+      expect stage.y < 1.0 and stage.y + stage.height > F64(height) - 1.0
+    }
+
+    expect height < 600 or is_in_window(tab, css(".legend"), height)
+    expect not tab.overflows_horizontally(css("html"))
+    tab.close()
+  }
+}
