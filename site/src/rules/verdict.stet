@@ -1,8 +1,9 @@
 // Compares a committed study with the portrait's true history.
+import ./doubt { Doubt }
 import ./grid { Spot, spot_count }
 import ./motif { Motif }
 import ./ordering { Pair }
-import ./painting { Painting }
+import ./painting { Painting, Patch }
 import ./study { Study }
 
 // A study can earn each of these.
@@ -19,6 +20,11 @@ pub data Verdict {
   // Patches that were there at the time of the letter, and are now gone.
   lost: List<Motif>,
   mixups: List<Pair>,
+  doubts: List<Doubt>,
+  // Patches that a scan could have traced, and none did.
+  untraced: List<Motif>,
+  // Buried madder, which no scan sees, that was in no sample.
+  unsampled: List<Motif>,
   is_face_uncovered: Bool,
   is_count_right: Bool,
 }
@@ -53,6 +59,8 @@ pub fn judge(painting: Painting, letter_age: Size, study: Study) -> Verdict {
   left_on = motifs[letter_age..].filter(motif => not removed.has(motif))
   lost = motifs[..letter_age].filter(motif => removed.has(motif))
 
+  unlisted = painting.patches.filter(patch => not study.order.has(patch.layer.motif))
+
   // Losing a patch that was already buried is careless, but needn't change the face.
   looks_right = lost.is_empty() or looks_the_same(painting.at_age(letter_age), removed)
 
@@ -60,9 +68,20 @@ pub fn judge(painting: Painting, letter_age: Size, study: Study) -> Verdict {
     is_face_uncovered: left_on.is_empty() and looks_right,
     is_count_right: study.count is some(count) and count == painting.patches.size,
     mixups: ordering.mixups(painting, study.order),
+    doubts: doubt.doubts(painting, study.probes, study.order),
+    untraced: unlisted
+      .filter(patch => patch.layer.pigment != :madder)
+      .map(patch => patch.layer.motif),
+    unsampled: unlisted
+      .filter(patch => patch.layer.pigment == :madder and not was_sampled(patch, study))
+      .map(patch => patch.layer.motif),
     left_on,
     lost,
   }
+}
+
+fn was_sampled(patch: Patch, study: Study) -> Bool {
+  study.probes.any(probe => probe.tool == :pinprick and patch.area[probe.spot])
 }
 
 fn looks_the_same(painting: Painting, removed: [Motif]) -> Bool {
@@ -107,6 +126,14 @@ pub fn Verdict.earns(self, seal: Seal) -> Bool {
     :order => @mixups.is_empty()
     :count => @is_count_right
   }
+}
+
+pub fn Verdict.is_proved(self) -> Bool {
+  @mixups.is_empty()
+    and @is_count_right
+    and @doubts.is_empty()
+    and @untraced.is_empty()
+    and @unsampled.is_empty()
 }
 
 pub fn Verdict.seals(self) -> List<Seal> { Seal.all.filter(seal => @earns(seal)) }

@@ -1,5 +1,5 @@
-import ./fixtures { band }
-import ./probe { aimed }
+import ./fixtures { band, in_column }
+import ./probe { Probe, aimed }
 
 // At the time of the letter, the turban had been painted over the crown.
 fn portrait() -> Painting {
@@ -56,4 +56,57 @@ test "the count has to be exact" (count: study.Count) {
   var guessed = scanned()
   guessed.set_count(count)
   expect judge(portrait(), 2, guessed).earns(:count) == (count == 4)
+}
+
+// The eye sees only the tricorn. No scan sees the sea, which reaches further than the two hats.
+fn with_madder() -> Painting {
+  Painting {
+    patches: [
+      band(:sea, :madder, 20, 50),
+      band(:crown, :lead_white, 0, 30),
+      band(:turban, :vermilion, 0, 30),
+      band(:tricorn, :naples_yellow, 0, 50),
+    ],
+  }
+}
+
+// The list is put in a true order, and the count is right.
+fn worked_out(probes: [Probe]) -> Study {
+  var study = Study(with_madder(), 9)
+  for probe in probes { study.examine(with_madder(), probe) }
+  study.move(:crown, none)
+  study.set_count(4)
+  study
+}
+
+const xray = aimed(:xray, 0)
+
+fn prick(column: Int) -> Probe { aimed(:pinprick, in_column(column)) }
+
+test "a proof needs no doubts, every patch traced, and a sample through the buried madder" {
+  expect judge(with_madder(), 2, worked_out([xray, prick(25)])).is_proved()
+
+  guessed = judge(with_madder(), 2, worked_out([xray, prick(40)]))
+  expect not guessed.is_proved() and guessed.doubts == [Doubt { first: :crown, second: :turban }]
+
+  // The X-ray is aimed at the sea, which doesn't count as sampling it.
+  missed = judge(with_madder(), 2, worked_out([xray, prick(10)]))
+  expect not missed.is_proved() and missed.unsampled == [:sea] and missed.untraced == []
+
+  unscanned = judge(with_madder(), 2, worked_out([prick(25)]))
+  expect not unscanned.is_proved() and unscanned.untraced == [:crown, :turban]
+  expect unscanned.doubts == [] and unscanned.unsampled == []
+}
+
+test "a proof needs the order and the count, whatever is removed" {
+  var study = worked_out([xray, prick(25)])
+  slip = each(0..3)
+  match slip {
+    0 => study.mark(:crown, true)
+    1 => study.move(:turban, none)
+    else => study.set_count(3)
+  }
+
+  study.commit()
+  expect judge(with_madder(), 2, study).is_proved() == (slip == 0)
 }
