@@ -90,8 +90,8 @@ pub fn commit(agreed: Study) {
 }
 
 fn note_seals() {
-  (closed, earned) = (@number, @verdict?.seals().size else return)
-  @casebook.change(book => book.note_seals(closed, earned))
+  (closed, its_verdict) = (@number, @verdict else return)
+  @casebook.change(book => book.note_seals(closed, its_verdict))
 }
 
 // The seals are noted again on leaving a case, since another version may have judged it otherwise.
@@ -101,13 +101,13 @@ pub fn open(opened: CaseNumber) {
   @casebook.change(book => book.open(opened))
 }
 
-// Judges one closed case whose count of seals was damaged or never noted. It returns false if
-// there's none.
+// Judges one closed case whose count of seals was damaged, never noted or noted out of four. It
+// returns false if there's none.
 pub fn recount_one() -> Bool {
   (closed, its_study) = @casebook.value.uncounted() else return false
   judged = case.numbered(closed)
-  earned = judge(judged.painting, judged.letter_age, its_study).seals().size
-  @casebook.change(book => book.note_seals(closed, earned))
+  its_verdict = judge(judged.painting, judged.letter_age, its_study)
+  @casebook.change(book => book.note_seals(closed, its_verdict))
   true
 }
 
@@ -115,7 +115,7 @@ pub type Standing = unopened | begun | uncounted | closed(seals: Int)
 
 pub fn standing(of: CaseNumber) -> Standing {
   if of == @number and @verdict is some(verdict) { return :closed(verdict.seals().size) }
-  if @casebook.value.seals.get(of) is some(seals) { return :closed(seals) }
+  if @casebook.value.seals_of(of) is some(seals) { return :closed(seals) }
   if @casebook.value.is_closed(of) { return :uncounted }
   if @casebook.value.studies.has(of) { :begun } else { :unopened }
 }

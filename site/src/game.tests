@@ -55,7 +55,7 @@ test "a casebook that an earlier version saved is carried on with" {
   restarted = after_a_kill(tab)
   expect purse(restarted) == "10 florins left"
   restarted.click("Casebook")
-  expect restarted.texts(css(".standing"))[..3] == ["2 of 4 seals", "Begun", ""]
+  expect restarted.texts(css(".standing"))[..3] == ["2 of 5 seals", "Begun", ""]
   restarted.click(css("dialog li:nth-child(1) button"))
   expect restarted.is_visible(css(".report"))
 }

@@ -10,7 +10,7 @@ import ../rules/ordering { Pair, lists_before, mixups }
 import ../rules/painting { Painting }
 import ../rules/probe { Probe }
 import ../rules/study { Count, Study }
-import ../rules/verdict { Seal, judge }
+import ../rules/verdict { Seal, judge, plain_seals }
 import ../rules/viewing { by_eye }
 
 pub type Flaw =
@@ -23,6 +23,7 @@ pub type Flaw =
   | no_order_fits
   | wrong_order_fits(List<Motif>)
   | removal_in_doubt(List<Motif>)
+  | proof_out_of_reach
 
 pub fn audit(case: Case) {
   motifs = case.painting.motifs()
@@ -33,10 +34,12 @@ pub fn audit(case: Case) {
     study.examine(case.painting, probe) catch _ { fail Flaw.probe_refused }
   }
 
-  if seals_for_the_truth(case, study) != Seal.all { fail Flaw.seal_out_of_reach }
+  seals = seals_for_the_truth(case, study)
+  if not plain_seals.all(seal => seals.has(seal)) { fail Flaw.seal_out_of_reach }
   if not can_be_counted(case.painting, study) { fail Flaw.count_in_doubt }
   if not are_smiles_apart(case.painting) { fail Flaw.smile_overlaps_another_part }
   for are_smiles in [true, false] { audit_orders(case, study, are_smiles) }
+  if seals != Seal.all { fail Flaw.proof_out_of_reach }
 }
 
 // Plays on as someone would who has worked it all out.

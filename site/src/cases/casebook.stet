@@ -2,7 +2,7 @@
 // nothing here reopens or alters a study that's closed.
 import json { Json }
 import ../rules/study { Study }
-import ../rules/verdict { Seal }
+import ../rules/verdict { Verdict, plain_seals }
 import ./case { Case, CaseNumber }
 import ./loss { Loss }
 import ./remains { Entry, Remains }
@@ -10,8 +10,10 @@ import ./remains { Entry, Remains }
 pub type Casebook {
   pub readonly last_opened: CaseNumber = 1,
   pub readonly studies: Map<Int, Study> = Map(),
-  // How many each closed case earned. They're noted here, since making up a case to judge is slow.
+  // How many plain seals each closed case earned, and whether it earned the proof. They're noted
+  // here, since making up a case to judge is slow. An earlier version noted only the first.
   pub readonly seals: Map<Int, Int> = Map(),
+  pub readonly proofs: Map<Int, Bool> = Map(),
   // It's saved with the rest until the player dismisses it, so a reload doesn't hide it.
   pub readonly loss: Loss? = none,
 }
@@ -65,9 +67,14 @@ fn rebuilt(found: Remains) -> Casebook {
   // Only a closed case has seals, and it keeps those that were noted.
   claim every number: Int {
     result.seals.get(number) == match found.seals.get(number) {
-      some(seals) if result.is_closed(number) and 0 <= seals <= Seal.all.size => some(seals)
+      some(seals) if result.is_closed(number) and 0 <= seals <= plain_seals.size => some(seals)
       else => none
     }
+  }
+
+  claim every number: Int {
+    result.proofs.get(number)
+      == if result.is_closed(number) { found.proofs.get(number) } else { none }
   }
 
   var book = Casebook { last_opened: found.last_opened else 1, loss: found.earlier_loss }
@@ -88,7 +95,11 @@ fn rebuilt(found: Remains) -> Casebook {
   }
 
   for number, seals in found.seals {
-    if book.is_closed(number) and 0 <= seals <= Seal.all.size { book.seals[number] = seals }
+    if book.is_closed(number) and 0 <= seals <= plain_seals.size { book.seals[number] = seals }
+  }
+
+  for number, is_proved in found.proofs {
+    if book.is_closed(number) { book.proofs[number] = is_proved }
   }
 
   book
@@ -144,10 +155,16 @@ pub fn Casebook.change<E>(
   if not was_closed { @studies[of.number] = changed }
 }
 
+// This is none until the case has been judged for every seal, so a count out of four is never taken
+// for one out of five.
+pub fn Casebook.seals_of(self, number: Int) -> Int? {
+  (try @seals.get(number)) + Int(try @proofs.get(number))
+}
+
 // The first closed case that has no count of its seals.
 pub fn Casebook.uncounted(self) -> (CaseNumber, Study)? {
   for key, study in @studies {
-    if study.is_committed and not @seals.has(key) and CaseNumber.of(key) is some(number) {
+    if study.is_committed and @seals_of(key) is none and CaseNumber.of(key) is some(number) {
       return (number, study)
     }
   }
@@ -155,7 +172,10 @@ pub fn Casebook.uncounted(self) -> (CaseNumber, Study)? {
   none
 }
 
-pub fn Casebook.note_seals(edit self, closed: CaseNumber, earned: Int) { @seals[closed] = earned }
+pub fn Casebook.note_seals(edit self, closed: CaseNumber, verdict: Verdict) {
+  @seals[closed] = plain_seals.count(seal => verdict.earns(seal))
+  @proofs[closed] = verdict.earns(:proof)
+}
 
 pub fn Casebook.open(edit self, opened: CaseNumber) { @last_opened = opened }
 

@@ -11,9 +11,22 @@ const third_notes =
 
 const all_notes: List<Text> = [first_notes, second_notes, third_notes]
 
-fn save(notes: [Text], opened: Str = "2", seals: Str = "[[1,4],[3,1]]") -> Text {
+fn save(
+  notes: [Text],
+  opened: Str = "2",
+  seals: Str = "[[1,4],[3,1]]",
+  proofs: Str = "[[1,true],[3,false]]",
+) -> Text {
   studies = "[[1,{notes[0]}],[2,{notes[1]}],[3,{notes[2]}]]"
-  `{"last_opened":` + opened + `,"studies":` + studies + `,"seals":` + seals + `}`
+  `{"last_opened":`
+    + opened
+    + `,"studies":`
+    + studies
+    + `,"seals":`
+    + seals
+    + `,"proofs":`
+    + proofs
+    + `}`
 }
 
 const sound = json.try_decode<Casebook>(save(all_notes)) else panic("nothing is spoiled")
@@ -40,6 +53,7 @@ fn with_notes(number: Int, take notes: Text) -> Casebook {
   for other in [1, 2, 3].filter(it => it != number) {
     expect book.studies.get(other) == sound.studies.get(other)
     expect book.seals.get(other) == sound.seals.get(other)
+    expect book.proofs.get(other) == sound.proofs.get(other)
   }
 
   book
@@ -48,6 +62,7 @@ fn with_notes(number: Int, take notes: Text) -> Casebook {
 fn is_lost(book: Casebook, number: Int) -> Bool {
   not book.studies.has(number)
     and not book.seals.has(number)
+    and not book.proofs.has(number)
     and book.loss is some(loss)
     and loss.cases.map(it => Int(it)) == [number]
 }
@@ -77,10 +92,12 @@ test "whichever word of a case's notes is misspelled, that case is lost and name
 test "a slip in which case was open, or in the seals, costs no case and isn't reported" {
   set_time_limit(120s)
   for text in slips_in("2").map(opened => save(all_notes, opened: opened))
-      + slips_in("[[1,4],[3,1]]").map(seals => save(all_notes, seals: seals)) {
+      + slips_in("[[1,4],[3,1]]").map(seals => save(all_notes, seals: seals))
+      + slips_in("[[1,true],[3,false]]").map(proofs => save(all_notes, proofs: proofs)) {
     book = recovered(text, blank)
     expect book.studies == sound.studies and book.loss is none
     expect book.seals.all((number, seals) => (number == 1 or number == 3) and 0 <= seals <= 4)
+    expect book.proofs.all((number, _) => number == 1 or number == 3)
   }
 }
 
@@ -144,10 +161,23 @@ test "a save with no list of cases opens, and is reported only if its seals show
 }
 
 test "a misspelled name outside the cases' notes costs no case" {
-  for name in [`"last_opened"`, `"studies"`, `"seals"`] {
+  for name in [`"last_opened"`, `"studies"`, `"seals"`, `"proofs"`] {
     for spoiled in [`"x"`, "x"] {
       book = recovered(save(all_notes).replace(name, spoiled), blank)
       expect book.studies == sound.studies and book.loss is none
     }
   }
+}
+
+test "a save from when there were four seals isn't damaged, and its cases have to be judged again" {
+  earlier = save(all_notes).replace(`,"proofs":[[1,true],[3,false]]`, "")
+  book = undamaged(earlier) else panic("nothing is spoiled")
+  expect book.studies == sound.studies and book.loss is none
+  expect book.seals_of(1) is none and book.uncounted()?.0 == 1
+  expect [1, 2, 3].map(number => sound.seals_of(number)) == [some(5), none, some(1)]
+  expect sound.uncounted() is none
+
+  // One that's no longer JSON is still taken apart at its seams.
+  spoiled = recovered(earlier.replace("false", "flase"), blank)
+  expect is_lost(spoiled, 2) and spoiled.studies.size == 2
 }

@@ -8,5 +8,6 @@ pub const second_notes = `{"budget":13,"probes":[{"tool":"xray","spot":1800}],`
   + `"order":["curtain","sea","plumed_hat","garden","quiet_smile"],`
   + `"marked":[],"is_committed":false}`
 
-pub const two_cases =
-  `{"last_opened":2,"studies":` + "[[1,{first_notes}],[2,{second_notes}]]," + `"seals":[[1,4]]}`
+pub const two_cases = `{"last_opened":2,"studies":`
+  + "[[1,{first_notes}],[2,{second_notes}]],"
+  + `"seals":[[1,4]],"proofs":[[1,false]]}`

@@ -13,6 +13,7 @@ pub data Remains {
   last_opened: CaseNumber?,
   entries: List<Entry>,
   seals: Map<Int, Int>,
+  proofs: Map<Int, Bool>,
   // A loss that the player hadn't yet dismissed.
   earlier_loss: Loss?,
 }
@@ -31,8 +32,13 @@ pub fn of(text: Str) -> Remains? {
     return none
   }
 
-  var remains =
-    read(doc.at("last_opened").json(), listed, doc.at("seals").json(), doc.at("loss").json())
+  var remains = read(
+    doc.at("last_opened").json(),
+    listed,
+    doc.at("seals").json(),
+    doc.at("proofs").json(),
+    doc.at("loss").json(),
+  )
 
   // A casebook needn't have a list of cases, but one that has seals did have.
   if not doc.at("studies").has_value() and not remains.seals.is_empty() {
@@ -43,14 +49,15 @@ pub fn of(text: Str) -> Remains? {
 }
 
 // One stray letter can stop a text from being JSON. The page writes it as
-// {"last_opened":2,"studies":[[1,{…}],[2,{…}]],"seals":[…],"loss":{…}}, and none of the seams
-// between those parts turns up inside a case's notes.
+// {"last_opened":2,"studies":[[1,{…}],[2,{…}]],"seals":[…],"proofs":[…],"loss":{…}}, and none of
+// the seams between those parts turns up inside a case's notes.
 fn by_seams(text: Str) -> Remains? {
   (head, some(rest)) = cut_before_cases(text) else return none
   (list, tail) = cut_after_cases(rest)
-  (seals, loss) = (tail else "").trim_suffix(`}`).cut_text(`,"loss":`)
+  (counts, loss) = (tail else "").trim_suffix(`}`).cut_text(`,"loss":`)
+  (seals, proofs) = counts.cut_text(`,"proofs":`)
   last_opened = (head.cut(':').1 else "").cut(',').0
-  var remains = read(last_opened, split_cases(list), seals, loss else "null")
+  var remains = read(last_opened, split_cases(list), seals, proofs else "null", loss else "null")
   if tail is not none { return remains }
 
   // The text was cut off, and there's no knowing how many cases went with the rest.
@@ -85,11 +92,12 @@ fn split_cases(list: Str) -> List<Text> {
   listed
 }
 
-fn read(last_opened: Str, listed: [Text], seals: Str, loss: Str) -> Remains {
+fn read(last_opened: Str, listed: [Text], seals: Str, proofs: Str, loss: Str) -> Remains {
   Remains {
     last_opened: json.try_decode<CaseNumber>(last_opened),
     entries: without_impostors(listed.flat_map(entries_in)),
     seals: json.try_decode<Map<Int, Int>>(seals) else Map(),
+    proofs: json.try_decode<Map<Int, Bool>>(proofs) else Map(),
     earlier_loss: json.try_decode<Loss?>(loss) else Loss { unnamed: :part },
   }
 }

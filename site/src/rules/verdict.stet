@@ -12,7 +12,11 @@ pub table Seal | label: Str {
   care         | "The care"
   order        | "The order"
   count        | "The count"
+  proof        | "The proof"
 }
+
+// These are for the restoration itself, however it was arrived at.
+pub const plain_seals: List<Seal> = [:face, :care, :order, :count]
 
 pub data Verdict {
   // Patches that came after the letter, and are still on the portrait.
@@ -125,10 +129,11 @@ pub fn Verdict.earns(self, seal: Seal) -> Bool {
     :care => @lost.is_empty()
     :order => @mixups.is_empty()
     :count => @is_count_right
+    :proof => @is_proved()
   }
 }
 
-pub fn Verdict.is_proved(self) -> Bool {
+fn Verdict.is_proved(self) -> Bool {
   @mixups.is_empty()
     and @is_count_right
     and @doubts.is_empty()

@@ -26,7 +26,7 @@ fn after_removing(motifs: [Motif]) -> Verdict {
   judge(portrait(), 2, study)
 }
 
-test "a faultless study earns every seal" {
+test "a faultless guess earns every seal but the proof" {
   var study = scanned()
   study.move(:crown, none)
   study.set_count(4)
@@ -84,17 +84,17 @@ const xray = aimed(:xray, 0)
 fn prick(column: Int) -> Probe { aimed(:pinprick, in_column(column)) }
 
 test "a proof needs no doubts, every patch traced, and a sample through the buried madder" {
-  expect judge(with_madder(), 2, worked_out([xray, prick(25)])).is_proved()
+  expect judge(with_madder(), 2, worked_out([xray, prick(25)])).earns(:proof)
 
   guessed = judge(with_madder(), 2, worked_out([xray, prick(40)]))
-  expect not guessed.is_proved() and guessed.doubts == [Doubt { first: :crown, second: :turban }]
+  expect not guessed.earns(:proof) and guessed.doubts == [Doubt { first: :crown, second: :turban }]
 
   // The X-ray is aimed at the sea, which doesn't count as sampling it.
   missed = judge(with_madder(), 2, worked_out([xray, prick(10)]))
-  expect not missed.is_proved() and missed.unsampled == [:sea] and missed.untraced == []
+  expect not missed.earns(:proof) and missed.unsampled == [:sea] and missed.untraced == []
 
   unscanned = judge(with_madder(), 2, worked_out([prick(25)]))
-  expect not unscanned.is_proved() and unscanned.untraced == [:crown, :turban]
+  expect not unscanned.earns(:proof) and unscanned.untraced == [:crown, :turban]
   expect unscanned.doubts == [] and unscanned.unsampled == []
 }
 
@@ -108,5 +108,5 @@ test "a proof needs the order and the count, whatever is removed" {
   }
 
   study.commit()
-  expect judge(with_madder(), 2, study).is_proved() == (slip == 0)
+  expect judge(with_madder(), 2, study).earns(:proof) == (slip == 0)
 }

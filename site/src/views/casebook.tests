@@ -1,4 +1,5 @@
 import test_tabs { BrowserTab, css, open_blank_tab, open_tab, role }
+import ../cases/fixtures { second_notes }
 import ../helpers { cards, finish, hat, purse, use }
 
 with test_tabs
@@ -22,7 +23,7 @@ test "the casebook keeps each case as it was left" {
   tab.click(css("dialog li:nth-child(6) button"))
   use(tab, "Pinprick 1", hat)
   tab.click("Casebook")
-  expect tab.texts(css(".standing")) == ["3 of 4 seals", "", "", "", "", "Begun", ""]
+  expect tab.texts(css(".standing")) == ["3 of 5 seals", "", "", "", "", "Begun", ""]
   tab.click(css("dialog li:nth-child(1) button"))
   expect tab.is_visible("She's still in there somewhere.") and purse(tab) == "15 florins left"
 }
@@ -66,7 +67,11 @@ test "the game goes on when the browser has no room to save it" {
 fn open_noted(seals: Str) -> BrowserTab {
   tab = open_blank_tab(browser: "noted {seals}")
   closed = `{"budget":15,"order":["crown"],"marked":["crown"],"is_committed":true}`
-  tab.store(:local, "casebook", `{"seals":[` + seals + `],"studies":[[1,` + closed + `]]}`)
+  tab.store(
+    :local,
+    "casebook",
+    `{"seals":[` + seals + `],"proofs":[[1,true]],"studies":[[1,` + closed + `]]}`,
+  )
   tab.visit("/")
   tab
 }
@@ -75,17 +80,44 @@ test "the casebook doesn't keep a seal that the report no longer gives" {
   tab = open_noted("[1,3]")
   expect tab.count(css(".earned")) == 2
   tab.click("Casebook")
-  expect tab.texts(css(".standing"))[0] == "2 of 4 seals"
+  expect tab.texts(css(".standing"))[0] == "2 of 5 seals"
 }
 
 test "once a closed case has been looked at, the casebook has its report's seals, whatever was noted" {
   set_time_limit(120s)
   tab = open_noted(each("", "[1,0]", "[1,2]", "[1,4]"))
-  earned = "{tab.count(css(".earned"))} of 4 seals"
+  earned = "{tab.count(css(".earned"))} of 5 seals"
   tab.click("Casebook")
   expect tab.texts(css(".standing"))[0] == earned
   tab.click(css("dialog li:nth-child(2) button"))
   tab.reload()
   tab.click("Casebook")
   expect tab.texts(css(".standing"))[..2] == [earned, ""]
+}
+
+// This is as the version with four seals wrote it, after both X-rays and infrared at the hat.
+fn saved_out_of_four(more_probes: Str) -> Text {
+  `{"last_opened":2,"studies":[[1,{"budget":15,"probes":[{"tool":"xray","spot":1800},`
+    + `{"tool":"xray","spot":4600},{"tool":"infrared","spot":1800}`
+    + more_probes
+    + "],"
+    + `"order":["volcano","straw_hat","smirk","frigate","crown","tongue"],`
+    + `"marked":["tongue","frigate","crown"],"count":6,"is_committed":true}],`
+    + "[2,{second_notes}]],"
+    + `"seals":[[1,4]]}`
+}
+
+test "a case that was closed out of four is judged for the proof, without being opened" {
+  set_time_limit(120s)
+  (more_probes, standing) =
+    each(("", "4 of 5 seals"), (`,{"tool":"pinprick","spot":1800}`, "5 of 5 seals"))
+  tab = open_tab("/")
+  tab.store(:unsent, "casebook", saved_out_of_four(more_probes), is_heard: false)
+  for _ in 0..2 {
+    tab.reload()
+    tab.click("Casebook")
+    expect tab.texts(css(".standing"))[..2] == [standing, "Begun"]
+    expect purse(tab) == "10 florins left" and tab.count(css(".toast")) == 0
+    expect tab.stored_keys(:unsent) == ["casebook"]
+  }
 }

@@ -46,7 +46,7 @@ test "an open case whose budget is spoiled starts afresh, and the closed one kee
   tab = open_saved(two_cases.replace(`"budget":13`, each(`"budget":"x"`, `"budget":2`)))
   expect at_hand(tab) == "Case 2, 13 florins left"
   expect messages(tab) == ["The notes on case 2 couldn't be read, so it starts afresh."]
-  expect turn_to(tab, 1) == ["4 of 4 seals", ""]
+  expect turn_to(tab, 1) == ["4 of 5 seals", ""]
   expect tab.count(css(".report .earned")) == 4
 }
 
@@ -68,7 +68,7 @@ test "if it isn't known which case was open, case 1 opens, and nothing is lost o
   tab = open_saved(two_cases.replace(`"last_opened":2`, `"last_opened":0`))
   expect at_hand(tab) == "Case 1, 5 florins left" and tab.count(css(".report .earned")) == 4
   expect messages(tab) == []
-  expect turn_to(tab, 2) == ["4 of 4 seals", "Begun"]
+  expect turn_to(tab, 2) == ["4 of 5 seals", "Begun"]
   expect at_hand(tab) == "Case 2, 10 florins left"
 }
 
@@ -124,7 +124,7 @@ test "a page that's open when the text is damaged still has every case, and save
   use(tab, "Pinprick 1", hat)
   tab.reload()
   expect at_hand(tab) == "Case 2, 9 florins left" and messages(tab) == []
-  expect turn_to(tab, 2) == ["4 of 4 seals", "Begun"]
+  expect turn_to(tab, 2) == ["4 of 5 seals", "Begun"]
   expect tab.stored(:unsent, "casebook.unread") == spoiled
 }
 
@@ -175,7 +175,7 @@ test "a closed case whose count of seals is spoiled has them counted again, with
   set_time_limit(120s)
   tab = open_saved(two_cases.replace("[[1,4]]", each(`[[1,"x"]]`, "[[1,44]]", "[[2,4]]", "x")))
   expect at_hand(tab) == "Case 2, 10 florins left" and messages(tab) == []
-  expect turn_to(tab, 2) == ["4 of 4 seals", "Begun"]
+  expect turn_to(tab, 2) == ["4 of 5 seals", "Begun"]
 }
 
 test "several cases' seals are counted again while the casebook is open" {
@@ -187,7 +187,7 @@ test "several cases' seals are counted again while the casebook is open" {
   wait(1s)
   listed = tab.texts(css(".standing"))[..2].map(it => Text(it))
   tab.click(css("dialog li:nth-child(2) button"))
-  expect listed == ["4 of 4 seals", "{tab.count(css(".report .earned"))} of 4 seals"]
+  expect listed == ["4 of 5 seals", "{tab.count(css(".report .earned"))} of 5 seals"]
 }
 
 test "a message that names hundreds of cases can still be dismissed on a phone" {

@@ -45,6 +45,7 @@ li {
 li:nth-child(2) { --turn: 1 }
 li:nth-child(3) { --turn: 2 }
 li:nth-child(4) { --turn: 3 }
+li:nth-child(5) { --turn: 4 }
 
 @keyframes stamp {
   from {

@@ -3,7 +3,7 @@ import icons { Icon }
 import ../game
 import ../rules/motif { Motif }
 import ../rules/probe { cost_of }
-import ../rules/verdict { Seal, Verdict }
+import ../rules/verdict { Seal, Verdict, plain_seals }
 
 pub view Report(verdict: Verdict) {
   <section class="report" aria-label="The report">
@@ -30,7 +30,7 @@ pub view Report(verdict: Verdict) {
 }
 
 fn headline(verdict: Verdict) -> Str {
-  if verdict.seals() == Seal.all {
+  if plain_seals.all(seal => verdict.earns(seal)) {
     "There she is, exactly."
   } else if verdict.earns(:face) {
     "There she is."
@@ -52,6 +52,8 @@ fn remark(verdict: Verdict, seal: Seal) -> Text {
     :care => "Older paint is gone for good: {names(verdict.lost)}."
     :order => order_remark(verdict)
     :count => count_remark(verdict)
+    :proof if verdict.earns(:proof) => "You found every patch, and left nothing in doubt."
+    :proof => gaps_in_proof(verdict).join(" ")
   }
 }
 
@@ -74,4 +76,26 @@ fn count_remark(verdict: Verdict) -> Text {
   } else {
     "{truth}."
   }
+}
+
+fn gaps_in_proof(verdict: Verdict) -> List<Text> {
+  var gaps = List<Text>()
+  if not verdict.earns(:order) {
+    pairs = verdict.mixups.map(pair => "{pair.older.label} over {pair.newer.label}")
+    gaps.push("Your order was wrong to put {pairs.join(", ")}.")
+  }
+
+  if not verdict.earns(:count) { gaps.push("Your count was wrong.") }
+  if not verdict.doubts.is_empty() {
+    pairs = verdict.doubts.map(doubt => doubt.label())
+    gaps.push("{pairs.size.with_noun("pair was", "pairs were")} in doubt: {pairs.join("; ")}.")
+  }
+
+  if not verdict.untraced.is_empty() {
+    verb = if verdict.untraced.size == 1 { "was" } else { "were" }
+    gaps.push("{names(verdict.untraced)} {verb} never traced.")
+  }
+
+  for motif in verdict.unsampled { gaps.push("The buried {motif.label} was in no sample.") }
+  gaps
 }
