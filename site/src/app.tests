@@ -20,6 +20,13 @@ test "the help gives each tool's cost, and the pigments that it sees" {
   expect not tab.is_visible(role(:dialog))
 }
 
+test "the help explains doubts and the seal for the proof" {
+  tab = open_tab("/")
+  tab.click("Help")
+  expect tab.has_text(role(:dialog), "in doubt while your evidence allows either on top")
+  expect tab.has_text(role(:dialog), "The fifth is for the proof")
+}
+
 test "a whole case fits the width of a phone and of a tablet" {
   for width in [360, 768] {
     tab = open_tab("/", browser: "{width}")

@@ -43,9 +43,15 @@ pub view Help(on.close) {
       <p>
         "A patch that shows well in a scan is traced, and joins your list. Match the list to your samples. Two patches of one pigment look alike in a sample, so prick where just one of them lies."
       </p>
+      <p>
+        "Two patches that overlap are in doubt while your evidence allows either on top, so an order that fits may still be wrong. Choose a doubt, for nothing, and the easel outlines the pair and shades where to prick."
+      </p>
       <h3>"3. Remove what came after the letter"</h3>
       <p>
         "Mark every later patch, leave every earlier one, and say how many there were in all. You get one try at each portrait."
+      </p>
+      <p>
+        "There are seals for the face, your care, the order and the count. The fifth is for the proof: get the order and the count right, leave no pair in doubt, and trace every patch. A buried madder need only have been in one of your samples."
       </p>
       <footer><button class="primary" on.click={on.close()}>"Back to the easel"</button></footer>
     </div>
