@@ -11,6 +11,7 @@ fn faults_in(run: Size) -> List<Text> {
   var faults = List<Text>()
   for case in cases {
     fairness.audit(case) catch flaw { faults.push("Case {case.number} is unfair: {flaw}.") }
+    fairness.audit_doubts(case) catch flaw { faults.push("Case {case.number} misleads: {flaw}.") }
   }
 
   found = pins.fingerprint(cases)

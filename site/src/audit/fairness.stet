@@ -4,7 +4,9 @@
 import ../cases/case { Case }
 import ../cases/story
 import ../cases/wording { phrase }
+import ../rules/doubt { Doubt }
 import ../rules/evidence
+import ../rules/guide
 import ../rules/motif { Motif }
 import ../rules/ordering { Pair, lists_before, mixups }
 import ../rules/painting { Painting }
@@ -24,6 +26,8 @@ pub type Flaw =
   | wrong_order_fits(List<Motif>)
   | removal_in_doubt(List<Motif>)
   | proof_out_of_reach
+  | doubt_misjudged(Doubt)
+  | guide_unclear(Doubt)
 
 pub fn audit(case: Case) {
   motifs = case.painting.motifs()
@@ -91,6 +95,38 @@ fn audit_orders(case: Case, study: Study, are_smiles: Bool) {
       fail Flaw.removal_in_doubt(copy order)
     }
   }
+}
+
+// Checks the doubts after each of the solver's probes, against every order that fits.
+pub fn audit_doubts(case: Case) {
+  painting = case.painting
+  var study = Study(painting, case.budget)
+  for probe in case.solution {
+    study.examine(painting, probe) catch _ { fail Flaw.probe_refused }
+    doubts = doubt.doubts(painting, study.probes, study.order)
+    for are_smiles in [true, false] {
+      group = study.order.filter(motif => (motif.part == :smile) == are_smiles)
+      fitting = orders_that_fit(painting, study, group)
+      for first in group {
+        for second in group.filter(other => first.label < other.label) {
+          is_in_doubt = ordering.overlap(painting.patch(first), painting.patch(second))
+            and fitting.any(order => lists_before(order, first, second))
+            and fitting.any(order => lists_before(order, second, first))
+          pair = Doubt { first, second }
+          if doubts.has(pair) != is_in_doubt { fail Flaw.doubt_misjudged(pair) }
+          if is_in_doubt and not is_clear(guide.of(painting, study.order, pair)) {
+            fail Flaw.guide_unclear(pair)
+          }
+        }
+      }
+    }
+  }
+}
+
+// Something is shaded, and no two outlines are drawn alike.
+fn is_clear(shown: guide.Guide) -> Bool {
+  shown.shade.has(true)
+    and Set.of(shown.outlines.map(line => line.role)).size == shown.outlines.size
 }
 
 fn orders_that_fit(painting: Painting, study: Study, group: [Motif]) -> List<List<Motif>> {

@@ -13,6 +13,11 @@ test "the same goes for the first cases, which most players meet" {
   expect audit(case.numbered(each(1..=30))) succeeds
 }
 
+test "the doubts in the first cases are those that trying every order finds" {
+  set_time_limit(120s)
+  expect audit_doubts(case.numbered(each(1..=12))) succeeds
+}
+
 fn without(fair: Case, tool: probe.Tool) -> Case {
   Case { ..fair, solution: fair.solution.filter(probe => probe.tool != tool) }
 }
