@@ -173,6 +173,11 @@ pub fn Casebook.uncounted(self) -> (CaseNumber, Study)? {
 }
 
 pub fn Casebook.note_seals(edit self, closed: CaseNumber, verdict: Verdict) {
+  claim @seals_of(closed) == verdict.seals().size
+  claim every number: Int {
+    number == closed or @seals_of(number) == (old self).seals_of(number)
+  }
+
   @seals[closed] = plain_seals.count(seal => verdict.earns(seal))
   @proofs[closed] = verdict.earns(:proof)
 }

@@ -77,6 +77,7 @@ pub fn traced_at(painting: Painting, spot: Spot, order: [Motif]) -> List<Layer> 
   claim result.map(layer => layer.motif)
     == order.filter(motif => painting.stack(spot).any(layer => layer.motif == motif))
   claim every layer in result { painting.stack(spot).has(layer) }
+  claim result == arranged(painting.stack(spot), order)
 
   stack = painting.stack(spot)
   order.filter_map(motif => stack.first_where(layer => layer.motif == motif))
@@ -179,6 +180,7 @@ fn unmatched(pigment: Pigment, expected: [Layer]) -> Band {
 pub fn sample_at(painting: Painting, spot: Spot, order: [Motif]) -> Sample {
   spec stack = painting.stack(spot)
   claim result.bands.map(band => band.pigment) == painting.core(spot)
+  claim result.fits == fits(painting.core(spot), arranged(stack, order))
 
   // What Look names is the top band, if the list fits and has it highest.
   claim if result.fits
@@ -206,6 +208,11 @@ pub proof fn names_give_nothing_away(one: Painting, other: Painting, spot: Spot,
   require recognized(one, one.surface(spot), spot, order)
     == recognized(other, other.surface(spot), spot, order)
   claim sample_at(one, spot, order) == sample_at(other, spot, order)
+}
+
+// Those of the layers that are listed, in the player's order.
+pub spec fn arranged(layers: [Layer], order: [Motif]) -> [Layer] {
+  order.filter_map(motif => layers.first_where(layer => layer.motif == motif))
 }
 
 pub spec fn listed(stack: [Layer], order: [Motif]) -> [Layer] {

@@ -27,10 +27,7 @@ pub fn overlap(a: Patch, b: Patch) -> Bool {
 
 // The pairs that are listed the wrong way round. Patches that share no spot may go either way.
 pub fn mixups(painting: Painting, order: [Motif]) -> List<Pair> {
-  spec patches = painting.patches
-  claim result.is_empty() == every newer in 0..patches.size {
-    every older in 0..newer { not is_mixed_up(patches[older], patches[newer], order) }
-  }
+  claim result.is_empty() == is_true_order(painting, order)
 
   var found = List<Pair>()
   for at, newer in painting.patches {
@@ -42,6 +39,13 @@ pub fn mixups(painting: Painting, order: [Motif]) -> List<Pair> {
   }
 
   found
+}
+
+pub spec fn is_true_order(painting: Painting, order: [Motif]) -> Bool {
+  patches = painting.patches
+  every newer in 0..patches.size {
+    every older in 0..newer { not is_mixed_up(patches[older], patches[newer], order) }
+  }
 }
 
 spec fn is_mixed_up(older: Patch, newer: Patch, order: [Motif]) -> Bool {

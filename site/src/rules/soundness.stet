@@ -3,13 +3,13 @@
 import ./evidence { conflict, is_true_of, listed, sample_at, traced_at }
 import ./grid { Spot }
 import ./motif { Motif }
-import ./ordering { lists_before, mixups }
+import ./ordering { is_true_order, lists_before }
 import ./painting { Layer, Painting, Patch, layers_at }
 import ./viewing { Light, Viewing }
 
 // This covers the eye and every scan.
 pub proof fn true_order_fits_any_viewing(painting: Painting, order: [Motif], view: Viewing) {
-  require painting.has_no_repeats() and mixups(painting, order).is_empty()
+  require painting.has_no_repeats() and is_true_order(painting, order)
   claim conflict(view.pairs(painting), order) is none
 
   spec patches = painting.patches
@@ -69,7 +69,7 @@ proof fn last_is_newest(patches: [Patch], light: Light, spot: Spot, other: Size)
 }
 
 pub proof fn true_order_fits_any_sample(painting: Painting, order: [Motif], spot: Spot) {
-  require painting.has_no_repeats() and mixups(painting, order).is_empty()
+  require painting.has_no_repeats() and is_true_order(painting, order)
   require every motif in Motif.all { order.count(other => other == motif) <= 1 }
 
   spec sample = sample_at(painting, spot, order)
@@ -84,7 +84,7 @@ pub proof fn true_order_fits_any_sample(painting: Painting, order: [Motif], spot
 
 // Both lists have the same layers, and each has them in the player's order.
 proof fn true_order_lists_the_stack(painting: Painting, order: [Motif], spot: Spot) {
-  require painting.has_no_repeats() and mixups(painting, order).is_empty()
+  require painting.has_no_repeats() and is_true_order(painting, order)
   require every motif in Motif.all { order.count(other => other == motif) <= 1 }
 
   spec stack = painting.stack(spot)

@@ -3,7 +3,7 @@ import ./doubt { Doubt }
 import ./grid { Spot, spot_count }
 import ./motif { Motif }
 import ./ordering { Pair }
-import ./painting { Painting, Patch }
+import ./painting { Painting }
 import ./study { Study }
 
 // A study can earn each of these.
@@ -58,12 +58,18 @@ pub fn judge(painting: Painting, letter_age: Size, study: Study) -> Verdict {
   claim result.earns(:count) == (study.count is some(count) and count == painting.patches.size)
   claim result.earns(:order) == ordering.mixups(painting, study.order).is_empty()
 
+  // What was removed has no part in the proof.
+  claim result.earns(:proof)
+    == (result.earns(:order)
+      and result.earns(:count)
+      and doubt.doubts(painting, study.probes, study.order).is_empty()
+      and is_all_found(painting, study))
+
   removed = study.removed()
   motifs = painting.motifs()
   left_on = motifs[letter_age..].filter(motif => not removed.has(motif))
   lost = motifs[..letter_age].filter(motif => removed.has(motif))
-
-  unlisted = painting.patches.filter(patch => not study.order.has(patch.layer.motif))
+  (untraced, unsampled) = overlooked(painting, study)
 
   // Losing a patch that was already buried is careless, but needn't change the face.
   looks_right = lost.is_empty() or looks_the_same(painting.at_age(letter_age), removed)
@@ -73,19 +79,38 @@ pub fn judge(painting: Painting, letter_age: Size, study: Study) -> Verdict {
     is_count_right: study.count is some(count) and count == painting.patches.size,
     mixups: ordering.mixups(painting, study.order),
     doubts: doubt.doubts(painting, study.probes, study.order),
-    untraced: unlisted
-      .filter(patch => patch.layer.pigment != :madder)
-      .map(patch => patch.layer.motif),
-    unsampled: unlisted
-      .filter(patch => patch.layer.pigment == :madder and not was_sampled(patch, study))
-      .map(patch => patch.layer.motif),
+    untraced,
+    unsampled,
     left_on,
     lost,
   }
 }
 
-fn was_sampled(patch: Patch, study: Study) -> Bool {
-  study.probes.any(probe => probe.tool == :pinprick and patch.area[probe.spot])
+// The patches that should have been traced, and those that should have been in a sample.
+fn overlooked(painting: Painting, study: Study) -> (List<Motif>, List<Motif>) {
+  claim (result.0.is_empty() and result.1.is_empty()) == is_all_found(painting, study)
+
+  var untraced = List<Motif>(), unsampled = List<Motif>()
+  for patch in painting.patches {
+    if study.order.has(patch.layer.motif) { continue }
+    if patch.layer.pigment != :madder {
+      untraced.push(patch.layer.motif)
+    } else if not study.probes.any(probe => probe.tool == :pinprick and patch.area[probe.spot]) {
+      unsampled.push(patch.layer.motif)
+    }
+  }
+
+  (untraced, unsampled)
+}
+
+spec fn is_all_found(painting: Painting, study: Study) -> Bool {
+  opaque
+
+  every patch in painting.patches {
+    study.order.has(patch.layer.motif)
+      or (patch.layer.pigment == :madder
+        and any probe in study.probes { probe.tool == :pinprick and patch.area[probe.spot] })
+  }
 }
 
 fn looks_the_same(painting: Painting, removed: [Motif]) -> Bool {
