@@ -55,7 +55,6 @@ proof fn mixup_is_in_doubt(
   true_order_is_true(painting, order, truth)
   true_order_fits(painting, probes, truth)
   prove every motif in Motif.all { truth.has(motif) == order.has(motif) }
-  prove is_order_of(order, truth)
   prove may_lie_under(painting, probes, order, upper, lower)
   prove truth.has(lower) and truth.has(upper) and not lists_before(truth, upper, lower)
   prove lists_before(truth, lower, upper)
@@ -146,7 +145,6 @@ pub proof fn doubts_give_nothing_away(
     prove may_lie_under(other, probes, listed, doubt.second, doubt.first)
     prove one.patch(doubt.first).area == other.patch(doubt.first).area
     prove one.patch(doubt.second).area == other.patch(doubt.second).area
-    prove overlap(other.patch(doubt.first), other.patch(doubt.second))
   }
 
   prove every order: List<Motif> {
@@ -182,8 +180,6 @@ pub proof fn doubts_give_nothing_away(
         }
       }
     }
-  } by {
-    is_witness(other, probes, listed, order, lower, upper)
   }
 
   prove every lower: Motif {

@@ -163,17 +163,13 @@ fn Clues.finish(self, progress: Progress, edit dead_ends: Set<Progress>) -> List
   if progress.left.is_empty() { return [] }
   if dead_ends.has(progress) { return none }
   for at, next in progress.left {
-    invariant every end in dead_ends { @is_dead_end(end) }
     invariant every order: List<Motif> {
       if order.size > 0 and progress.left[..at].has(order[0]) { not @finishes(progress, order) }
     }
 
     further = @after(progress, next) else continue
     rest = @finish(further, edit dead_ends) else continue
-    spec above = rest
-    order = [next] + rest
-    prove order[0] == next and order[1..] == above
-    return order
+    return [next] + rest
   }
 
   prove every order: List<Motif> { not @finishes(progress, order) } by {
@@ -235,7 +231,6 @@ pub proof fn arranging_again(layers: [Layer], motifs: [Motif], order: [Motif]) {
 
   if order.size > 0 {
     arranging_again(layers, motifs, order[1..])
-    oldest_is_lowest(layers, order)
     oldest_is_lowest(arranged(layers, motifs), order)
   }
 }
