@@ -13,7 +13,7 @@ Then you're judged on the face, your care, the order, the count and the proof, a
     stet prove
     stet release        # writes the site to site/dist
 
-After a change to art/, cases/ or rules/, also check all 9,999 cases. That takes about a minute on four cores, so `stet test` doesn't do it.
+After a change to art/, cases/ or rules/, also check all 9,999 cases. That takes about a minute and a half on four cores, so `stet test` doesn't do it.
 
     stet build slow/every_case.stet && tmp/every_case
 
@@ -30,10 +30,18 @@ It's written in Stet, whose pages are experimental. This one has been tried only
 - Only tested: that a wrong order is noticed, and the line that sums up the evidence.
 
 **Two listed patches are in doubt if they share a spot, and orders that fit all the evidence have them either way round.** An open case lists its doubts alphabetically, for nothing. The line above the button that commits counts them if your order fits, and so does the question before the solvent.
+- Proved: a pair is among the doubts exactly when that's so, and they're in alphabetical order. So a settled pair is never one, and they don't depend on how the list is arranged or marked, or on what was bought first. If your order fits and there are none, it earns the seal for the order. That's for any painting with no motif twice.
+- Proved: the same pairs are in doubt in any two paintings that agree on your patches' outlines and pigments, on which of those you saw over which, and on your samples.
+- Only tested: that the page lists and counts them, that the line's "fits" is the one that they go by, and that they never come before the newest evidence. slow/every_case.stet compares them with trying every order, after each of the solver's probes.
+- Measured by hand: a pinprick took under 50 ms in Chromium, in the slowest searches found among the first 2,500 cases.
 
 **Choosing a doubt shows where to prick.** The easel outlines just the two patches, and any listed patch that overlaps one of them and has its pigment. It shades where both lie, or where just one does if they share a pigment.
+- Proved: just those patches and spots are picked out, and they're the same in any two paintings that agree on your patches' outlines and pigments.
+- Only tested: drawing them, the legend, bringing the easel into view and putting the doubt down. After each of the solver's probes in all 9,999 cases, every doubt has some shade, and no two of its outlines are drawn alike.
 
 **The seal for the proof** takes the seals for the order and the count, no pair in doubt, and every patch traced, except that a buried madder need only have been in a sample. A case that was closed when there were four seals is judged for it from its saved notes.
+- Proved: it's earned exactly then, whatever was removed. The count that the casebook notes for a case is its verdict's.
+- Only tested: the report's reasons, and judging an earlier version's cases again.
 
 **An open case shows only what the eye sees and what's been paid for.** Tracing a patch gives you its whole outline and its pigment, even if the scan caught only part of it.
 - Proved of the line under the easel: it reads a scan exactly where a plate of that scan has been bought, and names only listed patches. It reads the same for any two paintings that agree on what you've seen and traced at that spot.
@@ -64,7 +72,7 @@ It's written in Stet, whose pages are experimental. This one has been tried only
 **Damage to one case's notes never changes, reopens or loses another case.** A case whose notes can't be read starts afresh and loses its seals, even if it was closed. Damage to which case was open, or to a count of seals, costs no case and gets no message: case 1 opens, and the seals are counted again when the casebook is next shown. If the text is too broken to tell the cases apart, the game starts again, or from an earlier version's copy if there is one.
 
 **If the page couldn't read some saved cases, it says so,** and names those whose numbers it can read. The message stays, through play and reloads, until it's dismissed in any tab. The damaged text is kept under "casebook.unread" at the next save, if there's room.
-- Proved, once the text has been taken apart into cases: each case whose number and notes were read is in the casebook, with notes that were found under that number. Each of the rest is reported, by name unless its number is unknown or is that of a case that's kept. Nothing new is reported when all are kept, and what hadn't been dismissed is still reported. Only closed cases have seals, and they keep any count from 0 to 4 that was read.
+- Proved, once the text has been taken apart into cases: each case whose number and notes were read is in the casebook, with notes that were found under that number. Each of the rest is reported, by name unless its number is unknown or is that of a case that's kept. Nothing new is reported when all are kept, and what hadn't been dismissed is still reported. Only closed cases have seals, and they keep any count from 0 to 4, and any note of the proof, that was read.
 - Only tested: taking the text apart, with a slip at every byte of a save and a cut after every byte. Also choosing between two cases with one number, counting the seals again, showing the message and keeping the text aside.
 - Not promised: if the punctuation between two cases is spoiled, both may be lost, and the page says so. Damage that leaves a readable save, such as a case's number changed to one that isn't in use, can't be told from an edit by hand.
 
@@ -97,6 +105,11 @@ It's written in Stet, whose pages are experimental. This one has been tried only
 - From case 6 on, one patch from before the letter may be buried madder, which no scan sees. It still counts.
 - After a case is closed, an archive shows every version. The portrait itself stays as you left it.
 - A casebook that an earlier version saved is carried on with, in a new place. The old copy is left as it was, so it's what an earlier version would see, and what stands in if the new one is too broken to tell the cases apart.
+- The doubts come just after the newest piece of evidence, and before the rest.
+- A chosen doubt's outlines differ in color and dashes, and don't show their pigments. A legend under the frame names them, and the frame shrinks a little if that needs the room.
+- Choosing a doubt clears the aim and leaves the focus on its button, so a second tap or Enter can't pay for a pinprick. Choosing it again leaves the pinprick in hand.
+- Any madder that isn't on your list counts as buried, even if a sliver of it shows.
+- The casebook saves whether a case earned the proof beside its count of the other four seals, so an earlier version can still read it. A case with no such note reads "Closed" until it's judged again. That happens once, while the casebook is open, at about ten cases a second.
 - When the browser can't save, the solvent still goes ahead, with a notice that it couldn't save. A reload then reopens the case.
 - An overlap of fewer than 8 spots isn't evidence, since a player can hardly see it.
 - A save that's been edited by hand, and can still be read, is believed. A case's notes may lack a field or have an unknown one, but both at once is taken for a misspelling, and that case can't be read.
@@ -110,12 +123,12 @@ It's written in Stet, whose pages are experimental. This one has been tried only
 
 | In site/src | What's there |
 |-|-|
-| rules/ | The painting, the probes, the player's study, the evidence and its advice, what the easel may show and the verdict, with the claims about them |
+| rules/ | The painting, the probes, the player's study, the evidence and its advice, the doubts, what the easel may show and the verdict, with the claims about them |
 | cases/ | Making up a case: the patches' shapes, the solver and the letter. Also the saved casebook, and reading one that's damaged |
 | audit/ | Checks of a whole case, for the tests and slow/every_case.stet. The page doesn't use them |
 | art/ | The sitter and the motifs, as lists of marks |
 | draw/ | Putting those on a canvas, by daylight, in a scan or as a tracing |
-| game.stet, bench.stet, solvent.stet | The page's state: what's saved, the tool in hand and the cleaning |
+| game.stet, bench.stet, solvent.stet | The page's state: what's saved, the tool or doubt in hand and the cleaning |
 | views/ | The markup |
 
 The page uses Stet's look, icons, tabs, dialogs, toasts and extra/sortable. It leaves out extra/zoomable, since a drag or a double click on the portrait would fight with aiming a tool. It leaves out widgets/shortcuts, since its only keys aim within the easel, and extra/panes, since the easel's size follows the window's height.
