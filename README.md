@@ -6,7 +6,7 @@ A puzzle in a web page. Generations of owners have had a portrait's smile, hat a
 2. **Drag the patches into order of age.** The page says which of your evidence an order goes against, and which pairs it leaves in doubt. Choose one of those to see where to prick.
 3. **Mark what came after the letter,** say how many repaintings there were, and apply the solvent. You get one try at each portrait.
 
-Then you're judged on the face, your care, the order, the count and the proof, and told what really happened. There are 9,999 cases, each made up from its number, and they get harder up to the sixth. A mouse, a finger or the keyboard will do. Progress is kept in the browser.
+Then you're judged on the face, your care, the order, the count and the proof, and told what really happened. There are 9,999 cases, each made up from its number, and they get harder up to the sixth. A mouse, a finger or the keyboard will do. Progress is kept in the browser, and the casebook can save a copy of it to load in another.
 
     stet run --watch    # serves it at http://127.0.0.1:8080
     stet test           # needs Node 22.15 or later, and Chromium
@@ -69,6 +69,10 @@ It's written in Stet, whose pages are experimental. This one has been tried only
 - Only tested: that the page changes the casebook by those operations alone, that it reads back as it was saved, and that all this holds over a reload and across tabs. It's kept in the storage that outlasts a killed browser. The tests check where it's kept, and a real Chromium was killed by hand.
 - Not promised: everything starts again if the browser's storage is cleared, and a reload loses what the browser couldn't save. If two tabs save within a few milliseconds, one's change may be lost. Damage can cost a case too, as follows.
 
+**A copy carries the casebook to another browser.** "Save a copy" downloads painted-smile-casebook.json, with every case that's begun or closed. Loaded where nobody has played, it gives every case just as it was left.
+
+**Loading a copy never touches a case that isn't in it, or one that's closed here.** Each other case in it takes the place of this browser's notes, and the page counts those that changed. If the file isn't a casebook, or any case in it can't be read, nothing changes.
+
 **Damage to one case's notes never changes, reopens or loses another case.** A case whose notes can't be read starts afresh and loses its seals, even if it was closed. Damage to which case was open, or to a count of seals, costs no case and gets no message: case 1 opens, and the seals are counted again when the casebook is next shown. If the text is too broken to tell the cases apart, the game starts again, or from an earlier version's copy if there is one.
 
 **If the page couldn't read some saved cases, it says so,** and names those whose numbers it can read. The message stays, through play and reloads, until it's dismissed in any tab. The damaged text is kept under "casebook.unread" at the next save, if there's room.
@@ -117,6 +121,8 @@ It's written in Stet, whose pages are experimental. This one has been tried only
 - A text that's been cut off keeps the cases that come before the cut. If there are none, it's too broken.
 - If two cases in a save have the same number, the one whose list fits that painting is kept.
 - A page that's open when its save is damaged still has every case, and puts them back at its next save.
+- The ticket for copies has every case in a file take the place of this browser's notes. That would undo a removal if the case is closed here, so such a case stays as it is, even if the copy closed it another way. It isn't counted as loaded, and the page says that it was kept.
+- An open case gives way to the copy's even if that's older, so the florins spent since then come back, and what they bought goes.
 - A change to the motifs' shapes, the solver or the generator can change the paintings under people's saved games. If an open study then names a patch that's gone, it gives way to a fresh one. A closed study stays closed, and its report is about the new painting. The casebook's count of its seals catches up when it's next opened.
 
 ## The code
