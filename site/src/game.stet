@@ -111,6 +111,8 @@ pub fn recount_one() -> Bool {
   true
 }
 
+pub fn copy_text() -> Text { @casebook.value.copy_text() }
+
 pub type Standing = unopened | begun | uncounted | closed(seals: Int)
 
 pub fn standing(of: CaseNumber) -> Standing {

@@ -80,6 +80,12 @@ pub fn shift_card(tab: BrowserTab, name: Str, rows: Int) {
   tab.press("space")
 }
 
+// Goes to a case that the casebook lists.
+pub fn go_to(tab: BrowserTab, number: Int) {
+  tab.click("Casebook")
+  tab.click(css("dialog li:nth-child({number}) button"))
+}
+
 // Marks these patches, gives the count, and asks to go ahead.
 pub fn conclude(tab: BrowserTab, removed: [Str], count: Int) {
   for name in removed { tab.click("Remove {name}") }

@@ -105,6 +105,11 @@ fn rebuilt(found: Remains) -> Casebook {
   book
 }
 
+// A copy has the cases alone. Which one was open, and what was lost, are this browser's own affair.
+pub fn Casebook.copy_text(self) -> Text {
+  json.encode(Casebook { studies: @studies, seals: @seals, proofs: @proofs })
+}
+
 pub fn Casebook.is_closed(self, number: Int) -> Bool {
   @studies.get(number) is some(study) and study.is_committed
 }

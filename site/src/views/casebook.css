@@ -1,3 +1,9 @@
+/* In a low window the list gives way, so that the buttons around it stay in view. */
+.casebook[open] {
+  display: flex;
+  flex-direction: column;
+}
+
 ol {
   max-height: 60dvh;
   margin-block: 0.75rem;

@@ -7,6 +7,7 @@ import ../cases/story { sitter_of }
 import ../game
 import ../rules/verdict { Seal }
 import ../solvent
+import ./copies { Copies }
 
 // The first case of every grade is on offer from the start.
 const fewest_listed = 6
@@ -32,14 +33,16 @@ pub view Casebook(on.close) {
     while game.recount_one() { _ = await Window.next_frame() }
   }
 
-  <dialog.Dialog aria-label="Casebook" on.close={on.close()}>
+  <dialog.Dialog class="casebook" aria-label="Casebook" on.close={on.close()}>
     <h2>"Casebook"</h2>
+    <Copies/>
     <ol>
       for number in 1..=@listed {
         <li>
           <button
             class="plain"
             aria-current={number == game.number}
+            autofocus={number == 1}
             on.click={
               open(number)
               on.close()

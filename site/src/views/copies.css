@@ -1,0 +1,5 @@
+.copies {
+  display: flex;
+  flex-wrap: wrap;
+  gap: 0.5rem;
+}
