@@ -107,7 +107,44 @@ fn rebuilt(found: Remains) -> Casebook {
 
 // A copy has the cases alone. Which one was open, and what was lost, are this browser's own affair.
 pub fn Casebook.copy_text(self) -> Text {
-  json.encode(Casebook { studies: @studies, seals: @seals, proofs: @proofs })
+  var cases = copy blank
+  _ = cases.load(self)
+  json.encode(cases)
+}
+
+// Unlike a save, a copy is read whole or not at all.
+pub fn from_copy(text: Str) -> Casebook? {
+  // A save needn't have a list of cases, but then any JSON object would pass for a copy.
+  doc = json.parse(text) catch _ { return none }
+  if doc.at("studies").as_list() is none { return none }
+  undamaged(text)
+}
+
+// `kept` has the cases that are closed here, and of which the copy had other notes.
+pub data Loaded { changed: Int = 0, kept: List<Int> = [] }
+
+// A copy's notes take the place of these, except in a closed case, where that would undo a removal.
+pub fn Casebook.load(edit self, carried: Casebook) -> Loaded {
+  var loaded = Loaded {}
+  for number, study in carried.studies {
+    if @studies.get(number) == study { continue }
+    if @is_closed(number) {
+      loaded.kept.push(number)
+      continue
+    }
+
+    @studies[number] = study
+    @seals.swap_remove(number)
+    @proofs.swap_remove(number)
+    if study.is_committed {
+      if carried.seals.get(number) is some(seals) { @seals[number] = seals }
+      if carried.proofs.get(number) is some(is_proved) { @proofs[number] = is_proved }
+    }
+
+    loaded.changed += 1
+  }
+
+  loaded
 }
 
 pub fn Casebook.is_closed(self, number: Int) -> Bool {

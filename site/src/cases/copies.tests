@@ -1,0 +1,110 @@
+// Reading a copy's text, and bringing its cases into a casebook.
+import json
+import ../rules/study { Study }
+import ./case { CaseNumber }
+import ./casebook { Casebook, Loaded, blank, from_copy, undamaged }
+import ./fixtures { first_notes, second_notes, two_cases }
+
+fn book_of(text: Str) -> Casebook { undamaged(text) else panic("nothing is spoiled") }
+
+const desk = book_of(two_cases)
+
+fn load_text(edit book: Casebook, text: Str) -> Loaded {
+  book.load(from_copy(text) else panic("the copy can't be read"))
+}
+
+type Seals = Int where 0 <= it <= 4
+
+// A closed case may have either part of its seals missing, as an earlier version's does.
+data Played { number: CaseNumber, study: Study, seals: Seals?, is_proved: Bool? }
+
+test "any cases come through a copy's text just as they were left" (cases: List<Played>) {
+  latest = Map.of(cases, it => (it.number, it)).values()
+  closed = latest.filter(it => it.study.is_committed)
+  left = book_of(
+    json.fill(
+      `{"studies":?,"seals":?,"proofs":?}`,
+      Map.of(latest, it => (it.number, it.study)),
+      Map.of_pairs(closed.filter_map(it => it.seals.map(seals => (it.number, seals)))),
+      Map.of_pairs(closed.filter_map(it => it.is_proved.map(is_proved => (it.number, is_proved)))),
+    )
+  )
+
+  var phone = copy blank
+  expect load_text(edit phone, left.copy_text()) == Loaded { changed: latest.size }
+  expect phone == left
+  expect load_text(edit phone, left.copy_text()) == Loaded {} and phone == left
+}
+
+test "seals that are noted for a case that isn't closed are neither carried nor left behind" {
+  stray = json.decode<Casebook>(two_cases.replace("[[1,4]]", "[[1,4],[2,3]]"))
+  expect stray.copy_text() == desk.copy_text()
+
+  var book = copy stray
+  _ = load_text(edit book, two_cases.replace(`"is_committed":false`, `"is_committed":true`))
+  expect book.is_closed(2) and not book.seals.has(2)
+}
+
+test "an open case gives way to the copy's, whether that's further on or not, and no other does" {
+  notes = each(`{"budget":13,"order":["sea"]}`, second_notes.replace("false", "true"))
+  var book = book_of(two_cases.trim_suffix(`}`) + `,"loss":{"cases":[3]}}`)
+  loaded = load_text(edit book, `{"last_opened":9,"studies":[[2,` + notes + `]]}`)
+  expect loaded == Loaded { changed: 1 } and book.studies.get(2) == json.decode<Study>(notes)
+  expect book.studies.get(1) == desk.studies.get(1) and book.seals_of(1) == 4
+  expect book.studies.size == 2 and book.last_opened == 2 and book.loss?.cases == some([3])
+}
+
+test "a closed case is kept, whether the copy has it open or closed another way" {
+  (notes, seals) = each(
+    (first_notes.replace("true", "false"), ""),
+    (first_notes.replace(`"count":6`, `"count":5`), "[1,3]"),
+  )
+  var book = copy desk
+  text = `{"studies":[[1,` + notes + "],[3,{second_notes}]]," + `"seals":[` + seals + `]}`
+  expect load_text(edit book, text) == Loaded { changed: 1, kept: [1] }
+  expect book.studies.get(1) == desk.studies.get(1) and book.seals == desk.seals
+  expect book.proofs == desk.proofs and book.studies.has(3)
+}
+
+test "a text that isn't a casebook isn't a copy" {
+  text = each(
+    "",
+    "hello",
+    "7",
+    "null",
+    "[]",
+    `{}`,
+    `{"name":"painted-smile","version":2}`,
+    `{"last_opened":6}`,
+    `{"studies":null}`,
+    `{"studies":["anatomy"]}`,
+    "[".repeat(100_000),
+    two_cases + two_cases,
+  )
+  expect from_copy(text) is none
+}
+
+test "a copy isn't read if it's cut off anywhere" {
+  text = desk.copy_text()
+  for size in 0..text.size { expect from_copy(text[..size]) is none }
+}
+
+test "a copy isn't read if any one case in it can't be" {
+  (sound, spoiled) = each(
+    ("crown", "crwon"),
+    ("is_committed\":true", "is_comitted\":true"),
+    (`"budget":13`, `"budget":2`),
+    (`"spot":4600`, `"spot":8000`),
+    (`"marked":[]`, `"marked":["crown"]`),
+    ("[2,", "[0,"),
+    ("[2,", "[10000,"),
+    ("[2,", "[1,"),
+    ("[[1,4]]", "[[1,44]]"),
+    (second_notes, "null"),
+  )
+  expect from_copy(desk.copy_text().replace(sound, spoiled)) is none
+}
+
+test "a copy that's been laid out by hand is still read" {
+  expect from_copy(json.pretty(desk.copy_text()) + "\r\n")?.studies == desk.studies
+}
