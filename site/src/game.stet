@@ -3,7 +3,7 @@
 import storage
 import widgets/toasts
 import ./cases/case { Case, CaseNumber }
-import ./cases/casebook { blank, recovered, undamaged }
+import ./cases/casebook { Loaded, blank, from_copy, recovered, undamaged }
 import ./cases/loss { Loss }
 import ./cases/story as cases_story
 import ./rules/doubt { Doubt }
@@ -112,6 +112,12 @@ pub fn recount_one() -> Bool {
 }
 
 pub fn copy_text() -> Text { @casebook.value.copy_text() }
+
+// This is none if the text can't be read as a copy.
+pub fn load(text: Str) -> Loaded? {
+  carried = try from_copy(text)
+  @casebook.change(book => book.load(carried))
+}
 
 pub type Standing = unopened | begun | uncounted | closed(seals: Int)
 

@@ -1,6 +1,9 @@
-import test_tabs { BrowserTab, css, open_tab }
+import test_tabs { BrowserTab, css, open_blank_tab, open_tab, role }
 import ../cases/fixtures { two_cases }
-import ../helpers { finish, go_to, hat, purse, scan_hat_and_mouth, shift_card, use }
+import ../helpers {
+  cards, doubts, finish, go_to, hat, mouth, open_case, purse, scan_hat_and_mouth, shift_card, use,
+}
+import ./windows { is_in_plain_view, windows }
 
 with test_tabs
 
@@ -36,6 +39,21 @@ fn save_copy(tab: BrowserTab) -> Text {
   (tab.downloads().last() else panic("nothing was downloaded")).text()
 }
 
+const chooser = `input[type="file"]`
+
+// The casebook has to be open. This gives what the page then says.
+fn load_copy(tab: BrowserTab, contents: [u8]) -> List<Text> {
+  tab.add_file("copy.json", "application/json", contents)
+  tab.type(css(chooser), "copy.json")
+  tab.texts(css(".outcome p"))
+}
+
+fn new_phone() -> BrowserTab {
+  phone = open_tab("/", browser: "phone")
+  phone.click("Casebook")
+  phone
+}
+
 test "saving a copy downloads one file, and changes nothing" {
   set_time_limit(120s)
   desk = played_desk()
@@ -59,11 +77,161 @@ test "a copy has what the browser had no room to save" {
   expect save_copy(tab).contains("pinprick") and saved(tab) == two_cases
 }
 
-test "the casebook opens with the focus on its first case, and the keyboard saves a copy" {
+test "the casebook opens with the focus on its first case, and the keyboard reaches both buttons" {
   tab = open_tab("/")
   tab.press_in("Casebook", "enter")
   expect tab.is_focused(css("dialog li:first-child button"))
   tab.press("shift+tab")
+  expect tab.is_focused("Load a copy")
+  tab.press("shift+tab")
   tab.press("enter")
   expect tab.downloads().size == 1
+}
+
+// The casebook has to be open, with case 1 on the easel, and it's left that way.
+fn expect_the_desks_cases(phone: BrowserTab) {
+  expect standings(phone)[..3] == ["5 of 5 seals", "Begun", ""]
+  expect phone.has_text(css(".case-name"), "Case 1:")
+  expect phone.is_visible("There she is, exactly.")
+  phone.click(css("dialog li:nth-child(2) button"))
+  expect purse(phone) == "10 florins left" and doubts(phone).size == 2
+  expect phone.value("How many times was she repainted?") == "8"
+  expect cards(phone) == ["Quiet smile", "Parkland", "Plumed hat", "Open sea", "Curtain"]
+  expect phone.texts(css(".patch.marked strong")) == ["Quiet smile"]
+  go_to(phone, 1)
+  phone.click("Casebook")
+}
+
+test "a new browser gets every case from a copy, and nothing new from the same file again" {
+  set_time_limit(120s)
+  text = save_copy(played_desk())
+  phone = new_phone()
+  expect load_copy(phone, text) == ["Loaded 2 cases."]
+  loaded = saved(phone)
+  expect load_copy(phone, text) == ["Nothing new in that copy."] and saved(phone) == loaded
+  expect_the_desks_cases(phone)
+  phone.reload()
+  phone.click("Casebook")
+  expect_the_desks_cases(phone)
+}
+
+test "a copy brings back what was done elsewhere, to every tab, and leaves the other cases alone" {
+  set_time_limit(180s)
+  (desk, phone) = (played_desk(), new_phone())
+  _ = load_copy(phone, save_copy(desk))
+  phone.click(css("dialog li:nth-child(2) button"))
+  use(phone, "X-ray 3", mouth)
+  shift_card(phone, "Curtain", -4)
+  text = save_copy(phone)
+
+  desk.click(css("dialog li:nth-child(3) button"))
+  use(desk, "Pinprick 1", hat)
+  go_to(desk, 2)
+  second = open_tab("/", browser: "desk")
+  desk.click("Casebook")
+  expect load_copy(desk, text) == ["Loaded 1 case."]
+  for tab in [desk, second] {
+    expect purse(tab) == "7 florins left"
+    expect cards(tab)
+      == ["Curtain", "Quiet smile", "Parkland", "Plumed hat", "Open sea", "Toothy grin"]
+  }
+
+  expect standings(desk)[..4] == ["5 of 5 seals", "Begun", "Begun", ""]
+  desk.click(css("dialog li:nth-child(3) button"))
+  expect purse(desk) == "12 florins left" and desk.count(css(".sample")) == 1
+}
+
+test "a file that can't be read begins no case, and isn't taken for a loss" {
+  set_time_limit(120s)
+  text = save_copy(played_desk())
+  phone = new_phone()
+  unreadable: List<List<u8>> = [
+    "",
+    "hello",
+    text[..text.size / 2].bytes,
+    text.replace("garden", "gadren").bytes,
+    `{}`,
+    [0xff, 0xd8],
+  ]
+  for contents in unreadable {
+    expect load_copy(phone, contents) == ["That file couldn't be read as a casebook."]
+    expect standings(phone) == ["", "", "", "", "", ""] and phone.stored_keys(:unsent) == []
+  }
+
+  phone.reload()
+  expect phone.count(css(".toast")) == 0 and purse(phone) == "15 florins left"
+}
+
+test "a copy from a browser where nobody has played has nothing new" {
+  set_time_limit(120s)
+  text = save_copy(open_tab("/", browser: "phone"))
+  desk = played_desk()
+  before = saved(desk)
+  desk.click("Casebook")
+  expect load_copy(desk, text) == ["Nothing new in that copy."] and saved(desk) == before
+  expect standings(desk)[..3] == ["5 of 5 seals", "Begun", ""]
+}
+
+test "a copy from before the solvent doesn't undo it, even if this tab hasn't heard of it" {
+  set_time_limit(120s)
+  earlier = two_cases.replace(`"is_committed":true`, `"is_committed":false`)
+  tab = open_tab("/")
+  tab.click("Casebook")
+  tab.store(:unsent, "casebook", two_cases, is_heard: each(true, false))
+  expect load_copy(tab, earlier.cut_text(`,"seals"`).0 + `}`)
+    == ["Nothing new in that copy.", "Case 1 is already closed here, so it stays as it is."]
+  expect saved(tab) == two_cases and tab.is_visible("There she is, exactly.")
+}
+
+test "the rest of a copy comes in beside the closed cases that are kept" {
+  tab = open_saved(two_cases.replace(`"is_committed":false`, `"is_committed":true`))
+  tab.click("Casebook")
+  expect load_copy(tab, begun([1, 2, 3]))
+    == ["Loaded 1 case.", "2 cases are already closed here, so they stay as they are."]
+  expect standings(tab)[0] == "4 of 5 seals" and standings(tab)[2] == "Begun"
+}
+
+fn begun(numbers: [Int]) -> Text {
+  `{"studies":[` + numbers.map(number => "[{number}," + `{"budget":12}]`).join(",") + `]}`
+}
+
+test "asking for a file and choosing none does nothing" {
+  phone = new_phone()
+  before = phone.screen()
+  phone.click("Load a copy")
+  expect phone.screen() == before and phone.is_visible(role(:dialog, "Casebook"))
+  expect phone.stored_keys(:unsent) == []
+}
+
+fn expect_buttons_in_view(tab: BrowserTab, last: Int, height: Int) {
+  for row in [1, last] {
+    tab.focus(css("dialog li:nth-child({row}) button"))
+    for button in ["Save a copy", "Load a copy", "Close"] {
+      expect is_in_plain_view(tab, button, height) and not tab.overflows_horizontally(button)
+    }
+  }
+}
+
+test "both buttons stay in view at each end of a long list, on a small phone and in any window" {
+  set_time_limit(120s)
+  desk = open_case(40)
+  use(desk, "Pinprick 1", hat)
+  text = save_copy(desk)
+
+  phone = open_blank_tab(browser: "phone")
+  phone.add_touch_screen()
+  phone.visit("/")
+  phone.resize(320, 640)
+  phone.tap("Casebook")
+  expect load_copy(phone, text) == ["Loaded 1 case."]
+  expect phone.has_text(css(".case-name"), "Case 1:")
+  expect standings(phone) == List.filled_by(41, at => Text(if at == 39 { "Begun" } else { "" }))
+  phones: List<(Int, Int)> = [(320, 640), (640, 320)]
+  for (width, height) in phones + windows[..] {
+    phone.resize(width, height)
+    expect_buttons_in_view(phone, 41, height)
+  }
+
+  phone.tap("Save a copy")
+  expect phone.downloads().map(file => file.text()) == [text]
 }
