@@ -101,6 +101,8 @@ pub fn open(opened: CaseNumber) {
   @casebook.change(book => book.open(opened))
 }
 
+pub live has_uncounted = @casebook.value.uncounted() is not none
+
 // Judges one closed case whose count of seals was damaged, never noted or noted out of four. It
 // returns false if there's none.
 pub fn recount_one() -> Bool {

@@ -30,7 +30,12 @@ pub view Casebook(on.close) {
 
   // Making up a case to judge is slow, so there's one to a frame.
   task recount {
-    while game.recount_one() { _ = await Window.next_frame() }
+    loop {
+      while game.recount_one() { _ = await Window.next_frame() }
+
+      // A loaded copy may bring more.
+      await until game.has_uncounted
+    }
   }
 
   <dialog.Dialog class="casebook" aria-label="Casebook" on.close={on.close()}>

@@ -1,4 +1,4 @@
-import test_tabs { BrowserTab, css, open_blank_tab, open_tab, role }
+import test_tabs { BrowserTab, TestColor, css, open_blank_tab, open_tab, role, wait }
 import ../cases/fixtures { two_cases }
 import ../helpers {
   cards, doubts, finish, go_to, hat, mouth, open_case, purse, scan_hat_and_mouth, shift_card, use,
@@ -234,4 +234,32 @@ test "both buttons stay in view at each end of a long list, on a small phone and
 
   phone.tap("Save a copy")
   expect phone.downloads().map(file => file.text()) == [text]
+}
+
+fn sample_colors(tab: BrowserTab) -> List<TestColor> {
+  canvas = css(".sample canvas")
+  rows = tab.bounding_box(canvas).height.to_int_clamped(0, 400) / 10
+  List.filled_by(rows, row => tab.color_at(canvas, 30.0, F64(10 * row + 5)))
+}
+
+test "a sample that takes the place of another is drawn afresh" {
+  set_time_limit(120s)
+  (desk, phone) = (open_tab("/", browser: "desk"), open_tab("/", browser: "phone"))
+  use(desk, "Pinprick 1", hat)
+  use(phone, "Pinprick 1", mouth)
+  expect sample_colors(phone) != sample_colors(desk)
+  phone.click("Casebook")
+  expect load_copy(phone, save_copy(desk)) == ["Loaded 1 case."]
+  expect phone.texts(css(".evidence")) == desk.texts(css(".evidence"))
+  expect sample_colors(phone) == sample_colors(desk)
+}
+
+test "a closed case that comes with no count of its seals is judged in the open casebook" {
+  set_time_limit(120s)
+  phone = open_case(3)
+  phone.click("Casebook")
+  wait(1s)
+  expect load_copy(phone, two_cases.replace(`,"proofs":[[1,false]]`, "")) == ["Loaded 2 cases."]
+  wait(1s)
+  expect standings(phone)[..3] == ["4 of 5 seals", "Begun", ""]
 }

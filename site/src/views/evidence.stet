@@ -24,7 +24,8 @@ pub view Evidence() {
         if viewing.of(probe) is some(scan) {
           <Sighting of={scan}/>
         } else {
-          <Sample spot={probe.spot}/>
+          // Its picture is drawn once, and a loaded copy may put another sample in this row.
+          <Sample key={probe.spot} spot={probe.spot}/>
         }
       </article>
     }
