@@ -27,6 +27,12 @@ test "the help explains doubts and the seal for the proof" {
   expect tab.has_text(role(:dialog), "The fifth is for the proof")
 }
 
+test "the help mentions saving and loading a copy" {
+  tab = open_tab("/")
+  tab.click("Help")
+  expect tab.has_text(role(:dialog), "Save a copy") and tab.has_text(role(:dialog), "Load a copy")
+}
+
 test "a whole case fits the width of a phone and of a tablet" {
   for width in [360, 768] {
     tab = open_tab("/", browser: "{width}")

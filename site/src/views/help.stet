@@ -53,6 +53,10 @@ pub view Help(on.close) {
       <p>
         "There are seals for the face, your care, the order and the count. The fifth is for the proof: get the order and the count right, leave no pair in doubt, and trace every patch. A buried madder need only have been in one of your samples."
       </p>
+      <h3>"Playing in another browser"</h3>
+      <p>
+        "In the casebook, “Save a copy” downloads every case that you've begun or closed. “Load a copy” brings that file's cases into this browser, in place of your notes on them. A case that's already closed here stays as it is."
+      </p>
       <footer><button class="primary" on.click={on.close()}>"Back to the easel"</button></footer>
     </div>
   </dialog.Dialog>
