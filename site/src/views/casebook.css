@@ -1,12 +1,12 @@
-/* In a low window the list gives way, so that the buttons around it stay in view. */
+/* The list gives way to the buttons around it, so that they stay in view. */
 .casebook[open] {
-  display: flex;
-  flex-direction: column;
+  display: grid;
+  grid-template-rows: auto auto minmax(0, 1fr);
 }
 
 ol {
   max-height: 60dvh;
-  margin-block: 0.75rem;
+  margin-block: 0.5rem 0;
   padding: 0;
   overflow-y: auto;
   list-style: none;
@@ -38,4 +38,26 @@ small {
 .standing {
   color: var(--gold);
   white-space: nowrap;
+}
+
+/* In a low window, Close moves up beside the heading to leave the list some room. */
+@media (height < 30rem) {
+  .casebook[open] {
+    grid-template-columns: 1fr auto;
+    padding-block: 0.75rem;
+  }
+
+  .casebook > :global(*) {
+    grid-column: 1 / -1;
+  }
+
+  .casebook > h2 {
+    grid-area: 1 / 1;
+    align-self: center;
+  }
+
+  .casebook > footer {
+    grid-area: 1 / 2;
+    margin: 0;
+  }
 }

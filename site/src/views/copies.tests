@@ -263,3 +263,25 @@ test "a closed case that comes with no count of its seals is judged in the open 
   wait(1s)
   expect standings(phone)[..3] == ["4 of 5 seals", "Begun", ""]
 }
+
+test "on a phone held sideways, the longest message leaves room for two rows of the list" {
+  set_time_limit(120s)
+  phone = open_blank_tab()
+  phone.add_touch_screen()
+  phone.store(:local, "casebook", two_cases)
+  phone.visit("/")
+  phone.resize(640, 320)
+  phone.tap("Casebook")
+  expect load_copy(phone, begun([1, 40])).size == 2
+  expect_buttons_in_view(phone, 41, 320)
+  row = phone.bounding_box(css("dialog li:first-child"))
+  expect phone.bounding_box(css("dialog ol")).height >= 2.0 * row.height
+}
+
+test "a copy that the browser has no room for is still loaded, with a notice" {
+  phone = new_phone()
+  phone.set_storage_full(true)
+  expect load_copy(phone, two_cases) == ["Loaded 2 cases."] and saved(phone) is none
+  expect standings(phone)[..2] == ["4 of 5 seals", "Begun"]
+  expect phone.screen().contains("Your changes couldn't be saved on this device.")
+}
