@@ -107,13 +107,29 @@ fn rebuilt(found: Remains) -> Casebook {
 
 // A copy has the cases alone. Which one was open, and what was lost, are this browser's own affair.
 pub fn Casebook.copy_text(self) -> Text {
+  claim json.try_decode<Casebook>(result) is some(written) and has_same_cases(written, self)
+
   var cases = copy blank
   _ = cases.load(self)
   json.encode(cases)
 }
 
+spec fn has_same_cases(one: Casebook, other: Casebook) -> Bool {
+  every number: Int {
+    one.studies.get(number) == other.studies.get(number)
+      and (not one.is_closed(number) or has_same_seals(one, other, number))
+  }
+}
+
+spec fn has_same_seals(one: Casebook, other: Casebook, number: Int) -> Bool {
+  one.seals.get(number) == other.seals.get(number)
+    and one.proofs.get(number) == other.proofs.get(number)
+}
+
 // Unlike a save, a copy is read whole or not at all.
 pub fn from_copy(text: Str) -> Casebook? {
+  claim result is none or result == json.try_decode<Casebook>(text)
+
   // A save needn't have a list of cases, but then any JSON object would pass for a copy.
   doc = json.parse(text) catch _ { return none }
   if doc.at("studies").as_list() is none { return none }
@@ -125,8 +141,58 @@ pub data Loaded { changed: Int = 0, kept: List<Int> = [] }
 
 // A copy's notes take the place of these, except in a closed case, where that would undo a removal.
 pub fn Casebook.load(edit self, carried: Casebook) -> Loaded {
+  claim @last_opened == old @last_opened and @loss == old @loss
+
+  // A case that isn't in the copy is untouched, and so is one that's closed.
+  claim every number: Int {
+    if not carried.studies.has(number) or (old self).is_closed(number) {
+      @studies.get(number) == (old @studies).get(number) and has_same_seals(self, old self, number)
+    }
+  }
+
+  // Every other comes in as it was saved, with its seals if it was closed.
+  claim every number, study in carried.studies {
+    if not (old self).is_closed(number) {
+      @studies.get(number) == study
+        and (not study.is_committed or has_same_seals(self, carried, number))
+    }
+  }
+
+  // So a browser where nobody has played gets them all.
+  claim if (old @studies).is_empty() { has_same_cases(self, carried) }
+
+  spec numbers = carried.studies.keys()
+  claim result.changed
+    == numbers.count(number => @studies.get(number) != (old @studies).get(number))
+  claim if result.changed == 0 { identical(self, old self) }
+  claim every number: Int {
+    result.kept.has(number)
+      == (carried.studies.has(number) and @studies.get(number) != carried.studies.get(number))
+  }
+
+  spec before = self
   var loaded = Loaded {}
   for number, study in carried.studies {
+    invariant every it: Int {
+      if carried.studies.has(it) and not _rest.has(it) and not before.is_closed(it) {
+        @studies.get(it) == carried.studies.get(it)
+          and (not carried.is_closed(it) or has_same_seals(self, carried, it))
+      } else {
+        @studies.get(it) == before.studies.get(it) and has_same_seals(self, before, it)
+      }
+    }
+
+    invariant every it: Int {
+      loaded.kept.has(it)
+        == (carried.studies.has(it)
+          and not _rest.has(it)
+          and @studies.get(it) != carried.studies.get(it))
+    }
+
+    invariant loaded.changed == numbers[..numbers.size - _rest.size()].count(
+      it => not before.is_closed(it) and before.studies.get(it) != carried.studies.get(it)
+    )
+
     if @studies.get(number) == study { continue }
     if @is_closed(number) {
       loaded.kept.push(number)
