@@ -1,7 +1,8 @@
 import test_tabs { BrowserTab, TestColor, css, open_blank_tab, open_tab, role, wait }
 import ../cases/fixtures { two_cases }
 import ../helpers {
-  cards, doubts, finish, go_to, hat, mouth, open_case, purse, scan_hat_and_mouth, shift_card, use,
+  cards, conclude, doubts, finish, go_to, hat, mouth, open_case, purse, scan_hat_and_mouth,
+  shift_card, use,
 }
 import ./windows { is_in_plain_view, windows }
 
@@ -284,4 +285,15 @@ test "a copy that the browser has no room for is still loaded, with a notice" {
   expect load_copy(phone, two_cases) == ["Loaded 2 cases."] and saved(phone) is none
   expect standings(phone)[..2] == ["4 of 5 seals", "Begun"]
   expect phone.screen().contains("Your changes couldn't be saved on this device.")
+}
+
+test "marks that another tab loads during the question aren't removed unasked" {
+  set_time_limit(120s)
+  (first, second) = (open_tab("/"), open_tab("/"))
+  conclude(first, ["Crown"], 4)
+  text = save_copy(second).replace(`"marked":["crown"]`, `"marked":["volcano"]`)
+  expect load_copy(second, text) == ["Loaded 1 case."]
+  first.click("Apply the solvent")
+  expect first.is_visible("Your notes changed in another tab, so nothing was removed.")
+  expect first.texts(css(".patch.marked strong")) == ["Volcano"]
 }
