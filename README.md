@@ -65,13 +65,20 @@ It's written in Stet, whose pages are experimental. This one has been tried only
 
 **A removal can't be undone after committing.**
 - Proved: none of the operations on a committed study changes it, and the page commits only after the player has said yes to a question.
-- Proved: no operation on the saved casebook changes or drops a closed study, and that study is the one that's given for its case, even if it names patches that the painting doesn't have.
+- Proved: no operation on the saved casebook, even loading a copy, changes or drops a closed study, and that study is the one that's given for its case, even if it names patches that the painting doesn't have.
 - Only tested: that the page changes the casebook by those operations alone, that it reads back as it was saved, and that all this holds over a reload and across tabs. It's kept in the storage that outlasts a killed browser. The tests check where it's kept, and a real Chromium was killed by hand.
 - Not promised: everything starts again if the browser's storage is cleared, and a reload loses what the browser couldn't save. If two tabs save within a few milliseconds, one's change may be lost. Damage can cost a case too, as follows.
 
 **A copy carries the casebook to another browser.** "Save a copy" downloads painted-smile-casebook.json, with every case that's begun or closed. Loaded where nobody has played, it gives every case just as it was left.
+- Proved: a copy's text holds just the casebook's studies, and the seals noted for the closed ones. If it's read at all, it's read as it was written, and loading it into an empty casebook gives just those.
+- Only tested: that a copy which the page wrote is never refused, the download, and that saving changes nothing.
+- Measured by hand: a copy of 9,999 closed cases (3 MB) took 1.4 s to load in Chromium, and 0.15 s to save.
 
 **Loading a copy never touches a case that isn't in it, or one that's closed here.** Each other case in it takes the place of this browser's notes, and the page counts those that changed. If the file isn't a casebook, or any case in it can't be read, nothing changes.
+- Proved, once the file has been read: those cases keep their notes and seals, and every other comes in as it was saved, with its seals if it was closed. The count is of the cases whose notes changed, and if it's 0 the casebook is just as it was. The case that a reload opens, and any message about lost cases, stay too.
+- Only tested: which files are refused, including a copy that's cut off after any byte, and that they change nothing. Also the messages, that the easel, the list and other tabs follow, and that both buttons stay in view, in windows as narrow or as low as 320 pixels.
+- Tried by hand in Chromium: opening the file chooser by mouse, finger and keyboard, and cancelling it.
+- Not promised: a browser has room for about 5 MB. A copy that doesn't fit is loaded with a notice that it couldn't be saved, and a reload loses it.
 
 **Damage to one case's notes never changes, reopens or loses another case.** A case whose notes can't be read starts afresh and loses its seals, even if it was closed. Damage to which case was open, or to a count of seals, costs no case and gets no message: case 1 opens, and the seals are counted again when the casebook is next shown. If the text is too broken to tell the cases apart, the game starts again, or from an earlier version's copy if there is one.
 
@@ -123,6 +130,8 @@ It's written in Stet, whose pages are experimental. This one has been tried only
 - A page that's open when its save is damaged still has every case, and puts them back at its next save.
 - The ticket for copies has every case in a file take the place of this browser's notes. That would undo a removal if the case is closed here, so such a case stays as it is, even if the copy closed it another way. It isn't counted as loaded, and the page says that it was kept.
 - An open case gives way to the copy's even if that's older, so the florins spent since then come back, and what they bought goes.
+- A copy has the form of a save, and one that's been edited by hand is believed in the same way. But it has to have a list of cases, and a spoiled count of seals is enough to refuse it. It doesn't carry which case was open, or a message about lost cases.
+- The two buttons are above the casebook's list, and the focus still starts on case 1. What a load did is said beneath them, until the next load or until the casebook is closed.
 - A change to the motifs' shapes, the solver or the generator can change the paintings under people's saved games. If an open study then names a patch that's gone, it gives way to a fresh one. A closed study stays closed, and its report is about the new painting. The casebook's count of its seals catches up when it's next opened.
 
 ## The code
@@ -130,11 +139,11 @@ It's written in Stet, whose pages are experimental. This one has been tried only
 | In site/src | What's there |
 |-|-|
 | rules/ | The painting, the probes, the player's study, the evidence and its advice, the doubts, what the easel may show and the verdict, with the claims about them |
-| cases/ | Making up a case: the patches' shapes, the solver and the letter. Also the saved casebook, and reading one that's damaged |
+| cases/ | Making up a case: the patches' shapes, the solver and the letter. Also the saved casebook, its copies, and reading one that's damaged |
 | audit/ | Checks of a whole case, for the tests and slow/every_case.stet. The page doesn't use them |
 | art/ | The sitter and the motifs, as lists of marks |
 | draw/ | Putting those on a canvas, by daylight, in a scan or as a tracing |
 | game.stet, bench.stet, solvent.stet | The page's state: what's saved, the tool or doubt in hand and the cleaning |
 | views/ | The markup |
 
-The page uses Stet's look, icons, tabs, dialogs, toasts and extra/sortable. It leaves out extra/zoomable, since a drag or a double click on the portrait would fight with aiming a tool. It leaves out widgets/shortcuts, since its only keys aim within the easel, and extra/panes, since the easel's size follows the window's height.
+The page uses Stet's look, icons, tabs, dialogs, toasts, the file button from uploads and extra/sortable. A load's message isn't a toast, since that would cover the casebook's Close button on a phone. The page leaves out extra/zoomable, since a drag or a double click on the portrait would fight with aiming a tool. It leaves out widgets/shortcuts, since its only keys aim within the easel, and extra/panes, since the easel's size follows the window's height.
