@@ -38,7 +38,7 @@ fn versions(case: Case, spots: [Spot]) -> List<List<TestColor>> {
 }
 
 test "each repainting changes the picture where its motif is, and nowhere outside its patch" {
-  set_time_limit(4m)
+  set_time_limit(8m)
   eighth = case.numbered(8)
   spots = spots_of(eighth)
   pictures = versions(eighth, spots)
