@@ -21,41 +21,54 @@ It's written in Stet, whose pages are experimental. This one has been tried only
 
 ## The rules, and how they're checked
 
+A *listed* patch is one on your own list. A *spot* is one square of the portrait's 80 by 100 grid, and a *plate* is the rectangle that a scan covers. A *sample* is what a pinprick brings up, with a *band* for each layer. Your *notes* on a case are your examinations, list, marks and count. The solvent *closes* the case.
+
+Three gaps are shared by the rules below.
+- The proofs are about the rules' answers. That the page asks about the right case, spot and list, and puts the answers into the right words and pictures, is only tested.
+- The proofs about true orders, doubts and advice assume that no painting has the same smile, hat or background twice. That's tested of all 9,999 cases.
+- Notes that have been edited by hand, in a save or a copy, are believed if they can be read. So are their florins and seals.
+
 **Every scan and sample comes from one fixed list of overlapping patches.**
-- Proved: the layers at a spot are just the listed patches that cover it, in order. An X-ray's reading is the sum of their densities. Infrared stops at the highest that blocks it. A sample has each one's pigment, in order, whatever order the player has listed.
+- Proved: the layers at a spot are just the painting's patches that cover it, in order. An X-ray's reading is the sum of their densities. Infrared stops at the highest that blocks it. A sample has each one's pigment, in order, whatever order the player has listed.
 - Only tested: when enough of a patch shows for it to be traced, or to be seen over another.
 
 **A true order is never said to go against the evidence.**
-- Proved: a list that would earn the seal for the order fits what the eye sees, every scan and every sample, however few patches it has. That's for any painting with no motif twice, which is tested of all 9,999 cases.
-- Only tested: that a wrong order is noticed, and the line that sums up the evidence.
+- Proved: a list that would earn the seal for the order fits what the eye sees, every scan and every sample, however few patches it has.
+- Only tested: that a wrong order is noticed.
+- Not promised: "fits" takes in only the samples, and which patches the eye or infrared shows over which, at 8 spots or more. It doesn't use an X-ray's sums, or what a patch's shape suggests. So you may be able to rule out an order that fits, or settle a pair that's in doubt.
 
 **Two listed patches are in doubt if they share a spot, and orders that fit all the evidence have them either way round.** An open case lists its doubts alphabetically, for nothing. The line above the button that commits counts them if your order fits, and so does the question before the solvent.
-- Proved: a pair is among the doubts exactly when that's so, and they're in alphabetical order. So a settled pair is never one, and they don't depend on how the list is arranged or marked, or on what was bought first. If your order fits and there are none, it earns the seal for the order. That's for any painting with no motif twice.
-- Proved: the same pairs are in doubt in any two paintings that agree on your patches' outlines and pigments, on which of those you saw over which, and on your samples.
-- Only tested: that the page lists and counts them, that the line's "fits" is the one that they go by, and that they never come before the newest evidence. slow/every_case.stet compares them with trying every order, after each of the solver's probes.
+- Proved: the doubts are exactly those pairs, in alphabetical order. They don't depend on how your list is arranged or marked, or on what you bought first.
+- Proved: if your order fits and nothing is in doubt, it earns the seal for the order. There may still be patches that you haven't traced.
+- Proved: the doubts give nothing away. They depend only on your patches' outlines and pigments, which of them you saw over which, and your samples.
+- Only tested: that the line above the button means the same by "fits" as the doubts do, and that they never come before the newest evidence. slow/every_case.stet compares them with trying every order, at each step of a solution to each case.
 - Measured by hand: a pinprick took under 50 ms in Chromium, in the slowest searches found among the first 2,500 cases.
 
 **Choosing a doubt shows where to prick.** The easel outlines just the two patches, and any listed patch that overlaps one of them and has its pigment. It shades where both lie, or where just one does if they share a pigment.
-- Proved: just those patches and spots are picked out, and they're the same in any two paintings that agree on your patches' outlines and pigments.
-- Only tested: drawing them, the legend, bringing the easel into view and putting the doubt down. After each of the solver's probes in all 9,999 cases, every doubt has some shade, and no two of its outlines are drawn alike.
+- Proved: just those patches and spots are picked out, and they depend only on your patches' outlines and pigments.
+- Only tested: drawing them, the legend, bringing the easel into view and putting the doubt down. At each step of a solution to each case, every doubt has some shade, and no two of its outlines are drawn alike.
 
 **The seal for the proof** takes the seals for the order and the count, no pair in doubt, and every patch traced, except that a buried madder need only have been in a sample. A case that was closed when there were four seals is judged for it from its saved notes.
-- Proved: it's earned exactly then, whatever was removed. The count that the casebook notes for a case is its verdict's.
-- Only tested: the report's reasons, and judging an earlier version's cases again.
+- Proved: it's earned exactly then, whatever was removed. When the casebook notes a case's seals, it notes as many as were earned.
+- Only tested: the report's reasons, that the seals are noted when a case closes, and judging an earlier version's cases again.
 
 **An open case shows only what the eye sees and what's been paid for.** Tracing a patch gives you its whole outline and its pigment, even if the scan caught only part of it.
-- Proved of the line under the easel: it reads a scan exactly where a plate of that scan has been bought, and names only listed patches. It reads the same for any two paintings that agree on what you've seen and traced at that spot.
-- Proved of the canvas: it's asked for the untouched portrait, for just the plates that were bought, or for your unmarked tracings in your order. It's never asked for the archive or the layers. Only listed patches are outlined or lit up, and the outlines go in a fixed order.
+- Proved of the line under the easel: it reads a scan exactly where a plate of that scan has been bought, and names only listed patches. It depends only on what you've seen and traced at that spot.
+- Proved of the canvas: it's told to draw only the untouched portrait, the plates that were bought, or your unmarked tracings in your order. It's never told to draw an earlier version or every layer. Only listed patches are outlined or lit up, and the pinprick's outlines are drawn in an order that says nothing about age.
 - Proved of the list: it starts with what the eye traces and gains what each scan traces, and a traced patch does show in that light and that plate. Where new finds go depends only on which they are. The starting order, and which mistake a warning names, depend only on which listed patches were seen over which.
-- Only tested: that the views put those answers into words and pictures, and add nothing. package.stet keeps them from calling a painting's own measurements, but they can still read its patches. The letter has no claim, and a saved list that's been edited by hand is believed.
+- Only tested: what the letter says, and that the page shows nothing more. package.stet keeps the page's views from measuring a painting, but they can still read its patches.
 
 **A sample names a band only when your list leaves no doubt.** While your list fits a sample, the top band is the patch that Look names at that spot, if you've listed it highest there. Any other band gets a patch's name, or "Not traced", only if every way of matching the list to the sample agrees. So a sample can't always tell a listed patch from an untraced one of the same pigment. It then says "Open sea, or not traced", and doesn't guess or go by what you haven't seen. If the list doesn't fit, no band is named.
-- Proved: the patches taken to be under the needle are just the listed ones that cover the spot, in your order. If they're listed as they lie, which they are in any true order, the sample fits and says nothing false about which patch a band is. The top band follows Look, as above. The names depend only on the sample's pigments, your listed patches at that spot and what Look names there.
-- Proved, for a painting with no motif twice: an untraced band's advice includes the X-ray exactly if that shows it at that spot, and is "either scan" exactly if both do. "No scan sees it" is said just of a pigment that neither picks up. Any other band is sent to infrared, which may have to find its patch somewhere else.
-- Only tested: when Look can name one, and that a band is named whenever every way of matching agrees.
+- Proved: a sample is matched against just the listed patches that cover its spot, in your order. If that order is true, the sample fits and names no band wrongly. The top band follows Look, as above. The names depend only on the sample's pigments, your listed patches at that spot and what Look names there.
+- Only tested: when Look can name a patch, that a band is named whenever every way of matching agrees, and that none is named if the list doesn't fit.
+- Not promised: the names go by your order. A wrong order that fits, such as one that swaps two patches of one pigment, can give a band the wrong name.
+
+**A sample says which scan to try for a band that isn't traced.**
+- Proved: it suggests the X-ray exactly when that shows the band at that spot, and "either scan" exactly when both scans do. It says "no scan sees it" just of a pigment that neither picks up. For any other band it suggests infrared, which may have to find the patch somewhere else.
+- Not promised: a scan may show too little of the patch to trace it. After "either scan", there may be no place at all where infrared traces it.
 
 **Patches whose order can't affect any observation may be listed either way.**
-- Proved: an order is accepted exactly when no two listed patches that share a spot are the wrong way round. Swapping two neighbors that share no spot changes the layers at no spot.
+- Proved: an order earns its seal exactly when no two listed patches that share a spot are the wrong way round. Swapping two neighbors that share no spot changes the layers at no spot.
 - Only tested, but of all 9,999 cases: the order of every two traced patches that overlap can be found out.
 
 **Removing a patch reveals exactly what lay beneath it.**
@@ -64,31 +77,34 @@ It's written in Stet, whose pages are experimental. This one has been tried only
 - Only tested: that the background has to look the same too, and that losing an earlier patch doesn't cost that seal if the picture is unchanged. A smile's faint creases don't count as part of it.
 
 **A removal can't be undone after committing.**
-- Proved: none of the operations on a committed study changes it, and the page commits only after the player has said yes to a question.
-- Proved: no operation on the saved casebook, even loading a copy, changes or drops a closed study, and that study is the one that's given for its case, even if it names patches that the painting doesn't have.
-- Only tested: that the page changes the casebook by those operations alone, that it reads back as it was saved, and that all this holds over a reload and across tabs. It's kept in the storage that outlasts a killed browser. The tests check where it's kept, and a real Chromium was killed by hand.
+- Proved: no examination, move, mark or count changes a closed case's notes. The solvent is applied only after you've said yes to a question.
+- Proved: no operation on the casebook, even loading a copy, changes or drops a closed case's notes. They stay that case's notes even if they name patches that the painting doesn't have.
+- Only tested: that what's removed is what the question named, that the page changes the casebook by those operations alone, that it reads back as it was saved, and that all this holds over a reload and across tabs. It's kept in the storage that outlasts a killed browser. The tests check where it's kept, and a real Chromium was killed by hand.
 - Not promised: everything starts again if the browser's storage is cleared, and a reload loses what the browser couldn't save. If two tabs save within a few milliseconds, one's change may be lost. Damage can cost a case too, as follows.
 
 **A copy carries the casebook to another browser.** "Save a copy" downloads painted-smile-casebook.json, with every case that's begun or closed. Loaded where nobody has played, it gives every case just as it was left.
-- Proved: a copy's text holds just the casebook's studies, and the seals noted for the closed ones. If it's read at all, it's read as it was written, and loading it into an empty casebook gives just those.
+- Proved: a copy holds the notes on just the casebook's cases, and the closed ones' seals. Unless it's refused, loading it into an empty casebook gives exactly those.
 - Only tested: that a copy which the page wrote is never refused, the download, and that saving changes nothing.
 - Measured by hand: a copy of 9,999 closed cases (3 MB) took 1.4 s to load in Chromium, and 0.15 s to save.
 
 **Loading a copy never touches a case that isn't in it, or one that's closed here.** Each other case in it takes the place of this browser's notes, and the page counts those that changed. If the file isn't a casebook, or any case in it can't be read, nothing changes.
-- Proved, once the file has been read: those cases keep their notes and seals, and every other comes in as it was saved, with its seals if it was closed. The count is of the cases whose notes changed, and if it's 0 the casebook is just as it was. The case that a reload opens, and any message about lost cases, stay too.
+- Proved, once the file has been read: a case that isn't in it, or that's closed here, keeps its notes and seals. Every other case in it is stored as it was saved, with its seals if it was closed. The count is of the cases whose notes changed, and if it's 0 the casebook is just as it was. Loading doesn't change which case a reload opens, or any message about lost cases.
 - Only tested: which files are refused, including a copy that's cut off after any byte, and that they change nothing. Also the messages, that the easel, the list and other tabs follow, and that both buttons stay in view, in windows as narrow or as low as 320 pixels.
 - Tried by hand in Chromium: opening the file chooser by mouse, finger and keyboard, and cancelling it.
+- Not promised: that the copy's notes are newer, or belong to that painting. If an open case's notes name a patch that its painting doesn't have, they still take the place of yours, and the case starts afresh.
 - Not promised: a browser has room for about 5 MB. A copy that doesn't fit is loaded with a notice that it couldn't be saved, and a reload loses it.
 
 **Damage to one case's notes never changes, reopens or loses another case.** A case whose notes can't be read starts afresh and loses its seals, even if it was closed. Damage to which case was open, or to a count of seals, costs no case and gets no message: case 1 opens, and the seals are counted again when the casebook is next shown. If the text is too broken to tell the cases apart, the game starts again, or from an earlier version's copy if there is one.
 
 **If the page couldn't read some saved cases, it says so,** and names those whose numbers it can read. The message stays, through play and reloads, until it's dismissed in any tab. The damaged text is kept under "casebook.unread" at the next save, if there's room.
-- Proved, once the text has been taken apart into cases: each case whose number and notes were read is in the casebook, with notes that were found under that number. Each of the rest is reported, by name unless its number is unknown or is that of a case that's kept. Nothing new is reported when all are kept, and what hadn't been dismissed is still reported. Only closed cases have seals, and they keep any count from 0 to 4, and any note of the proof, that was read.
+- Proved, once the text has been taken apart into cases: a case whose number and notes could be read is kept, with notes that were found under that number. If it's closed, it keeps any seals that could be read and are possible. An open case has none.
+- Proved, likewise: every case that isn't kept is reported. It's named, unless its number is unreadable or belongs to a case that's kept. If all are kept, nothing new is reported. An earlier loss that wasn't dismissed is still reported.
 - Only tested: taking the text apart, with a slip at every byte of a save and a cut after every byte. Also choosing between two cases with one number, counting the seals again, showing the message and keeping the text aside.
 - Not promised: if the punctuation between two cases is spoiled, both may be lost, and the page says so. Damage that leaves a readable save, such as a case's number changed to one that isn't in use, can't be told from an edit by hand.
 
 **The budget is small, and can't be overspent.**
 - Proved: an examination goes ahead exactly when the case is open, it's new and it can be afforded. It costs its price, and a refused one changes nothing.
+- Not promised: the budget limits what's in your notes, and not what you've ever seen. Loading an older copy gives back the florins spent since, so you can spend them again.
 
 **The line that says whether your order fits is in view whenever the button that commits is.** It's just above that button, and their box covers no card. This is only tested, in windows from a phone's to a large desk's.
 
@@ -100,11 +116,11 @@ It's written in Stet, whose pages are experimental. This one has been tried only
 
 **The arrow keys reach and read any spot that a mouse can,** and a ring shows which. This is only tested. Only a mouse lights up a patch by pointing at its card, and the pinprick's outlines show the same edges.
 
-**Every case can be won.** A solver has to find probes for a case before it's set. The search gives up with a panic after 100 histories, and no number needs more than 25.
-- Proved: a case that's set has a budget of at most 19, which covers the solver's probes. With the eye, those trace every patch that has to be removed. The true count is one that the page offers.
-- Only tested, but of all 9,999 cases: the search finds one, and all five seals can be earned. Every order that fits the solver's probes is a true one, and agrees with the letter on what to remove. A patch that can't be traced turns up in a sample. `stet test` tries the first 30 cases and a sample of the rest, and slow/every_case.stet tries them all.
+**Every case can be won.** A case is set only if the program's own solver finds examinations that solve it. The search gives up with a panic after 100 histories, and no number needs more than 25.
+- Proved: a case that's set has a budget of at most 19 florins, which covers the solver's examinations. With the eye, those trace every patch that has to be removed. The true count is one that the page offers.
+- Only tested, but of all 9,999 cases: the search finds one, and all five seals can be earned. Every order that fits the solver's examinations is a true one, and agrees with the letter on what to remove. A patch that can't be traced turns up in a sample. `stet test` tries the first 30 cases and a sample of the rest, and slow/every_case.stet tries them all.
 
-**A case's number always gives the same painting,** since a saved study names its case by number. This is only tested. Every case's motifs, pigments, shapes, letter's age and budget are pinned in audit/pins.txt. `stet test` checks 224 cases and every shape that a patch can take, and slow/every_case.stet checks them all. Those run as native code. The page's JavaScript was run by hand on all 9,999, and gave the same.
+**A case's number always gives the same painting,** since saved notes name their case by number. This is only tested. Every case's motifs, pigments, shapes, letter's age and budget are pinned in audit/pins.txt. `stet test` checks 224 cases and every shape that a patch can take, and slow/every_case.stet checks them all. Those run as native code. The page's JavaScript was run by hand on all 9,999, and gave the same.
 
 **The pictures follow the rules.** Nothing about the drawing is proved. The canvas is painted from outlines, and the rules go by a grid of 80 by 100 spots made from those outlines, so the two can differ by part of a spot along an edge. In a few cases, page tests read back the scans, the preview and the outlines at every spot that's clear of an edge, and the archive and removals at every other such spot. A scan's tone is checked exactly where the paint is plain, and within a range where it shows a motif.
 
