@@ -1,20 +1,25 @@
 import test_tabs { BrowserTab, TestColor, css, open_blank_tab, open_tab, role, wait }
 import ../cases/fixtures { two_cases }
 import ../helpers {
-  cards, conclude, doubts, finish, go_to, hat, mouth, open_case, purse, scan_hat_and_mouth,
-  shift_card, use,
+  cards, conclude, doubts, finish, go_to, hat, mouth, open_case, purse, scan_everything,
+  scan_hat_and_mouth, shift_card, use,
 }
 import ./windows { is_in_plain_view, windows }
 
 with test_tabs
 
-// Case 1 is closed with five seals, and case 2 is begun and on the easel.
-fn played_desk() -> BrowserTab {
+fn desk_with_five_seals() -> BrowserTab {
   desk = open_tab("/", browser: "desk")
   scan_hat_and_mouth(desk)
   use(desk, "Pinprick 1", hat)
   shift_card(desk, "Volcano", 3)
   finish(desk, ["Rude tongue", "Frigate", "Crown"], 6)
+  desk
+}
+
+// Case 1 is closed with five seals, and case 2 is begun and on the easel.
+fn played_desk() -> BrowserTab {
+  desk = desk_with_five_seals()
   go_to(desk, 2)
   use(desk, "X-ray 3", hat)
   desk.click("Remove Quiet smile")
@@ -190,6 +195,70 @@ test "the rest of a copy comes in beside the closed cases that are kept" {
   expect load_copy(tab, begun([1, 2, 3]))
     == ["Loaded 1 case.", "2 cases are already closed here, so they stay as they are."]
   expect standings(tab)[0] == "4 of 5 seals" and standings(tab)[2] == "Begun"
+}
+
+fn examinations(tab: BrowserTab) -> Int { tab.count(css(".evidence .number-tag")) }
+
+const first_is_ahead = "Case 1 has examinations here that the copy lacks, so it stays as it is."
+
+test "an older copy takes away no examination, and refunds nothing" {
+  set_time_limit(120s)
+  tab = open_tab("/")
+  use(tab, "Pinprick 1", hat)
+  text = save_copy(tab)
+  tab.click("Close")
+  scan_everything(tab)
+  tab.click("Casebook")
+  expect load_copy(tab, text) == ["Nothing new in that copy.", first_is_ahead]
+  for _ in 0..2 {
+    expect purse(tab) == "4 florins left" and cards(tab).size == 6 and examinations(tab) == 5
+    tab.reload()
+  }
+}
+
+test "cases that were examined differently here stay, and the rest of the copy comes in" {
+  set_time_limit(120s)
+  (desk, phone) = (open_tab("/", browser: "desk"), open_tab("/", browser: "phone"))
+  for (tab, place) in [(desk, hat), (phone, mouth)] {
+    use(tab, "Pinprick 1", place)
+    go_to(tab, 2)
+    use(tab, "X-ray 3", place)
+  }
+
+  go_to(desk, 3)
+  use(desk, "Pinprick 1", hat)
+  second = phone.texts(css(".evidence"))
+  go_to(phone, 1)
+  first = phone.texts(css(".evidence"))
+  phone.click("Casebook")
+  expect load_copy(phone, save_copy(desk)) == [
+    "Loaded 1 case.",
+    "2 cases have examinations here that the copy lacks, so they stay as they are.",
+  ]
+  expect purse(phone) == "14 florins left" and phone.texts(css(".evidence")) == first
+  phone.click(css("dialog li:nth-child(2) button"))
+  expect purse(phone) == "10 florins left" and phone.texts(css(".evidence")) == second
+  go_to(phone, 3)
+  expect purse(phone) == "12 florins left" and phone.count(css(".sample")) == 1
+}
+
+test "a case comes in if the copy has it closed, or has all its examinations in any order" {
+  set_time_limit(120s)
+  desk = desk_with_five_seals()
+  go_to(desk, 2)
+  use(desk, "X-ray 3", hat)
+  use(desk, "Pinprick 1", hat)
+  use(desk, "X-ray 3", mouth)
+
+  phone = open_tab("/", browser: "phone")
+  use(phone, "Pinprick 1", mouth)
+  go_to(phone, 2)
+  use(phone, "Pinprick 1", hat)
+  use(phone, "X-ray 3", hat)
+  phone.click("Casebook")
+  expect load_copy(phone, save_copy(desk)) == ["Loaded 2 cases."]
+  expect standings(phone)[0] == "5 of 5 seals"
+  expect purse(phone) == "6 florins left" and cards(phone).size == 6
 }
 
 fn begun(numbers: [Int]) -> Text {
