@@ -18,6 +18,8 @@ pub type Casebook {
   pub readonly loss: Loss? = none,
 }
   claim every method { keeps_closed_studies(old self, self) }
+  // `change` leaves this to the study's own methods, and starts afresh with one that's of no use.
+  claim every method except [change] { refunds_nothing(old self, self) }
 
 pub Casebook is Json
 
@@ -26,6 +28,14 @@ pub const blank = Casebook {}
 spec fn keeps_closed_studies(before: Casebook, after: Casebook) -> Bool {
   every number, study in before.studies {
     not study.is_committed or after.studies.get(number) == study
+  }
+}
+
+// Florins can only be spent in an open case, and that still has all that was bought in it.
+spec fn refunds_nothing(before: Casebook, after: Casebook) -> Bool {
+  every number, study in before.studies {
+    after.studies.get(number) is some(now)
+      and (now.is_committed or every probe in study.probes { now.probes.has(probe) })
   }
 }
 

@@ -1,7 +1,9 @@
 // Reading a copy's text, and bringing its cases into a casebook.
 import json
+import ../rules/fixtures as rules_fixtures { in_column, sample }
+import ../rules/probe { Probe, Tool, aimed, cost_of }
 import ../rules/study { Study }
-import ./case { CaseNumber }
+import ./case { Case, CaseNumber }
 import ./casebook { Casebook, Loaded, blank, from_copy, undamaged }
 import ./fixtures { first_notes, second_notes, two_cases }
 
@@ -107,4 +109,44 @@ test "a copy isn't read if any one case in it can't be" {
 
 test "a copy that's been laid out by hand is still read" {
   expect from_copy(json.pretty(desk.copy_text()) + "\r\n")?.studies == desk.studies
+}
+
+type Browser = here | there
+type Step = examine(Tool, is_left: Bool) | close | save_copy | load_copy(which: u8)
+
+const budget = 6
+
+test "whatever copies go between two browsers, neither buys more than the budget allows" (
+  steps: List<(Browser, Step)>,
+) {
+  painting = sample()
+  played = Case {
+    number: 1,
+    grade: :apprentice,
+    painting,
+    regions: [],
+    letter_age: 1,
+    solution: [],
+    budget,
+  }
+
+  fresh = Study(painting, budget)
+  var books = [blank, blank], bought = [List<Probe>(), List<Probe>()]
+  var copies: List<Text> = [blank.copy_text()]
+  for (browser, step) in steps {
+    edit book = books[Int(browser)]
+    match step {
+      :examine(tool, is_left) => {
+        probe = aimed(tool, in_column(if is_left { 0 } else { 79 }))
+        book.change(played, fresh, it => it.examine(painting, probe)) catch _ { continue }
+        bought[Int(browser)].push(probe)
+      }
+      :close => book.change(played, fresh, it => it.commit())
+      :save_copy => copies.push(book.copy_text())
+      :load_copy(which) => _ = load_text(edit book, copies[Int(which) % copies.size])
+    }
+
+    now = book.study_of(played, fresh)
+    expect now.is_committed or cost_of(bought[Int(browser)]) + now.funds() <= budget
+  }
 }
