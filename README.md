@@ -87,11 +87,13 @@ Three gaps are shared by the rules below.
 - Only tested: that a copy which the page wrote is never refused, the download, and that saving changes nothing.
 - Measured by hand: a copy of 9,999 closed cases (3 MB) took 1.4 s to load in Chromium, and 0.15 s to save.
 
-**Loading a copy never touches a case that isn't in it, or one that's closed here.** Each other case in it takes the place of this browser's notes, and the page counts those that changed. If the file isn't a casebook, or any case in it can't be read, nothing changes.
-- Proved, once the file has been read: a case that isn't in it, or that's closed here, keeps its notes and seals. Every other case in it is stored as it was saved, with its seals if it was closed. The count is of the cases whose notes changed, and if it's 0 the casebook is just as it was. Loading doesn't change which case a reload opens, or any message about lost cases.
+**Loading a copy never touches a case that isn't in it, one that's closed here, or one that's ahead of it.** A case is *ahead* if it's open both here and in the copy, and the copy lacks an examination that was bought here. The order of buying doesn't matter. The page says which cases stayed, and why. Each other case in the copy takes the place of this browser's notes, and the page counts those that changed. If the file isn't a casebook, or any case in it can't be read, nothing changes.
+- Proved, once the file has been read: a case that isn't in it, or that's closed here or ahead, keeps its notes and seals. Just the cases that are ahead are reported as such. Every other case in it is stored as it was saved, with its seals if it was closed. The count is of the cases whose notes changed, and if it's 0 the casebook is just as it was. Loading doesn't change which case a reload opens, or any message about lost cases.
 - Only tested: which files are refused, including a copy that's cut off after any byte, and that they change nothing. Also the messages, that the easel, the list and other tabs follow, and that both buttons stay in view, in windows as narrow or as low as 320 pixels.
 - Tried by hand in Chromium: opening the file chooser by mouse, finger and keyboard, and cancelling it.
-- Not promised: that the copy's notes are newer, or belong to that painting. If an open case's notes name a patch that its painting doesn't have, they still take the place of yours, and the case starts afresh.
+- Not promised: that the copy's list, marks and count are newer than yours. A case that the copy has closed comes in even if it lacks some of your examinations.
+- Not promised: that notes belong to their painting, which takes an edit by hand or a changed painting to break. If an open case's notes name a patch that its painting doesn't have, the case starts afresh. Such notes can still come in from a copy, and this browser's can still count as ahead until you do something in that case.
+- Not promised: the same marks, made in another order, count as a loaded case.
 - Not promised: a browser has room for about 5 MB. A copy that doesn't fit is loaded with a notice that it couldn't be saved, and a reload loses it.
 
 **Damage to one case's notes never changes, reopens or loses another case.** A case whose notes can't be read starts afresh and loses its seals, even if it was closed. Damage to which case was open, or to a count of seals, costs no case and gets no message: case 1 opens, and the seals are counted again when the casebook is next shown. If the text is too broken to tell the cases apart, the game starts again, or from an earlier version's copy if there is one.
@@ -104,7 +106,9 @@ Three gaps are shared by the rules below.
 
 **The budget is small, and can't be overspent.**
 - Proved: an examination goes ahead exactly when the case is open, it's new and it can be afforded. It costs its price, and a refused one changes nothing.
-- Not promised: the budget limits what's in your notes, and not what you've ever seen. Loading an older copy gives back the florins spent since, so you can spend them again.
+- Proved: after a load, a case that's still open has every examination that it had before.
+- Only tested: that no copy which the page wrote lets you spend the same florins twice in one browser.
+- Not promised: the budget limits what's in your notes, and not what you've seen in another browser, or before your notes were lost.
 
 **The line that says whether your order fits is in view whenever the button that commits is.** It's just above that button, and their box covers no card. This is only tested, in windows from a phone's to a large desk's.
 
@@ -145,7 +149,7 @@ Three gaps are shared by the rules below.
 - If two cases in a save have the same number, the one whose list fits that painting is kept.
 - A page that's open when its save is damaged still has every case, and puts them back at its next save.
 - The ticket for copies has every case in a file take the place of this browser's notes. That would undo a removal if the case is closed here, so such a case stays as it is, even if the copy closed it another way. It isn't counted as loaded, and the page says that it was kept.
-- An open case gives way to the copy's even if that's older, so the florins spent since then come back, and what they bought goes.
+- Two browsers' examinations are never merged. If each has one that the other lacks, neither's copy of that case comes in until it's closed or has them all.
 - A copy has the form of a save, and one that's been edited by hand is believed in the same way. But it has to have a list of cases, and a spoiled count of seals is enough to refuse it. It doesn't carry which case was open, or a message about lost cases.
 - The two buttons are above the casebook's list, and the focus still starts on case 1. What a load did is said beneath them, until the next load or until the casebook is closed.
 - A change to the motifs' shapes, the solver or the generator can change the paintings under people's saved games. If an open study then names a patch that's gone, it gives way to a fresh one. A closed study stays closed, and its report is about the new painting. The casebook's count of its seals catches up when it's next opened.

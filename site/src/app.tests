@@ -31,6 +31,10 @@ test "the help mentions saving and loading a copy" {
   tab = open_tab("/")
   tab.click("Help")
   expect tab.has_text(role(:dialog), "Save a copy") and tab.has_text(role(:dialog), "Load a copy")
+  expect tab.has_text(
+    role(:dialog),
+    "has it open too but lacks an examination that you bought here",
+  )
 }
 
 test "a whole case fits the width of a phone and of a tablet" {

@@ -146,23 +146,24 @@ pub fn from_copy(text: Str) -> Casebook? {
   undamaged(text)
 }
 
-// `kept` has the cases that are closed here, and of which the copy had other notes.
-pub data Loaded { changed: Int = 0, kept: List<Int> = [] }
+// The lists have the cases that stayed though the copy had other notes: those that are closed here,
+// and the open ones that have examinations here which the copy lacks.
+pub data Loaded { changed: Int = 0, closed: List<Int> = [], ahead: List<Int> = [] }
 
-// A copy's notes take the place of these, except in a closed case, where that would undo a removal.
+// A copy's notes take the place of these, unless that would undo a removal or refund florins.
 pub fn Casebook.load(edit self, carried: Casebook) -> Loaded {
   claim @last_opened == old @last_opened and @loss == old @loss
 
-  // A case that isn't in the copy is untouched, and so is one that's closed.
+  // A case that isn't in the copy is untouched, and so is one that's closed or ahead of the copy.
   claim every number: Int {
-    if not carried.studies.has(number) or (old self).is_closed(number) {
+    if not (old self).gives_way(carried, number) {
       @studies.get(number) == (old @studies).get(number) and has_same_seals(self, old self, number)
     }
   }
 
   // Every other comes in as it was saved, with its seals if it was closed.
   claim every number, study in carried.studies {
-    if not (old self).is_closed(number) {
+    if (old self).gives_way(carried, number) {
       @studies.get(number) == study
         and (not study.is_committed or has_same_seals(self, carried, number))
     }
@@ -176,15 +177,19 @@ pub fn Casebook.load(edit self, carried: Casebook) -> Loaded {
     == numbers.count(number => @studies.get(number) != (old @studies).get(number))
   claim if result.changed == 0 { identical(self, old self) }
   claim every number: Int {
-    result.kept.has(number)
-      == (carried.studies.has(number) and @studies.get(number) != carried.studies.get(number))
+    result.closed.has(number)
+      == (carried.studies.has(number)
+        and (old self).is_closed(number)
+        and @studies.get(number) != carried.studies.get(number))
   }
+
+  claim every number: Int { result.ahead.has(number) == (old self).is_ahead_of(carried, number) }
 
   spec before = self
   var loaded = Loaded {}
   for number, study in carried.studies {
     invariant every it: Int {
-      if carried.studies.has(it) and not _rest.has(it) and not before.is_closed(it) {
+      if not _rest.has(it) and before.gives_way(carried, it) {
         @studies.get(it) == carried.studies.get(it)
           and (not carried.is_closed(it) or has_same_seals(self, carried, it))
       } else {
@@ -193,19 +198,31 @@ pub fn Casebook.load(edit self, carried: Casebook) -> Loaded {
     }
 
     invariant every it: Int {
-      loaded.kept.has(it)
+      loaded.closed.has(it)
         == (carried.studies.has(it)
           and not _rest.has(it)
+          and before.is_closed(it)
           and @studies.get(it) != carried.studies.get(it))
     }
 
+    invariant every it: Int {
+      loaded.ahead.has(it) == (not _rest.has(it) and before.is_ahead_of(carried, it))
+    }
+
     invariant loaded.changed == numbers[..numbers.size - _rest.size()].count(
-      it => not before.is_closed(it) and before.studies.get(it) != carried.studies.get(it)
+      it => before.gives_way(carried, it) and before.studies.get(it) != carried.studies.get(it)
     )
 
     if @studies.get(number) == study { continue }
     if @is_closed(number) {
-      loaded.kept.push(number)
+      loaded.closed.push(number)
+      continue
+    }
+
+    if not study.is_committed
+        and @studies.get(number) is some(own)
+        and own.probes.any(probe => not study.probes.has(probe)) {
+      loaded.ahead.push(number)
       continue
     }
 
@@ -221,6 +238,19 @@ pub fn Casebook.load(edit self, carried: Casebook) -> Loaded {
   }
 
   loaded
+}
+
+spec fn Casebook.gives_way(self, carried: Casebook, number: Int) -> Bool {
+  carried.studies.has(number) and not @is_closed(number) and not @is_ahead_of(carried, number)
+}
+
+// The case is open in both, and the copy lacks an examination that was bought here.
+spec fn Casebook.is_ahead_of(self, carried: Casebook, number: Int) -> Bool {
+  @studies.get(number) is some(own)
+    and carried.studies.get(number) is some(other)
+    and not own.is_committed
+    and not other.is_committed
+    and any probe in own.probes { not other.probes.has(probe) }
 }
 
 pub fn Casebook.is_closed(self, number: Int) -> Bool {

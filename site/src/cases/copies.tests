@@ -47,13 +47,30 @@ test "seals that are noted for a case that isn't closed are neither carried nor 
   expect book.is_closed(2) and not book.seals.has(2)
 }
 
-test "an open case gives way to the copy's, whether that's further on or not, and no other does" {
-  notes = each(`{"budget":13,"order":["sea"]}`, second_notes.replace("false", "true"))
+test "an open case gives way to a copy's that's closed or has its examinations, and no other does" {
+  notes = each(
+    `{"budget":13,"probes":[{"tool":"xray","spot":1800}],"order":["sea"]}`,
+    `{"budget":13,"probes":[{"tool":"pinprick","spot":7},{"tool":"xray","spot":1800}]}`,
+    `{"budget":13,"order":["sea"],"is_committed":true}`,
+    second_notes.replace("false", "true"),
+  )
   var book = book_of(two_cases.trim_suffix(`}`) + `,"loss":{"cases":[3]}}`)
   loaded = load_text(edit book, `{"last_opened":9,"studies":[[2,` + notes + `]]}`)
   expect loaded == Loaded { changed: 1 } and book.studies.get(2) == json.decode<Study>(notes)
   expect book.studies.get(1) == desk.studies.get(1) and book.seals_of(1) == 4
   expect book.studies.size == 2 and book.last_opened == 2 and book.loss?.cases == some([3])
+}
+
+test "an open case stays if the copy lacks one of its examinations, whatever else it has" {
+  probes = each(
+    "",
+    `{"tool":"xray","spot":1801}`,
+    `{"tool":"infrared","spot":1800}`,
+    `{"tool":"xray","spot":4600},{"tool":"pinprick","spot":1800}`,
+  )
+  var book = copy desk
+  text = `{"studies":[[2,{"budget":13,"probes":[` + probes + `]}]]}`
+  expect load_text(edit book, text) == Loaded { ahead: [2] } and book == desk
 }
 
 test "a closed case is kept, whether the copy has it open or closed another way" {
@@ -63,7 +80,7 @@ test "a closed case is kept, whether the copy has it open or closed another way"
   )
   var book = copy desk
   text = `{"studies":[[1,` + notes + "],[3,{second_notes}]]," + `"seals":[` + seals + `]}`
-  expect load_text(edit book, text) == Loaded { changed: 1, kept: [1] }
+  expect load_text(edit book, text) == Loaded { changed: 1, closed: [1] }
   expect book.studies.get(1) == desk.studies.get(1) and book.seals == desk.seals
   expect book.proofs == desk.proofs and book.studies.has(3)
 }

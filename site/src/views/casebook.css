@@ -40,10 +40,12 @@ small {
   white-space: nowrap;
 }
 
-/* In a low window, Close moves up beside the heading to leave the list some room. */
+/* In a low window, the box widens and Close moves up beside the heading, to leave the list some
+   room. */
 @media (height < 30rem) {
   .casebook[open] {
     grid-template-columns: 1fr auto;
+    width: 44rem;
     padding-block: 0.75rem;
   }
 

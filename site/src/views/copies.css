@@ -15,3 +15,10 @@
   flex: 1 1 12rem;
   color: var(--gold);
 }
+
+@media (height < 30rem) {
+  .outcome {
+    font-size: 0.82rem;
+    line-height: 1.3;
+  }
+}

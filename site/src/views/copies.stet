@@ -39,17 +39,20 @@ pub view Copies() {
 }
 
 fn messages_for(loaded: Loaded) -> List<Text> {
-  count = match loaded.changed {
+  count: Text = match loaded.changed {
     0 => "Nothing new in that copy."
     else => "Loaded {loaded.changed.with_noun("case", "cases")}."
   }
 
-  match loaded.kept {
-    [] => [count]
-    [only] => [count, "Case {only} is already closed here, so it stays as it is."]
-    else => [
-      count,
-      "{loaded.kept.size.with_commas()} cases are already closed here, so they stay as they are.",
-    ]
+  [count]
+    + staying(loaded.closed, "is", "are", "already closed here")
+    + staying(loaded.ahead, "has", "have", "examinations here that the copy lacks")
+}
+
+fn staying(cases: [Int], verb: Str, plural_verb: Str, reason: Str) -> List<Text> {
+  match cases {
+    [] => []
+    [only] => ["Case {only} {verb} {reason}, so it stays as it is."]
+    else => ["{cases.size.with_commas()} cases {plural_verb} {reason}, so they stay as they are."]
   }
 }

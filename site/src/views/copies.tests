@@ -242,6 +242,21 @@ test "cases that were examined differently here stay, and the rest of the copy c
   expect purse(phone) == "12 florins left" and phone.count(css(".sample")) == 1
 }
 
+test "an older copy doesn't refund an examination that another tab bought, or that wasn't saved" {
+  set_time_limit(120s)
+  tab = open_tab("/")
+  if each(true, false) {
+    pricked = `{"studies":[[1,{"budget":15,"probes":[{"tool":"pinprick","spot":1800}]}]]}`
+    tab.store(:unsent, "casebook", pricked, is_heard: false)
+  } else {
+    tab.set_storage_full(true)
+    use(tab, "Pinprick 1", hat)
+  }
+
+  tab.click("Casebook")
+  expect load_copy(tab, begun([1])) == ["Nothing new in that copy.", first_is_ahead]
+}
+
 test "a case comes in if the copy has it closed, or has all its examinations in any order" {
   set_time_limit(120s)
   desk = desk_with_five_seals()
@@ -306,8 +321,9 @@ test "both buttons stay in view at each end of a long list, on a small phone and
   expect phone.downloads().map(file => file.text()) == [text]
 }
 
+// This reads the picture of the first examination, whose row comes just before the eye's.
 fn sample_colors(tab: BrowserTab) -> List<TestColor> {
-  canvas = css(".sample canvas")
+  canvas = css("article:nth-last-of-type(2) canvas")
   rows = tab.bounding_box(canvas).height.to_int_clamped(0, 400) / 10
   List.filled_by(rows, row => tab.color_at(canvas, 30.0, F64(10 * row + 5)))
 }
@@ -316,6 +332,7 @@ test "a sample that takes the place of another is drawn afresh" {
   set_time_limit(120s)
   (desk, phone) = (open_tab("/", browser: "desk"), open_tab("/", browser: "phone"))
   use(desk, "Pinprick 1", hat)
+  use(desk, "Pinprick 1", mouth)
   use(phone, "Pinprick 1", mouth)
   expect sample_colors(phone) != sample_colors(desk)
   phone.click("Casebook")
@@ -342,7 +359,11 @@ test "on a phone held sideways, the longest message leaves room for two rows of 
   phone.visit("/")
   phone.resize(640, 320)
   phone.tap("Casebook")
-  expect load_copy(phone, begun([1, 40])).size == 2
+  expect load_copy(phone, begun([1, 2, 40])) == [
+    "Loaded 1 case.",
+    "Case 1 is already closed here, so it stays as it is.",
+    "Case 2 has examinations here that the copy lacks, so it stays as it is.",
+  ]
   expect_buttons_in_view(phone, 41, 320)
   row = phone.bounding_box(css("dialog li:first-child"))
   expect phone.bounding_box(css("dialog ol")).height >= 2.0 * row.height

@@ -55,7 +55,7 @@ pub view Help(on.close) {
       </p>
       <h3>"Playing in another browser"</h3>
       <p>
-        "In the casebook, “Save a copy” downloads every case that you've begun or closed. “Load a copy” brings that file's cases into this browser, in place of your notes on them. A case that's already closed here stays as it is."
+        "In the casebook, “Save a copy” downloads every case that you've begun or closed. “Load a copy” brings that file's cases into this browser, in place of your notes on them. A case that's already closed here stays as it is. So does an open case, if the copy has it open too but lacks an examination that you bought here."
       </p>
       <footer><button class="primary" on.click={on.close()}>"Back to the easel"</button></footer>
     </div>
