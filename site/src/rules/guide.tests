@@ -1,6 +1,8 @@
 import ../cases/case
 import ./fixtures { band, in_column }
 import ./grid { spot_at }
+import ./probe { Tool, aimed }
+import ./study { Study }
 
 fn in_case(number: case.CaseNumber, first: Motif, second: Motif) -> Guide {
   painting = case.numbered(number).painting
@@ -46,4 +48,36 @@ test "a twin has to be listed, and to overlap the very patch whose pigment it ha
   expect outlined(unlisted) == [:crown, :sea]
   expect [19, 20, 29, 30].map(column => unlisted.shade[in_column(column)])
     == [false, true, true, false]
+}
+
+const hat = spot_at(40, 22)
+const mouth = spot_at(40, 57)
+
+fn after(number: case.CaseNumber, bought: [(Tool, Spot)], chosen: Doubt) -> Guide {
+  played = case.numbered(number)
+  var study = Study(played.painting, played.budget)
+  for (tool, spot) in bought {
+    study.examine(played.painting, aimed(tool, spot)) catch _ { panic("it can be afforded") }
+  }
+
+  of(played.painting, study.order, chosen)
+}
+
+fn shaded(guide: Guide) -> Int { guide.shade.count(is_shaded => is_shaded) }
+
+test "for one pigment, the shade needs another that's in doubt there, and follows each prick" {
+  chosen = Doubt { first: :column, second: :crown }
+  bought: List<(Tool, Spot)> = [(:infrared, hat), (:xray, hat), (:xray, mouth), (:pinprick, hat)]
+  guide = after(143, bought, chosen)
+  expect shaded(guide) == 1935 and guide.shade[spot_at(10, 60)] and guide.shade[spot_at(40, 10)]
+  expect not [hat, spot_at(40, 32), spot_at(15, 30)].any(spot => guide.shade[spot])
+
+  next = after(143, bought + [(:pinprick, spot_at(10, 60))], chosen)
+  expect shaded(next) == 666 and next.shade[spot_at(40, 10)] and not next.shade[spot_at(10, 60)]
+}
+
+test "with no such spot, the shade is wherever just one lies" {
+  chosen = Doubt { first: :garden, second: :window }
+  guide = after(23, [(:xray, mouth), (:infrared, hat), (:pinprick, hat)], chosen)
+  expect shaded(guide) == 3136 and guide.shade[spot_at(5, 50)] and not guide.shade[spot_at(70, 20)]
 }

@@ -155,6 +155,38 @@ test "for two patches of one pigment, it shades where just one lies, and says wh
   expect doubts(tab).size == 4 and legend(tab) == []
 }
 
+test "the shade for one pigment follows each prick, until the doubt is settled" {
+  set_time_limit(4m)
+  tab = open_case(143)
+  scan_hat_and_mouth(tab)
+  use(tab, "Pinprick 1", hat)
+  tab.click("Column and Crown")
+  (side, top) = (spot_at(10, 60), spot_at(40, 10))
+  expect is_inked(tab, [side, top, spot_at(40, 22), spot_at(40, 32), spot_at(15, 30)])
+    == [true, true, false, false, false]
+  expect tab.has_text(css(".legend"), "It may take more than one prick.")
+  expect doubts(tab).has("Column and Open sea")
+  use(tab, "Pinprick 1", place_of(10, 60))
+  expect not doubts(tab).has("Column and Open sea") and chosen(tab) == ["Column and Crown"]
+  expect is_inked(tab, [side, top]) == [false, true]
+  use(tab, "Pinprick 1", place_of(40, 10))
+  expect doubts(tab) == ["Column and Straw hat", "Open sea and Straw hat"]
+  expect purse(tab) == "3 florins left" and legend(tab) == []
+}
+
+test "where no other doubt can help, the legend says that another scan may be needed" {
+  set_time_limit(120s)
+  tab = open_case(23)
+  use(tab, "X-ray 3", mouth)
+  use(tab, "Infrared 2", hat)
+  use(tab, "Pinprick 1", hat)
+  expect doubts(tab) == ["Parkland and Window"]
+  tab.click("Parkland and Window")
+  expect is_inked(tab, [spot_at(5, 50), spot_at(70, 20)]) == [true, false]
+  expect legend(tab).last()
+    == "Both are Lead white, and look alike in a sample, so the shade is where just one lies. Another scan may be needed first."
+}
+
 fn open_by_touch(width: Int, height: Int) -> BrowserTab {
   tab = open_blank_tab(browser: "{width} by {height}")
   tab.add_touch_screen()
