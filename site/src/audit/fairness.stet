@@ -6,10 +6,11 @@ import ../cases/story
 import ../cases/wording { phrase }
 import ../rules/doubt { Doubt }
 import ../rules/evidence
+import ../rules/grid { Spot, spot_count }
 import ../rules/guide
 import ../rules/motif { Motif }
 import ../rules/ordering { Pair, lists_before, mixups }
-import ../rules/painting { Painting }
+import ../rules/painting { Layer, Painting }
 import ../rules/probe { Probe }
 import ../rules/study { Count, Study }
 import ../rules/verdict { Seal, judge, plain_seals }
@@ -28,6 +29,7 @@ pub type Flaw =
   | proof_out_of_reach
   | doubt_misjudged(Doubt)
   | guide_unclear(Doubt)
+  | shade_wasted(Doubt, Spot)
 
 pub fn audit(case: Case) {
   motifs = case.painting.motifs()
@@ -114,8 +116,11 @@ pub fn audit_doubts(case: Case) {
             and fitting.any(order => lists_before(order, second, first))
           pair = Doubt { first, second }
           if doubts.has(pair) != is_in_doubt { fail Flaw.doubt_misjudged(pair) }
-          if is_in_doubt and not is_clear(guide.of(painting, study.order, pair)) {
-            fail Flaw.guide_unclear(pair)
+          if not is_in_doubt { continue }
+          shown = guide.of(painting, study.order, doubts, pair)
+          if not is_clear(shown) { fail Flaw.guide_unclear(pair) }
+          if wasted_spot(painting, shown, fitting) is some(spot) {
+            fail Flaw.shade_wasted(pair, spot)
           }
         }
       }
@@ -127,6 +132,26 @@ pub fn audit_doubts(case: Case) {
 fn is_clear(shown: guide.Guide) -> Bool {
   shown.shade.has(true)
     and Set.of(shown.outlines.map(line => line.role)).size == shown.outlines.size
+}
+
+// A shaded spot where every order that fits gives the same sample. The shade is let off if its
+// legend asks for another scan, and so is a spot that has two listed patches of one pigment.
+fn wasted_spot(painting: Painting, shown: guide.Guide, fitting: [List<Motif>]) -> Spot? {
+  if shown.shading == :just_one { return none }
+  var tried = Set<List<Layer>>()
+  for spot in 0..spot_count {
+    if not shown.shade[spot] { continue }
+    layers = evidence.traced_at(painting, spot, fitting[0])
+    if tried.has(layers) { continue }
+    has_twins = Set.of(layers.map(layer => layer.pigment)).size < layers.size
+    if not has_twins and fitting.all(order => evidence.traced_at(painting, spot, order) == layers) {
+      return spot
+    }
+
+    tried.add(layers)
+  }
+
+  none
 }
 
 fn orders_that_fit(painting: Painting, study: Study, group: [Motif]) -> List<List<Motif>> {

@@ -1,6 +1,5 @@
 import ../cases/case { CaseNumber }
 import ../rules/fixtures { band }
-import ../rules/grid { spot_count }
 
 // slow/every_case.stet tries every number.
 test "a case can be won, and any order that fits its evidence is right" (number: CaseNumber) {
@@ -16,6 +15,11 @@ test "the same goes for the first cases, which most players meet" {
 test "the doubts in the first cases are those that trying every order finds" {
   set_time_limit(120s)
   expect audit_doubts(case.numbered(each(1..=12))) succeeds
+}
+
+test "in any case, a prick in the shade can tell apart two orders that fit" (number: CaseNumber) {
+  set_time_limit(120s)
+  expect audit_doubts(case.numbered(number)) succeeds
 }
 
 fn without(fair: Case, tool: probe.Tool) -> Case {

@@ -191,20 +191,20 @@ pub proof fn doubts_give_nothing_away(
   }
 }
 
-// The same goes for what the easel outlines and shades.
+// The same goes for what the easel outlines and shades, given the same doubts.
 pub proof fn guide_gives_nothing_away(
   one: Painting,
   other: Painting,
   listed: [Motif],
+  unsettled: [Doubt],
   doubt: Doubt,
 ) {
-  require are_traced_alike(one, other, listed)
-    and listed.has(doubt.first)
-    and listed.has(doubt.second)
+  require are_traced_alike(one, other, listed) and unsettled.has(doubt)
+  require every pair in unsettled { listed.has(pair.first) and listed.has(pair.second) }
 
-  claim if guide.of(one, listed, doubt) returns shown
-      and guide.of(other, listed, doubt) returns also_shown {
-    shown.shares_pigment == also_shown.shares_pigment
+  claim if guide.of(one, listed, unsettled, doubt) returns shown
+      and guide.of(other, listed, unsettled, doubt) returns also_shown {
+    shown.shading == also_shown.shading
       and (every spot: Spot { shown.shade[spot] == also_shown.shade[spot] })
       and every motif in Motif.all {
         shown.outlines.any(line => line.motif == motif)

@@ -11,15 +11,26 @@ pub type Role = first | second | twin_of_first | twin_of_second
 
 pub data Outline { motif: Motif, role: Role }
 
-pub data Guide { outlines: List<Outline>, shade: Mask, shares_pigment: Bool }
+// What lies at each shaded spot. A sample through two patches of one pigment can't say which band
+// is which, so they're told apart by a go-between: a patch of another pigment that's in doubt with
+// one of them. `:just_one` is for when there's none.
+pub type Shading = both | one_and_go_between | just_one
 
-pub fn of(painting: Painting, listed: [Motif], doubt: Doubt) -> Guide {
+pub data Guide { outlines: List<Outline>, shade: Mask, shading: Shading }
+
+pub fn of(painting: Painting, listed: [Motif], doubts: [Doubt], doubt: Doubt) -> Guide {
   spec one = painting.patch(doubt.first)
   spec other = painting.patch(doubt.second)
-  claim result.shares_pigment == (one.layer.pigment == other.layer.pigment)
+  claim (result.shading == :both) == (one.layer.pigment != other.layer.pigment)
+  claim (result.shading == :one_and_go_between)
+    == (one.layer.pigment == other.layer.pigment
+      and any spot: Spot { has_one_and_go_between(painting, doubts, doubt, spot) })
   claim every spot: Spot {
-    result.shade[spot]
-      == (Int(one.area[spot]) + Int(other.area[spot]) == if result.shares_pigment { 1 } else { 2 })
+    result.shade[spot] == match result.shading {
+      :both => one.area[spot] and other.area[spot]
+      :one_and_go_between => has_one_and_go_between(painting, doubts, doubt, spot)
+      :just_one => one.area[spot] != other.area[spot]
+    }
   }
 
   claim every motif in Motif.all {
@@ -54,7 +65,17 @@ pub fn of(painting: Painting, listed: [Motif], doubt: Doubt) -> Guide {
     }
   })
 
-  Guide { outlines, shade, shares_pigment }
+  Guide { outlines, shade, shading: if shares_pigment { :one_and_go_between } else { :both } }
+}
+
+spec fn has_one_and_go_between(painting: Painting, doubts: [Doubt], pair: Doubt, spot: Spot) -> Bool {
+  has_first = painting.patch(pair.first).area[spot]
+  alone = if has_first { pair.first } else { pair.second }
+  has_first != painting.patch(pair.second).area[spot] and any third in Motif.all {
+    (doubts.has(Doubt { first: alone, second: third }) or doubts.has(Doubt { first: third, second: alone }))
+      and painting.patch(third).area[spot]
+      and painting.patch(third).layer.pigment != painting.patch(alone).layer.pigment
+  }
 }
 
 fn are_twins(one: Patch, other: Patch) -> Bool {

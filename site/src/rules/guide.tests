@@ -1,4 +1,5 @@
 import ../cases/case
+import ./doubt
 import ./fixtures { band, in_column }
 import ./grid { spot_at }
 import ./probe { Tool, aimed }
@@ -6,7 +7,7 @@ import ./study { Study }
 
 fn in_case(number: case.CaseNumber, first: Motif, second: Motif) -> Guide {
   painting = case.numbered(number).painting
-  of(painting, painting.motifs(), Doubt { first, second })
+  of(painting, painting.motifs(), [], Doubt { first, second })
 }
 
 fn outlined(guide: Guide) -> List<Motif> { guide.outlines.map(outline => outline.motif) }
@@ -25,7 +26,7 @@ test "a patch that could be taken for one of the pair is outlined too" {
 
 test "for two patches of one pigment, the shade is where just one lies" {
   guide = in_case(8, :plumed_hat, :top_hat)
-  expect guide.shares_pigment and guide.shade[spot_at(27, 5)] and not guide.shade[spot_at(40, 22)]
+  expect guide.shading != :both and guide.shade[spot_at(27, 5)] and not guide.shade[spot_at(40, 22)]
 }
 
 test "a twin has to be listed, and to overlap the very patch whose pigment it has" {
@@ -40,11 +41,11 @@ test "a twin has to be listed, and to overlap the very patch whose pigment it ha
   }
 
   doubt = Doubt { first: :crown, second: :sea }
-  expect of(painting, painting.motifs(), doubt).outlines[2..] == [
+  expect of(painting, painting.motifs(), [doubt], doubt).outlines[2..] == [
     Outline { motif: :tricorn, role: :twin_of_first },
     Outline { motif: :column, role: :twin_of_second },
   ]
-  unlisted = of(painting, [:crown, :sea, :turban], doubt)
+  unlisted = of(painting, [:crown, :sea, :turban], [doubt], doubt)
   expect outlined(unlisted) == [:crown, :sea]
   expect [19, 20, 29, 30].map(column => unlisted.shade[in_column(column)])
     == [false, true, true, false]
@@ -60,7 +61,7 @@ fn after(number: case.CaseNumber, bought: [(Tool, Spot)], chosen: Doubt) -> Guid
     study.examine(played.painting, aimed(tool, spot)) catch _ { panic("it can be afforded") }
   }
 
-  of(played.painting, study.order, chosen)
+  of(played.painting, study.order, doubt.doubts(played.painting, study.probes, study.order), chosen)
 }
 
 fn shaded(guide: Guide) -> Int { guide.shade.count(is_shaded => is_shaded) }

@@ -25,7 +25,7 @@ pub view Legend(guide: Guide) {
       }
     </ul>
     <p>
-      if guide.shares_pigment {
+      if guide.shading != :both {
         "Both are {pigment_of(guide.outlines[0]).label}, and look alike in a sample, so the shade is where just one lies."
       } else {
         "The shade is where both lie."
