@@ -44,9 +44,10 @@ Three gaps are shared by the rules below.
 - Only tested: that the line above the button means the same by "fits" as the doubts do, and that they never come before the newest evidence. slow/every_case.stet compares them with trying every order, at each step of a solution to each case.
 - Measured by hand: a pinprick took under 50 ms in Chromium, in the slowest searches found among the first 2,500 cases.
 
-**Choosing a doubt shows where to prick.** The easel outlines just the two patches, and any listed patch that overlaps one of them and has its pigment. It shades where both lie, or where just one does if they share a pigment.
-- Proved: just those patches and spots are picked out, and they depend only on your patches' outlines and pigments.
-- Only tested: drawing them, the legend, bringing the easel into view and putting the doubt down. At each step of a solution to each case, every doubt has some shade, and no two of its outlines are drawn alike.
+**Choosing a doubt shows where to prick.** The easel outlines just the two patches, and any listed patch that overlaps one of them and has its pigment. It shades where both lie. If they share a pigment, it shades where just one lies, together with a patch of another pigment that that one is in doubt with. If there's no such spot, it shades wherever just one lies, and the legend says that another scan may be needed first.
+- Proved: just those patches and spots are picked out, and they depend only on your patches' outlines and pigments and on the doubts, which give nothing away.
+- Only tested: drawing them, the legend, that the shade follows each examination, bringing the easel into view and putting the doubt down. At each step of a solution to each case, every doubt has some shade, and no two of its outlines are drawn alike. Two orders that fit would also give different samples at each shaded spot, unless two listed patches there share a pigment or the legend asks for a scan.
+- Not promised: the shade is only a guide. A prick in it may settle some other doubt, so that the chosen one takes several, or none at all. It can cover a spot that you've already pricked, and a prick outside it may do better.
 
 **The seal for the proof** takes the seals for the order and the count, no pair in doubt, and every patch traced, except that a buried madder need only have been in a sample. A case that was closed when there were four seals is judged for it from its saved notes.
 - Proved: it's earned exactly then, whatever was removed. When the casebook notes a case's seals, it notes as many as were earned.

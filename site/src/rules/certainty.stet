@@ -7,6 +7,7 @@ import ./guide
 import ./motif { Motif }
 import ./ordering { Pair, is_true_order, lists_before, mixups, overlap }
 import ./painting { Painting }
+import ./pigment { Pigment }
 import ./probe { Probe }
 import ./soundness { true_order_fits_any_sample, true_order_fits_any_viewing }
 import ./viewing { Viewing, by_eye }
@@ -216,6 +217,44 @@ pub proof fn guide_gives_nothing_away(
   prove one.patch(doubt.second).layer.pigment == other.patch(doubt.second).layer.pigment
   prove one.patch(doubt.first).area == other.patch(doubt.first).area
   prove one.patch(doubt.second).area == other.patch(doubt.second).area
+  prove every spot: Spot {
+    guide.has_one_and_go_between(one, unsettled, doubt, spot)
+      == guide.has_one_and_go_between(other, unsettled, doubt, spot)
+  } by {
+    go_betweens_are_alike(
+      one,
+      other,
+      listed,
+      unsettled,
+      doubt.first,
+      one.patch(doubt.first).layer.pigment,
+      spot,
+    )
+    go_betweens_are_alike(
+      one,
+      other,
+      listed,
+      unsettled,
+      doubt.second,
+      one.patch(doubt.second).layer.pigment,
+      spot,
+    )
+  }
+}
+
+proof fn go_betweens_are_alike(
+  one: Painting,
+  other: Painting,
+  listed: [Motif],
+  unsettled: [Doubt],
+  motif: Motif,
+  pigment: Pigment,
+  spot: Spot,
+) {
+  require are_traced_alike(one, other, listed)
+  require every pair in unsettled { listed.has(pair.first) and listed.has(pair.second) }
+  claim guide.has_go_between(one, unsettled, motif, pigment, spot)
+    == guide.has_go_between(other, unsettled, motif, pigment, spot)
 }
 
 // The prover knows nothing of a call that runs out of memory.

@@ -11,6 +11,10 @@ pub data Doubt { first: Motif, second: Motif }
 
 pub fn Doubt.label(self) -> Text { "{@first.label} and {@second.label}" }
 
+pub fn Doubt.is_between(self, one: Motif, other: Motif) -> Bool {
+  (@first == one and @second == other) or (@first == other and @second == one)
+}
+
 pub fn doubts(painting: Painting, probes: [Probe], listed: [Motif]) -> List<Doubt> {
   claim every doubt: Doubt {
     result.has(doubt)

@@ -1,10 +1,11 @@
 // What the easel shows of a doubt that's been chosen. It goes by the outlines and the pigments of
-// the listed patches, which the player already has.
+// the listed patches, and by the doubts, all of which the player already has.
 import ./doubt { Doubt }
 import ./grid { Mask, Spot, spot_count }
 import ./motif { Motif }
 import ./ordering { overlap }
 import ./painting { Painting, Patch }
+import ./pigment { Pigment }
 
 // A twin overlaps one of the pair and has its pigment, so a sample could mix the two up.
 pub type Role = first | second | twin_of_first | twin_of_second
@@ -34,11 +35,80 @@ pub fn of(painting: Painting, listed: [Motif], doubts: [Doubt], doubt: Doubt) ->
   }
 
   claim every motif in Motif.all {
-    result.outlines.any(line => line.motif == motif)
-      == (motif == doubt.first
-        or motif == doubt.second
-        or (listed.has(motif)
-          and (are_twins(painting.patch(motif), one) or are_twins(painting.patch(motif), other))))
+    result.outlines.any(line => line.motif == motif) == is_outlined(painting, listed, doubt, motif)
+  }
+
+  (first, second) = (painting.patch(doubt.first), painting.patch(doubt.second))
+  outlines = outlines_for(painting, listed, doubt)
+  if first.layer.pigment != second.layer.pigment {
+    both: Mask = List.filled_by(spot_count, spot => first.area[spot] and second.area[spot])
+    return Guide { outlines, shade: both, shading: :both }
+  }
+
+  of_first = go_betweens(painting, doubts, doubt.first, first.layer.pigment)
+  of_second = go_betweens(painting, doubts, doubt.second, second.layer.pigment)
+  just_one: Mask = List.filled_by(spot_count, spot => first.area[spot] != second.area[spot])
+  telling: Mask = List.filled_by(spot_count, spot => {
+    just_one[spot] and if first.area[spot] { of_first[spot] } else { of_second[spot] }
+  })
+
+  prove every spot: Spot {
+    telling[spot] == has_one_and_go_between(painting, doubts, doubt, spot)
+  }
+
+  if telling.has(true) {
+    return Guide { outlines, shade: telling, shading: :one_and_go_between }
+  }
+
+  Guide { outlines, shade: just_one, shading: :just_one }
+}
+
+// Where any of this patch's go-betweens lie.
+fn go_betweens(painting: Painting, doubts: [Doubt], motif: Motif, pigment: Pigment) -> Mask {
+  claim every spot: Spot {
+    result[spot] == has_go_between(painting, doubts, motif, pigment, spot)
+  }
+
+  in_doubt = Motif.all.filter(third => doubts.any(doubt => doubt.is_between(motif, third)))
+  thirds = in_doubt.map(third => copy painting.patch(third))
+  List.filled_by(
+    spot_count,
+    spot => thirds.any(third => third.layer.pigment != pigment and third.area[spot]),
+  )
+}
+
+pub spec fn has_go_between(
+  painting: Painting,
+  doubts: [Doubt],
+  motif: Motif,
+  pigment: Pigment,
+  spot: Spot,
+) -> Bool {
+  any third in Motif.all {
+    (doubts.has(Doubt { first: motif, second: third })
+        or doubts.has(Doubt { first: third, second: motif }))
+      and painting.patch(third).layer.pigment != pigment
+      and painting.patch(third).area[spot]
+  }
+}
+
+pub spec fn has_one_and_go_between(
+  painting: Painting,
+  doubts: [Doubt],
+  pair: Doubt,
+  spot: Spot,
+) -> Bool {
+  (one, other) = (painting.patch(pair.first), painting.patch(pair.second))
+  match (one.area[spot], other.area[spot]) {
+    (true, false) => has_go_between(painting, doubts, pair.first, one.layer.pigment, spot)
+    (false, true) => has_go_between(painting, doubts, pair.second, other.layer.pigment, spot)
+    else => false
+  }
+}
+
+fn outlines_for(painting: Painting, listed: [Motif], doubt: Doubt) -> List<Outline> {
+  claim every motif in Motif.all {
+    result.any(line => line.motif == motif) == is_outlined(painting, listed, doubt, motif)
   }
 
   (first, second) = (painting.patch(doubt.first), painting.patch(doubt.second))
@@ -55,27 +125,15 @@ pub fn of(painting: Painting, listed: [Motif], doubts: [Doubt], doubt: Doubt) ->
     }
   }
 
-  // A sample through two patches of one pigment can't say which band is which.
-  shares_pigment = first.layer.pigment == second.layer.pigment
-  shade: Mask = List.filled_by(spot_count, spot => {
-    if shares_pigment {
-      first.area[spot] != second.area[spot]
-    } else {
-      first.area[spot] and second.area[spot]
-    }
-  })
-
-  Guide { outlines, shade, shading: if shares_pigment { :one_and_go_between } else { :both } }
+  outlines
 }
 
-spec fn has_one_and_go_between(painting: Painting, doubts: [Doubt], pair: Doubt, spot: Spot) -> Bool {
-  has_first = painting.patch(pair.first).area[spot]
-  alone = if has_first { pair.first } else { pair.second }
-  has_first != painting.patch(pair.second).area[spot] and any third in Motif.all {
-    (doubts.has(Doubt { first: alone, second: third }) or doubts.has(Doubt { first: third, second: alone }))
-      and painting.patch(third).area[spot]
-      and painting.patch(third).layer.pigment != painting.patch(alone).layer.pigment
-  }
+spec fn is_outlined(painting: Painting, listed: [Motif], doubt: Doubt, motif: Motif) -> Bool {
+  (one, other) = (painting.patch(doubt.first), painting.patch(doubt.second))
+  motif == doubt.first
+    or motif == doubt.second
+    or (listed.has(motif)
+      and (are_twins(painting.patch(motif), one) or are_twins(painting.patch(motif), other)))
 }
 
 fn are_twins(one: Patch, other: Patch) -> Bool {

@@ -24,9 +24,11 @@ test "a patch that could be taken for one of the pair is outlined too" {
   expect guide.shade[spot_at(56, 18)] and not guide.shade[spot_at(40, 22)]
 }
 
-test "for two patches of one pigment, the shade is where just one lies" {
+test "for two patches of one pigment and no other doubt, the shade is where just one lies" {
   guide = in_case(8, :plumed_hat, :top_hat)
-  expect guide.shading != :both and guide.shade[spot_at(27, 5)] and not guide.shade[spot_at(40, 22)]
+  expect guide.shading == :just_one
+    and guide.shade[spot_at(27, 5)]
+    and not guide.shade[spot_at(40, 22)]
 }
 
 test "a twin has to be listed, and to overlap the very patch whose pigment it has" {
@@ -80,5 +82,26 @@ test "for one pigment, the shade needs another that's in doubt there, and follow
 test "with no such spot, the shade is wherever just one lies" {
   chosen = Doubt { first: :garden, second: :window }
   guide = after(23, [(:xray, mouth), (:infrared, hat), (:pinprick, hat)], chosen)
+  expect guide.shading == :just_one
   expect shaded(guide) == 3136 and guide.shade[spot_at(5, 50)] and not guide.shade[spot_at(70, 20)]
+}
+
+test "a go-between has another pigment, and is in doubt with the one of the pair that it lies with" {
+  painting = Painting {
+    patches: [
+      band(:crown, :lead_white, 0, 50),
+      band(:sea, :lead_white, 40, 80),
+      band(:column, :vermilion, 0, 10),
+      band(:tricorn, :lead_white, 10, 20),
+      band(:turban, :vermilion, 30, 60),
+      band(:window, :vermilion, 70, 80),
+    ],
+  }
+
+  pairs: List<(Motif, Motif)> = [
+    (:crown, :sea), (:column, :crown), (:crown, :tricorn), (:sea, :turban),
+  ]
+  doubts = pairs.map(((first, second)) => Doubt { first, second })
+  guide = of(painting, painting.motifs(), doubts, doubts[0])
+  expect [5, 15, 25, 35, 45, 55, 65, 75].filter(column => guide.shade[in_column(column)]) == [5, 55]
 }

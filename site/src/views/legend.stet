@@ -24,14 +24,17 @@ pub view Legend(guide: Guide) {
         </li>
       }
     </ul>
-    <p>
-      if guide.shading != :both {
-        "Both are {pigment_of(guide.outlines[0]).label}, and look alike in a sample, so the shade is where just one lies."
-      } else {
-        "The shade is where both lie."
-      }
-    </p>
+    <p>{words_for(guide)}</p>
   </div>
+}
+
+fn words_for(guide: Guide) -> Text {
+  alike = "Both are {pigment_of(guide.outlines[0]).label}, and look alike in a sample, so the shade is where just one lies"
+  match guide.shading {
+    :both => "The shade is where both lie."
+    :one_and_go_between => "{alike}, with a patch of another pigment that it's in doubt with. It may take more than one prick."
+    :just_one => "{alike}. Another scan may be needed first."
+  }
 }
 
 fn pigment_of(line: Outline) -> Pigment { game.case.painting.pigment_of(line.motif) }

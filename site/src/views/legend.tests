@@ -137,7 +137,7 @@ test "the easel outlines the pair and a twin of one, and shades where both lie" 
   expect is_inked(tab, [spot_at(56, 18), spot_at(40, 22)]) == [true, false]
 }
 
-test "for two patches of one pigment, it shades where just one lies, and says why" {
+test "for two patches of one pigment, it shades where just one lies with a go-between, and says why" {
   set_time_limit(4m)
   painting = case.numbered(8).painting
   tab = open_study(8, examined(8, spot_at(40, 57)))
@@ -146,10 +146,15 @@ test "for two patches of one pigment, it shades where just one lies, and says wh
   expect legend(tab) == [
     "Plumed hat",
     "Top hat",
-    "Both are Lead white, and look alike in a sample, so the shade is where just one lies.",
+    "Both are Lead white, and look alike in a sample, so the shade is where just one lies, with a patch of another pigment that it's in doubt with. It may take more than one prick.",
   ]
   patches: List<Patch> = [Motif.plumed_hat, :top_hat].map(motif => copy painting.patch(motif))
-  expect_drawn(tab, patches, spot => patches[0].area[spot] != patches[1].area[spot])
+  expect_drawn(tab, patches, spot => match (patches[0].area[spot], patches[1].area[spot]) {
+    (true, false) => painting.patch(:sea).area[spot]
+    (false, true) => [Motif.sea, :volcano, :window].any(motif => painting.patch(motif).area[spot])
+    else => false
+  })
+
   expect is_inked(tab, [spot_at(27, 5), spot_at(40, 22)]) == [true, false]
   use(tab, "Pinprick 1", place_of(27, 5))
   expect doubts(tab).size == 4 and legend(tab) == []
@@ -187,12 +192,16 @@ test "where no other doubt can help, the legend says that another scan may be ne
     == "Both are Lead white, and look alike in a sample, so the shade is where just one lies. Another scan may be needed first."
 }
 
-fn open_by_touch(width: Int, height: Int) -> BrowserTab {
+fn open_by_touch(width: Int, height: Int, number: case.CaseNumber = 6) -> BrowserTab {
   tab = open_blank_tab(browser: "{width} by {height}")
   tab.add_touch_screen()
   tab.resize(width, height)
-  notes = json.encode(examined(6, spot_at(40, 22)))
-  tab.store(:local, "casebook", `{"last_opened":6,"studies":[[6,` + notes + `]]}`)
+  notes = examined(number, spot_at(40, 22))
+  tab.store(
+    :local,
+    "casebook",
+    json.fill(`{"last_opened":?,"studies":[[?,?]]}`, number, number, notes),
+  )
   tab.visit("/")
   tab
 }
@@ -214,12 +223,13 @@ test "on a phone, choosing a doubt brings the easel into view, and a tap there s
 }
 
 test "in any window, the portrait and its legend come into view, as far as they fit" {
-  set_time_limit(120s)
+  set_time_limit(4m)
+  (number, doubt) = each((6, "Frigate and Tapestry"), (143, "Column and Crown"))
   for (width, height) in windows {
-    tab = open_by_touch(width, height)
+    tab = open_by_touch(width, height, number: number)
     tab.scroll_by(css("main"), 0.0, 9000.0)
-    tab.focus("Frigate and Tapestry")
-    tab.tap("Frigate and Tapestry")
+    tab.focus(doubt)
+    tab.tap(doubt)
     stage = tab.bounding_box(css(".stage"))
     if stage.height <= F64(height) {
       expect is_in_plain_view(tab, css(".stage"), height)
