@@ -97,6 +97,8 @@ Three gaps are shared by the rules below.
 - Not promised: the same marks, made in another order, count as a loaded case.
 - Not promised: a browser has room for about 5 MB. A copy that doesn't fit is loaded with a notice that it couldn't be saved, and a reload loses it.
 
+**No examination, removal or load goes unsaved without a notice.** Each one that can't be saved still goes ahead, and brings back "Your changes couldn't be saved on this device.", however recently that was dismissed. Any other change brings it only if the save before had worked. It goes by itself once a save succeeds. This is only tested.
+
 **Damage to one case's notes never changes, reopens or loses another case.** A case whose notes can't be read starts afresh and loses its seals, even if it was closed. Damage to which case was open, or to a count of seals, costs no case and gets no message: case 1 opens, and the seals are counted again when the casebook is next shown. If the text is too broken to tell the cases apart, the game starts again, or from an earlier version's copy if there is one.
 
 **If the page couldn't read some saved cases, it says so,** and names those whose numbers it can read. The message stays, through play and reloads, until it's dismissed in any tab. The damaged text is kept under "casebook.unread" at the next save, if there's room.

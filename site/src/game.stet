@@ -28,7 +28,12 @@ live mended = match @saved_text {
   none => @earlier_casebook.value
 }
 
-live casebook = storage.slot("casebook", @mended, from_text: undamaged, area: :unsent)
+live casebook = storage.slot("casebook", @mended, from_text: undamaged, area: :unsent, shows_notice: false)
+
+pub live is_unsaved = @casebook.has_failed
+
+// How many examinations, removals and loads there have been. None may go unsaved without a notice.
+pub var deeds = 0
 
 pub live loss = @casebook.value.loss
 
@@ -71,6 +76,7 @@ fn change<E>(make_change: pure fn(edit Study) fails E) {
 pub fn examine(probe: Probe) {
   painting = @case.painting
   change(it => it.examine(painting, probe))
+  @deeds += 1
 }
 
 pub fn move(motif: Motif, older: Motif?) { change(it => it.move(motif, older)) }
@@ -83,6 +89,7 @@ pub fn set_count(count: Count?) { change(it => it.set_count(count)) }
 // removed.
 pub fn commit(agreed: Study) {
   change(it => if it == agreed { it.commit() })
+  @deeds += 1
   note_seals()
   if @verdict is none {
     toasts.show("Your notes changed in another tab, so nothing was removed.", kind: :warning)
@@ -118,6 +125,7 @@ pub fn copy_text() -> Text { @casebook.value.copy_text() }
 // This is none if the text can't be read as a copy.
 pub fn load(text: Str) -> Loaded? {
   carried = try from_copy(text)
+  @deeds += 1
   @casebook.change(book => book.load(carried))
 }
 

@@ -1,6 +1,7 @@
 // The notice that the browser couldn't save.
-import test_tabs { BrowserTab, css, open_tab, role }
+import test_tabs { BrowserTab, css, open_blank_tab, open_tab, role, wait }
 import ../helpers { cards, finish, go_to, hat, place_of, point, purse, use }
+import ./windows { is_in_plain_view, windows }
 
 with test_tabs
 
@@ -39,21 +40,70 @@ test "an examination, a removal and a load each bring back the notice, and still
   expect tab.texts(css(".standing"))[1] == "Begun"
 }
 
-type Deed = prick | scan_by_keyboard | solvent | load | count
-data Turn { deed: Deed, has_room: Bool, dismisses: Bool }
-type Turns = List<Turn> where it.size <= 4
+test "the notice stays until it's dismissed, and a mark, a count or a refusal leaves it away" {
+  set_time_limit(120s)
+  tab = open_tab("/")
+  tab.set_storage_full(true)
+  use(tab, "Pinprick 1", hat)
+  wait(10m)
+  dismiss(tab)
+  tab.click("Remove Crown")
+  tab.type("How many times was she repainted?", "4")
+  use(tab, "Pinprick 1", hat)
+  expect notices(tab) == 0
+}
 
-test "each examination, removal or load is either saved or followed by the notice" (turns: Turns) {
+test "a copy that's loaded again is still unsaved, and the notice says so" {
+  tab = open_tab("/")
+  tab.set_storage_full(true)
+  load_begun(tab, 2)
+  dismiss(tab)
+  tab.type(css(`input[type="file"]`), "copy.json")
+  expect tab.texts(css(".outcome p")) == ["Nothing new in that copy."] and notices(tab) == 1
+}
+
+test "in any window, the notice and what the load did are both in view over the casebook" {
   set_time_limit(4m)
+  phones: List<(Int, Int)> = [(320, 640), (640, 320)]
+  tab = open_blank_tab()
+  tab.add_touch_screen()
+  tab.visit("/")
+  tab.set_storage_full(true)
+  for at, (width, height) in phones + windows[..] {
+    tab.resize(width, height)
+    load_begun(tab, at + 2)
+    expect [".toast", ".outcome p"].all(part => is_in_plain_view(tab, css(part), height))
+    dismiss(tab)
+    tab.click("Close")
+  }
+}
+
+type Deed = prick | scan_by_keyboard | solvent | load | count
+data Turn { has_room: Bool, dismisses: Bool = false }
+
+// A deed comes with and without room: after a save, while the notice shows, and once it's
+// dismissed.
+const turns = [
+  Turn { has_room: false },
+  Turn { has_room: false, dismisses: true },
+  Turn { has_room: true },
+  Turn { has_room: true },
+  Turn { has_room: false },
+  Turn { has_room: true },
+]
+
+test "each examination, removal or load is either saved or followed by the notice" {
+  set_time_limit(4m)
+  deed = each(Deed.all)
   tab = open_tab("/")
   tab.set_storage_full(true)
   tab.type("How many times was she repainted?", "9")
   dismiss(tab)
   for at, turn in turns {
-    if turn.deed != :load and tab.is_visible(css(".report")) { go_to(tab, at + 1) }
+    if tab.is_visible(css(".report")) { go_to(tab, at + 1) }
     tab.set_storage_full(not turn.has_room)
     before = tab.stored(:unsent, "casebook")
-    match turn.deed {
+    match deed {
       :prick => use(tab, "Pinprick 1", place_of(at, 20))
       :scan_by_keyboard => {
         tab.click(role(:tab, "Infrared 2"))
@@ -67,8 +117,8 @@ test "each examination, removal or load is either saved or followed by the notic
 
     is_saved = tab.stored(:unsent, "casebook") != before
     expect is_saved == turn.has_room
-    if is_saved or turn.deed != :count { expect notices(tab) == Int(not is_saved) }
+    if is_saved or deed != :count { expect notices(tab) == Int(not is_saved) }
     if turn.dismisses and notices(tab) > 0 { dismiss(tab) }
-    if turn.deed == :load { tab.press("escape") }
+    if deed == :load { tab.press("escape") }
   }
 }
