@@ -1,5 +1,7 @@
 import test_tabs { BoundingBox, BrowserTab, css, open_blank_tab, open_tab, role }
-import ../helpers { color, hat, mouth, place_of, point, purse, sky, touch, use }
+import ../helpers {
+  color, doubts, hat, mouth, open_case, place_of, point, purse, scan_hat_and_mouth, sky, touch, use,
+}
 import ./windows { is_in_plain_view, is_in_window, windows }
 
 with test_tabs
@@ -186,4 +188,30 @@ test "the second click of a double click is ignored" {
   tab.double_click(css(".stage"))
   expect purse(tab) == "14 florins left"
   expect not tab.is_visible("You've already examined just that place.")
+}
+
+fn click_here(tab: BrowserTab) {
+  tab.pointer_down()
+  tab.pointer_up()
+}
+
+// Where the newest of these marks is, which for a pin or a plate says which spots it's on.
+fn position_of(tab: BrowserTab, marks: Str) -> Text? {
+  tab.attribute(css(".stage > :nth-last-child(1 of {marks})"), "style")
+}
+
+test "on a high-density screen, a click just inside a spot's edge pricks that spot" {
+  set_time_limit(120s)
+  tab = open_case(6)
+  tab.resize(1440, 900, pixel_ratio: 2.0)
+  scan_hat_and_mouth(tab)
+  for place in [hat, mouth] { use(tab, "Pinprick 1", place) }
+  tab.click("Frigate and Tapestry")
+  stage = tab.bounding_box(css(".stage"))
+  tab.point_at(css(".stage"), 783.5 - stage.x, 235.0 - stage.y)
+  ring = position_of(tab, ".pin.aim")
+  expect ring == "left: 63.125%; top: 18.5%;" and tab.has_text(css(".readout"), "Tapestry")
+  click_here(tab)
+  expect position_of(tab, ".pin:not(.aim)") == ring
+  expect doubts(tab) == [] and purse(tab) == "2 florins left"
 }
