@@ -1,4 +1,4 @@
-import test_tabs { BoundingBox, BrowserTab, css, open_blank_tab, open_tab, role }
+import test_tabs { BoundingBox, BrowserTab, css, open_blank_tab, open_tab, role, wait }
 import ../helpers {
   color, doubts, hat, mouth, open_case, place_of, point, purse, scan_hat_and_mouth, sky, touch, use,
 }
@@ -196,8 +196,9 @@ fn click_here(tab: BrowserTab) {
 }
 
 // Where the newest of these marks is, which for a pin or a plate says which spots it's on.
-fn position_of(tab: BrowserTab, marks: Str) -> Text? {
-  tab.attribute(css(".stage > :nth-last-child(1 of {marks})"), "style")
+fn position_of(tab: BrowserTab, marks: Str) -> Text {
+  style = tab.attribute(css(".stage > :nth-last-child(1 of {marks})"), "style") else panic("none")
+  style.split(';').list().map(part => part.trim()).sorted().join(" ").trim()
 }
 
 test "on a high-density screen, a click just inside a spot's edge pricks that spot" {
@@ -210,8 +211,57 @@ test "on a high-density screen, a click just inside a spot's edge pricks that sp
   stage = tab.bounding_box(css(".stage"))
   tab.point_at(css(".stage"), 783.5 - stage.x, 235.0 - stage.y)
   ring = position_of(tab, ".pin.aim")
-  expect ring == "left: 63.125%; top: 18.5%;" and tab.has_text(css(".readout"), "Tapestry")
+  expect ring == "left: 63.125% top: 18.5%" and tab.has_text(css(".readout"), "Tapestry")
   click_here(tab)
   expect position_of(tab, ".pin:not(.aim)") == ring
   expect doubts(tab) == [] and purse(tab) == "2 florins left"
+}
+
+// A click examines what the ring or the dashed plate showed, and leaves that where it was.
+fn expect_a_true_click(tab: BrowserTab, mark: Str) {
+  (shown, before) = (position_of(tab, "{mark}.aim"), aiming(tab))
+  examined = tab.count(css(".number-tag"))
+  click_here(tab)
+  expect tab.count(css(".number-tag")) == examined + 1
+  expect position_of(tab, "{mark}:not(.aim)") == shown and aiming(tab).0 == before.0
+}
+
+test "at any density or zoom, a click on either side of an edge examines just what was shown" {
+  set_time_limit(4m)
+  (width, height, ratio) = each(
+    (1280, 800, 1.0),
+    (1164, 727, 1.1),
+    (1536, 864, 1.25),
+    (1440, 900, 2.0),
+    (1707, 1067, 0.75),
+    (1100, 760, 3.0),
+  )
+  tab = open_tab("/")
+  tab.resize(width, height, pixel_ratio: ratio)
+  spot = tab.bounding_box(css(".stage")).width / 80.0
+  for at, (tool, mark) in [
+    ("Pinprick 1", ".pin"), ("Infrared 2", ".plate"), ("X-ray 3", ".plate"),
+  ] {
+    tab.click(role(:tab, tool))
+    for (edge, past) in [(31 + at, 0.05), (44 + at, -0.05)] {
+      tab.point_at(css(".stage"), F64(edge) * spot + past, F64(edge) * spot + past)
+      expect_a_true_click(tab, mark)
+    }
+  }
+}
+
+test "a click examines where the keys have moved the ring, or under the mouse if there's no ring" {
+  set_time_limit(120s)
+  tab = open_tab("/")
+  use(tab, "X-ray 3", hat)
+  tab.click(role(:tab, "Pinprick 1"))
+  point(tab, mouth)
+  tab.press_in(css(".frame"), "left")
+  expect_a_true_click(tab, ".pin")
+
+  wait(1s)
+  tab.press_in("Frigate and Volcano", "enter")
+  expect tab.count(css(".aim")) == 0
+  click_here(tab)
+  expect position_of(tab, ".pin:not(.aim)") == "left: 50.625% top: 57.5%"
 }
