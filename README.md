@@ -117,11 +117,15 @@ Three gaps are shared by the rules below.
 
 **Where the list scrolls by itself, a scan's new cards come into view,** as many as fit, and neither the easel nor the page moves. The list says "More above" or "More below" at an edge that hides any of it. This is only tested, in case 6.
 
-**A finger's tap only aims, and the button that pays then comes up in view.** This is only tested, in the same windows.
+**A mouse's click examines exactly the spot or plate that's shown,** even if the arrow keys have moved the ring from under the mouse. If none is shown, it aims where the mouse is. This is only tested, on both sides of an edge, at six densities and zooms.
+
+**A finger's tap only aims, and the button that pays then comes up in view.** This is only tested, in windows from a phone's to a large desk's.
+- Not promised of a pen, which pays at once, as a mouse does.
 
 **Each price is plainly nearer to its own tool than to the next,** and goes under the tool's name on a narrow easel. Every tool is whole, and at least 44 pixels each way for a finger. This is only tested, in windows from 320 pixels wide.
 
 **The arrow keys reach and read any spot that a mouse can,** and a ring shows which. This is only tested. Only a mouse lights up a patch by pointing at its card, and the pinprick's outlines show the same edges.
+- Not promised: the keyboard's ring can leave a very low window, since the arrows don't scroll.
 
 **Every case can be won.** A case is set only if the program's own solver finds examinations that solve it. The search gives up with a panic after 100 histories, and no number needs more than 25.
 - Proved: a case that's set has a budget of at most 19 florins, which covers the solver's examinations. With the eye, those trace every patch that has to be removed. The true count is one that the page offers.

@@ -81,18 +81,28 @@ view Stage() {
   // A finger can't hover, so its tap only aims, and a button does the paying.
   var is_touching = false
 
+  // A pen may come down without hovering first, and a mouse may be at rest with nothing aimed.
+  fn press_down(event: PointerEvent) {
+    @is_touching = event.touch
+    if event.pen or (not event.touch and bench.aim is none) { bench.aim_at(spot_under(event)) }
+  }
+
+  // A click pays for the aim that's shown. Its own place is rounded to a whole pixel, and so may
+  // be in the next spot.
+  fn click(event: PointerEvent) {
+    if @is_touching or bench.aim is none { bench.aim_at(spot_under(event)) }
+    if not @is_touching and event.click_count == 1 { bench.fire() }
+  }
+
   <div
     id="stage"
     class="stage"
     class.armed={bench.mode is :use(_)}
     role="presentation"
-    on.pointerdown={@is_touching = event.touch}
+    on.pointerdown={press_down(event)}
     on.pointermove={if not event.touch { bench.aim_at(spot_under(event)) }}
     on.pointerleave={if not event.touch { bench.aim_at(none) }}
-    on.click={
-      bench.aim_at(spot_under(event))
-      if not @is_touching and event.click_count == 1 { bench.fire() }
-    }
+    on.click={click(event)}
   >
     <Portrait/>
     <Outlines/>

@@ -1,6 +1,7 @@
 import test_tabs { BoundingBox, BrowserTab, css, open_blank_tab, open_tab, role, wait }
 import ../helpers {
-  color, doubts, hat, mouth, open_case, place_of, point, purse, scan_hat_and_mouth, sky, touch, use,
+  color, doubts, hat, mouth, on_screen, open_case, place_of, point, purse, scan_hat_and_mouth, sky,
+  touch, use,
 }
 import ./windows { is_in_plain_view, is_in_window, windows }
 
@@ -259,9 +260,13 @@ test "a click examines where the keys have moved the ring, or under the mouse if
   tab.press_in(css(".frame"), "left")
   expect_a_true_click(tab, ".pin")
 
+  // Choosing a doubt clears the aim, and its legend moves the portrait under the mouse.
+  mouse_y = tab.bounding_box(css(".stage")).y + on_screen(tab, mouth).1
   wait(1s)
   tab.press_in("Frigate and Volcano", "enter")
+  stage = tab.bounding_box(css(".stage"))
+  row = ((mouse_y - stage.y) / stage.height * 100.0).floor()
   expect tab.count(css(".aim")) == 0
   click_here(tab)
-  expect position_of(tab, ".pin:not(.aim)") == "left: 50.625% top: 57.5%"
+  expect position_of(tab, ".pin:not(.aim)") == "left: 50.625% top: {row + 0.5}%"
 }
