@@ -107,8 +107,73 @@ async function theArchive(tab) {
   await expectAgain(tab, before);
 }
 
-for (const scene of [anOpenCase, theArchive]) {
-  await playing(onGpu, scene).then(
+// Does what a restart does, to the canvases on the page or to those off it. A browser may take
+// either without the other, since it keeps only some canvases on the GPU.
+function wipe(isOnPage) {
+  for (const canvas of [...canvases].filter(it => it.isConnected === isOnPage)) {
+    canvas.getContext("2d").reset();
+    canvas.dispatchEvent(new Event("contextrestored"));
+  }
+}
+
+// Wipes the canvases under each screen in turn, and looks at that screen and the next.
+async function expectAllBack(tab, screens) {
+  const seen = [];
+  for (const show of screens) {
+    await show();
+    seen.push(await look(tab));
+  }
+
+  await screens[0]();
+  for (const at of screens.keys()) {
+    await tab.run(wipe, true);
+    await expectAgain(tab, seen[at]);
+    await tab.run(wipe, false);
+    const next = (at + 1) % screens.length;
+    await screens[next]();
+    await expectAgain(tab, seen[next]);
+  }
+}
+
+async function everyScreen(tab) {
+  const modes = names => names.map(name => () => choose(tab, name));
+  await use(tab, "X-ray", hat);
+  await use(tab, "Infrared", hat);
+  await use(tab, "Pinprick", mouth);
+  const shade = () => tab.click(".doubts button");
+  await expectAllBack(tab, [...modes(["Look", "Pinprick"]), shade, ...modes(["Infrared", "X-ray", "Preview"])]);
+  await applySolvent(tab);
+  await tab.click("button", "Skip to the end");
+  await expectAllBack(tab, modes(["As you left her", "As she was", "Every layer"]));
+}
+
+// Gives every frame from now on the same time, which holds the swab still.
+async function stopTheClock() {
+  const request = requestAnimationFrame;
+  const now = await new Promise(request);
+  window.requestAnimationFrame = draw => request(() => draw(now));
+}
+
+async function theSolventAtWork(tab) {
+  await use(tab, "X-ray", hat);
+  await applySolvent(tab);
+  await tab.run(stopTheClock);
+  await tab.run(() => new Promise(done => requestAnimationFrame(() => requestAnimationFrame(done))));
+  const before = await look(tab);
+  assert.match(before.text, /Taking off/);
+  await tab.run(wipe, false);
+  await tab.run(wipe, true);
+  await expectAgain(tab, before);
+}
+
+const scenes = [
+  [onGpu, anOpenCase],
+  [onGpu, theArchive],
+  [["--disable-gpu"], everyScreen],
+  [["--disable-gpu"], theSolventAtWork],
+];
+for (const [flags, scene] of scenes) {
+  await playing(flags, scene).then(
     () => console.log(`passed: ${scene.name}`),
     error => {
       console.log(`FAILED: ${scene.name}: ${error.message}`);

@@ -47,13 +47,14 @@ export async function withTab(flags, steps) {
       ...(process.getuid() === 0 ? ["--no-sandbox"] : []),
       ...flags,
     ],
-    { stdio: ["ignore", "ignore", "ignore", "pipe", "pipe"] },
+    { stdio: ["ignore", "ignore", "ignore", "pipe", "pipe"], detached: true },
   );
   const exited = once(browser, "exit");
   try {
     await steps(await openTab(connect(browser)));
   } finally {
-    browser.kill();
+    // Its helpers have to go too, or they'd still be writing to the profile.
+    process.kill(-browser.pid, "SIGKILL");
     await exited;
     rmSync(profile, { recursive: true, force: true, maxRetries: 10 });
   }
