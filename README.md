@@ -10,6 +10,7 @@ Then you're judged on the face, your care, the order, the count and the proof, a
 
     stet run --watch    # serves it at http://127.0.0.1:8080
     stet test           # needs Node 22.15 or later, and Chromium
+    stet test --scripts # also restarts Chromium's graphics under the built page
     stet prove
     stet release        # writes the site to site/dist
 
@@ -135,6 +136,8 @@ Three gaps are shared by the rules below.
 
 **The pictures follow the rules.** Nothing about the drawing is proved. The canvas is painted from outlines, and the rules go by a grid of 80 by 100 spots made from those outlines, so the two can differ by part of a spot along an edge. In a few cases, page tests read back the scans, the preview and the outlines at every spot that's clear of an edge, and the archive and removals at every other such spot. A scan's tone is checked exactly where the paint is plain, and within a range where it shows a motif.
 
+**When the browser's graphics restart, every picture comes back by itself, as it was.** Your notes and the tool in hand stay. This is only tested, by test/graphics.mjs. It restarts Chromium's GPU process under an open case and under the archive, and wipes the canvases under each tool, a doubt's shade, a closed case's views and the solvent. Its GPU was Mesa's software one.
+
 ## Choices that the brief left open
 
 - One patch is one repainting, and the original isn't counted.
@@ -169,7 +172,7 @@ Three gaps are shared by the rules below.
 | cases/ | Making up a case: the patches' shapes, the solver and the letter. Also the saved casebook, its copies, and reading one that's damaged |
 | audit/ | Checks of a whole case, for the tests and slow/every_case.stet. The page doesn't use them |
 | art/ | The sitter and the motifs, as lists of marks |
-| draw/ | Putting those on a canvas, by daylight, in a scan or as a tracing |
+| draw/ | Putting those on a canvas, by daylight, in a scan or as a tracing, and noticing when the browser has wiped one |
 | game.stet, bench.stet, solvent.stet | The page's state: what's saved, the tool or doubt in hand and the cleaning |
 | views/ | The markup |
 

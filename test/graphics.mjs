@@ -1,6 +1,7 @@
 #!/usr/bin/env node
 // Every picture comes back by itself after the browser's graphics restart.
 import assert from "node:assert/strict";
+import { writeFileSync } from "node:fs";
 import { serveSite, until, withTab } from "./support/chromium.mjs";
 
 const site = await serveSite();
@@ -9,7 +10,7 @@ const onGpu = [
   "--enable-gpu",
   "--enable-gpu-rasterization",
   "--ignore-gpu-blocklist",
-  "--use-angle=swiftshader",
+  "--use-angle=gl-egl",
 ];
 
 // This runs before the page's own script, and notes every canvas that's drawn on.
@@ -141,7 +142,8 @@ async function everyScreen(tab) {
   await use(tab, "Infrared", hat);
   await use(tab, "Pinprick", mouth);
   const shade = () => tab.click(".doubts button");
-  await expectAllBack(tab, [...modes(["Look", "Pinprick"]), shade, ...modes(["Infrared", "X-ray", "Preview"])]);
+  const scans = modes(["Infrared", "X-ray", "Preview"]);
+  await expectAllBack(tab, [...modes(["Look", "Pinprick"]), shade, ...scans]);
   await applySolvent(tab);
   await tab.click("button", "Skip to the end");
   await expectAllBack(tab, modes(["As you left her", "As she was", "Every layer"]));
@@ -152,13 +154,14 @@ async function stopTheClock() {
   const request = requestAnimationFrame;
   const now = await new Promise(request);
   window.requestAnimationFrame = draw => request(() => draw(now));
+  await new Promise(requestAnimationFrame);
+  await new Promise(requestAnimationFrame);
 }
 
 async function theSolventAtWork(tab) {
   await use(tab, "X-ray", hat);
   await applySolvent(tab);
   await tab.run(stopTheClock);
-  await tab.run(() => new Promise(done => requestAnimationFrame(() => requestAnimationFrame(done))));
   const before = await look(tab);
   assert.match(before.text, /Taking off/);
   await tab.run(wipe, false);
@@ -166,12 +169,16 @@ async function theSolventAtWork(tab) {
   await expectAgain(tab, before);
 }
 
-const scenes = [
-  [onGpu, anOpenCase],
-  [onGpu, theArchive],
-  [["--disable-gpu"], everyScreen],
-  [["--disable-gpu"], theSolventAtWork],
-];
+const scenes = [everyScreen, theSolventAtWork].map(scene => [["--disable-gpu"], scene]);
+await playing(onGpu, async tab => {
+  const { gpu } = await tab.sendToBrowser("SystemInfo.getInfo");
+  if (gpu.featureStatus["2d_canvas"].startsWith("enabled")) {
+    scenes.push([onGpu, anOpenCase], [onGpu, theArchive]);
+  } else {
+    writeFileSync(process.env.SKIP_FILE, "There's no GPU to restart, not even Mesa's.");
+  }
+});
+
 for (const [flags, scene] of scenes) {
   await playing(flags, scene).then(
     () => console.log(`passed: ${scene.name}`),

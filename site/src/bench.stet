@@ -37,7 +37,8 @@ var chosen_doubt: Doubt? = none
 // The doubt that the easel shows, until it's settled.
 pub live doubt: Doubt? = game.doubts.first_where(listed => listed == @chosen_doubt)
 
-pub live guide: Guide? = @doubt.map(shown => guide.of(game.case.painting, game.study.order, game.doubts, shown))
+pub live guide: Guide? =
+  @doubt.map(shown => guide.of(game.case.painting, game.study.order, game.doubts, shown))
 
 pub fn choose(mode: Mode) {
   if mode != @chosen { @chosen_doubt = none }

@@ -28,7 +28,8 @@ live mended = match @saved_text {
   none => @earlier_casebook.value
 }
 
-live casebook = storage.slot("casebook", @mended, from_text: undamaged, area: :unsent, shows_notice: false)
+live casebook =
+  storage.slot("casebook", @mended, from_text: undamaged, area: :unsent, shows_notice: false)
 
 pub live is_unsaved = @casebook.has_failed
 

@@ -47,14 +47,17 @@ export async function withTab(flags, steps) {
       ...(process.getuid() === 0 ? ["--no-sandbox"] : []),
       ...flags,
     ],
-    { stdio: ["ignore", "ignore", "ignore", "pipe", "pipe"], detached: true },
+    { stdio: ["ignore", "ignore", "pipe", "pipe", "pipe"] },
   );
-  const exited = once(browser, "exit");
+
+  // Its helpers write to the profile too, and its log stays open until the last of them has gone.
+  browser.stderr.resume();
+  const exited = once(browser, "close");
+  const sendToBrowser = connect(browser);
   try {
-    await steps(await openTab(connect(browser)));
+    await steps(await openTab(sendToBrowser));
   } finally {
-    // Its helpers have to go too, or they'd still be writing to the profile.
-    process.kill(-browser.pid, "SIGKILL");
+    sendToBrowser("Browser.close");
     await exited;
     rmSync(profile, { recursive: true, force: true, maxRetries: 10 });
   }
@@ -99,7 +102,8 @@ async function openTab(sendToBrowser) {
   // Clicks the first match that has this text, at a share of its width and height.
   async function click(selector, text = "", across = 0.5, down = 0.5) {
     const box = await run((selector, text) => {
-      const target = [...document.querySelectorAll(selector)].find(it => it.textContent.includes(text));
+      const matches = [...document.querySelectorAll(selector)];
+      const target = matches.find(it => it.textContent.includes(text));
       target.scrollIntoView({ block: "nearest" });
       return target.getBoundingClientRect().toJSON();
     }, selector, text);

@@ -183,7 +183,9 @@ pub fn Casebook.load(edit self, carried: Casebook) -> Loaded {
         and @studies.get(number) != carried.studies.get(number))
   }
 
-  claim every number: Int { result.ahead.has(number) == (old self).is_ahead_of(carried, number) }
+  claim every number: Int {
+    result.ahead.has(number) == (old self).is_ahead_of(carried, number)
+  }
 
   spec before = self
   var loaded = Loaded {}

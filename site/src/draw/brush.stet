@@ -5,6 +5,7 @@ import ../cases/outline { Point }
 import ../cases/region { Region }
 import ../art/color { Color, css, lightness, mix }
 import ../art/mark { Mark, picture_height, picture_width }
+import ./graphics
 
 pub type Pen = CanvasRenderingContext2D
 
@@ -15,6 +16,7 @@ pub const sharpness = 2.0
 pub type Palette = true_color | tones(dark: Color, light: Color, edge: Color)
 
 pub fn pen_of(canvas: HTMLCanvasElement) -> Pen {
+  graphics.watch(canvas)
   pen = canvas.get_context("2d") else panic("a canvas has a 2D context")
   pen.line_cap = :round
   pen.line_join = :round

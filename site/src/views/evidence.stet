@@ -1,5 +1,6 @@
 // What each examination found, and whether the player's order fits it.
 import browser
+import ../draw/graphics
 import ../draw/section
 import ../game
 import ./checks { Fit }
@@ -73,6 +74,7 @@ view Sample(spot: Spot) {
 
   <div class="sample">
     <canvas
+      key={graphics.restarts}
       width={section.width}
       height={section.band_height * (@bands.size + 1)}
       aria-hidden="true"

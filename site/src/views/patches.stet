@@ -3,6 +3,7 @@ import browser
 import icons { Icon }
 import extra/sortable { Sortable }
 import ../bench
+import ../draw/graphics
 import ../draw/tracing
 import ../game
 import ../rules/motif { Motif }
@@ -92,6 +93,7 @@ view Card(motif: Motif) {
 
 pub view Thumbnail(motif: Motif) {
   <canvas
+    key={graphics.restarts}
     width="96"
     height="96"
     aria-hidden="true"

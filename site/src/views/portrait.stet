@@ -2,6 +2,7 @@
 import browser
 import ../bench
 import ../draw/brush { Pen }
+import ../draw/graphics
 import ../draw/guides
 import ../draw/oils { Oils }
 import ../draw/scans
@@ -56,7 +57,7 @@ fn keep_painted(canvas: HTMLCanvasElement) {
 pub view Portrait() {
   <canvas
     class="portrait"
-    key={game.number}
+    key={(game.number, graphics.restarts)}
     role="img"
     aria-label="The portrait"
     on.mount={await keep_painted(element)}
@@ -84,7 +85,7 @@ fn keep_outlined(canvas: HTMLCanvasElement) {
 pub view Outlines() {
   <canvas
     class="outlines"
-    key={game.number}
+    key={(game.number, graphics.restarts)}
     aria-hidden="true"
     on.mount={await keep_outlined(element)}
   ></canvas>
