@@ -14,7 +14,7 @@ Then you're judged on the face, your care, the order, the count and the proof, a
     stet prove
     stet release        # writes the site to site/dist
 
-After a change to art/, cases/ or rules/, also check all 9,999 cases. That takes about a minute and a half on four cores, so `stet test` doesn't do it.
+After a change to art/, cases/ or rules/, also check all 9,999 cases. That takes about two minutes on four cores, so `stet test` doesn't do it.
 
     stet build slow/every_case.stet && tmp/every_case
 
@@ -87,7 +87,7 @@ Three gaps are shared by the rules below.
 **A copy carries the casebook to another browser.** "Save a copy" downloads painted-smile-casebook.json, with every case that's begun or closed. Loaded where nobody has played, it gives every case just as it was left.
 - Proved: a copy holds the notes on just the casebook's cases, and the closed ones' seals. Unless it's refused, loading it into an empty casebook gives exactly those.
 - Only tested: that a copy which the page wrote is never refused, the download, and that saving changes nothing.
-- Measured by hand: a copy of 9,999 closed cases (3 MB) took 1.4 s to load in Chromium, and 0.15 s to save.
+- Measured by hand: a copy of 9,999 closed cases (3 MB) took 1.4 s to load in Chromium, and 0.15 s to save. It took 1.1 s to turn away a copy's 9,999 open cases (4 MB), each lacking an examination.
 
 **Loading a copy never touches a case that isn't in it, one that's closed here, or one that's ahead of it.** A case is *ahead* if it's open both here and in the copy, and the copy lacks an examination that was bought here. The order of buying doesn't matter. The page says which cases stayed, and why. Each other case in the copy takes the place of this browser's notes, and the page counts those that changed. If the file isn't a casebook, or any case in it can't be read, nothing changes.
 - Proved, once the file has been read: a case that isn't in it, or that's closed here or ahead, keeps its notes and seals. Just the cases that are ahead are reported as such. Every other case in it is stored as it was saved, with its seals if it was closed. The count is of the cases whose notes changed, and if it's 0 the casebook is just as it was. Loading doesn't change which case a reload opens, or any message about lost cases.
@@ -106,6 +106,8 @@ Three gaps are shared by the rules below.
 - Proved, once the text has been taken apart into cases: a case whose number and notes could be read is kept, with notes that were found under that number. If it's closed, it keeps any seals that could be read and are possible. An open case has none.
 - Proved, likewise: every case that isn't kept is reported. It's named, unless its number is unreadable or belongs to a case that's kept. If all are kept, nothing new is reported. An earlier loss that wasn't dismissed is still reported.
 - Only tested: taking the text apart, with a slip at every byte of a save and a cut after every byte. Also choosing between two cases with one number, counting the seals again, showing the message and keeping the text aside.
+- Not promised: a misspelled count in an open case's notes is dropped without a message, in a save or a copy.
+- Not promised: the message about a lost case stays until it's dismissed, even if a copy restores that case.
 - Not promised: if the punctuation between two cases is spoiled, both may be lost, and the page says so. Damage that leaves a readable save, such as a case's number changed to one that isn't in use, can't be told from an edit by hand.
 
 **The budget is small, and can't be overspent.**
@@ -151,9 +153,9 @@ Three gaps are shared by the rules below.
 - Choosing a doubt clears the aim and leaves the focus on its button, so a second tap or Enter can't pay for a pinprick. Choosing it again leaves the pinprick in hand.
 - Any madder that isn't on your list counts as buried, even if a sliver of it shows.
 - The casebook saves whether a case earned the proof beside its count of the other four seals, so an earlier version can still read it. A case with no such note reads "Closed" until it's judged again. That happens once, while the casebook is open, at about ten cases a second.
-- When the browser can't save, the solvent still goes ahead, with a notice that it couldn't save. A reload then reopens the case.
+- When the browser can't save, the solvent still goes ahead, and a reload then reopens the case. The notice is a toast, which lies over the window's bottom right corner until it's dismissed.
 - An overlap of fewer than 8 spots isn't evidence, since a player can hardly see it.
-- A save that's been edited by hand, and can still be read, is believed. A case's notes may lack a field or have an unknown one, but both at once is taken for a misspelling, and that case can't be read.
+- A save that's been edited by hand, and can still be read, is believed. A case's notes may lack a field or have an unknown one, but both at once is taken for a misspelling, and that case can't be read. The count is the exception, since an open case needn't have one.
 - A band that could be either of two listed patches reads "A, B, or not traced".
 - A text that's been cut off keeps the cases that come before the cut. If there are none, it's too broken.
 - If two cases in a save have the same number, the one whose list fits that painting is kept.
