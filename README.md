@@ -18,7 +18,7 @@ After a change to art/, cases/ or rules/, also check all 9,999 cases. That takes
 
     stet build slow/every_case.stet && tmp/every_case
 
-It's written in Stet, whose pages are experimental. This one has been tried only in Chromium.
+It's written in Stet, whose pages are experimental. This one has been tried only in Chromium, and not on a real GPU. With SwiftShader as its GPU, the sitter had no skin or dress.
 
 ## The rules, and how they're checked
 
@@ -153,7 +153,7 @@ Three gaps are shared by the rules below.
 - Choosing a doubt clears the aim and leaves the focus on its button, so a second tap or Enter can't pay for a pinprick. Choosing it again leaves the pinprick in hand.
 - Any madder that isn't on your list counts as buried, even if a sliver of it shows.
 - The casebook saves whether a case earned the proof beside its count of the other four seals, so an earlier version can still read it. A case with no such note reads "Closed" until it's judged again. That happens once, while the casebook is open, at about ten cases a second.
-- When the browser can't save, the solvent still goes ahead, and a reload then reopens the case. The notice is a toast, which lies over the window's bottom right corner until it's dismissed.
+- When the browser can't save, the solvent still goes ahead, and a reload then reopens the case. The notice is a toast at the window's bottom right corner. Until it's dismissed, it may cover the button that commits, or a finger's button that pays.
 - An overlap of fewer than 8 spots isn't evidence, since a player can hardly see it.
 - A save that's been edited by hand, and can still be read, is believed. A case's notes may lack a field or have an unknown one, but both at once is taken for a misspelling, and that case can't be read. The count is the exception, since an open case needn't have one.
 - A band that could be either of two listed patches reads "A, B, or not traced".
