@@ -1,5 +1,6 @@
 import test_tabs { css, open_tab, role }
-import ./helpers { finish, hat, scan_everything, use }
+import ./cases/fixtures { hat }
+import ./helpers { finish, scan_everything, use }
 
 with test_tabs
 

@@ -1,5 +1,6 @@
 import test_tabs { BrowserTab, TabStorageArea, css, open_blank_tab, open_tab }
-import ./helpers { finish, hat, purse, shift_card, use }
+import ./cases/fixtures { hat }
+import ./helpers { finish, purse, shift_card, use }
 
 with test_tabs
 

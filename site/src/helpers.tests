@@ -1,15 +1,11 @@
 // Steps that the page tests share. Case 1 was repainted, in this order, with a volcano (vermilion),
 // a smirk (lead white), a straw hat (bone black), a tongue (bone black), a frigate (Naples yellow)
 // and a crown (madder). Its letter was written after the straw hat.
-import test_tabs { BrowserTab, TestColor, css, open_blank_tab, role }
-
-// Places on the picture, which is 400 across and 500 down.
-pub const hat = (200.0, 110.0)
-pub const mouth = (200.0, 287.0)
-pub const sky = (20.0, 20.0)
-
-// The place of the spot in this column and row of the grid.
-pub fn place_of(column: Int, row: Int) -> (F64, F64) { (F64(5 * column), F64(5 * row)) }
+import test_tabs { BrowserTab, css, open_blank_tab, role }
+import ./art/mark { picture_width }
+import ./cases/fixtures { hat, mouth }
+import ./cases/outline { middle_of }
+import ./rules/grid { Spot }
 
 // This goes by the storage, since the casebook offers only the first few cases.
 pub fn open_case(number: Int) -> BrowserTab {
@@ -19,33 +15,28 @@ pub fn open_case(number: Int) -> BrowserTab {
   tab
 }
 
-// A place is taken to be 2 units further in, which is the middle of a spot.
-pub fn on_screen(tab: BrowserTab, place: (F64, F64)) -> (F64, F64) {
-  scale = tab.bounding_box(css(".stage")).width / 400.0
-  ((place.0 + 2.0) * scale, (place.1 + 2.0) * scale)
+// Where the middle of a spot is, from the stage's top left corner.
+pub fn on_screen(tab: BrowserTab, spot: Spot) -> (F64, F64) {
+  scale = tab.bounding_box(css(".stage")).width / picture_width
+  (middle_of(spot).x * scale, middle_of(spot).y * scale)
 }
 
-pub fn point(tab: BrowserTab, place: (F64, F64)) {
-  (x, y) = on_screen(tab, place)
+pub fn point(tab: BrowserTab, spot: Spot) {
+  (x, y) = on_screen(tab, spot)
   tab.point_at(css(".stage"), x, y)
 }
 
-pub fn touch(tab: BrowserTab, place: (F64, F64)) {
-  (x, y) = on_screen(tab, place)
+pub fn touch(tab: BrowserTab, spot: Spot) {
+  (x, y) = on_screen(tab, spot)
   tab.finger_down(css(".stage"), x, y)
   tab.finger_up()
 }
 
-pub fn use(tab: BrowserTab, tool: Str, place: (F64, F64)) {
+pub fn use(tab: BrowserTab, tool: Str, spot: Spot) {
   tab.click(role(:tab, tool))
-  point(tab, place)
+  point(tab, spot)
   tab.pointer_down()
   tab.pointer_up()
-}
-
-pub fn color(tab: BrowserTab, place: (F64, F64)) -> TestColor {
-  (x, y) = on_screen(tab, place)
-  tab.color_at(css("canvas.portrait"), x, y)
 }
 
 pub fn purse(tab: BrowserTab) -> Text { tab.texts(css(".purse")).join("") }
@@ -56,7 +47,7 @@ pub fn cards(tab: BrowserTab) -> List<Text> { tab.texts(css(".patch strong")) }
 // Traces all six patches of case 1, for 10 florins.
 pub fn scan_everything(tab: BrowserTab) {
   for tool in ["X-ray 3", "Infrared 2"] {
-    for place in [hat, mouth] { use(tab, tool, place) }
+    for spot in [hat, mouth] { use(tab, tool, spot) }
   }
 }
 

@@ -1,22 +1,17 @@
 import random
 import ../cases/case
+import ../cases/fixtures as cases_fixtures { examined, hat, mouth }
 import ./fixtures { band, in_column }
 import ./grid { spot_at }
 import ./ordering { lists_before }
 import ./pigment { Pigment }
 import ./probe { Tool, aimed }
-import ./study { Study }
 import ./viewing { by_eye }
 import ./evidence
 
-const hat = spot_at(40, 22)
-const mouth = spot_at(40, 57)
-
 fn doubts_after(number: case.CaseNumber, probes: [Probe]) -> List<Text> {
-  played = case.numbered(number)
-  var study = Study(played.painting, played.budget)
-  for probe in probes { study.examine(played.painting, probe) }
-  doubts(played.painting, study.probes, study.order).map(doubt => doubt.label())
+  study = examined(number, probes)
+  doubts(case.numbered(number).painting, study.probes, study.order).map(doubt => doubt.label())
 }
 
 test "scans raise doubts, and a pinprick settles them, whichever comes first" {

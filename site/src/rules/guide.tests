@@ -1,9 +1,9 @@
 import ../cases/case
+import ../cases/fixtures as cases_fixtures { examined, hat, mouth }
 import ./doubt
 import ./fixtures { band, in_column }
 import ./grid { spot_at }
-import ./probe { Tool, aimed }
-import ./study { Study }
+import ./probe { Probe, aimed }
 
 fn in_case(number: case.CaseNumber, first: Motif, second: Motif) -> Guide {
   painting = case.numbered(number).painting
@@ -14,21 +14,19 @@ fn outlined(guide: Guide) -> List<Motif> { guide.outlines.map(outline => outline
 
 test "the shade is where both patches lie" {
   guide = in_case(1, :frigate, :volcano)
-  expect outlined(guide) == [:frigate, :volcano] and guide.shade[spot_at(40, 22)]
-  expect not guide.shade[spot_at(5, 50)] and not guide.shade[spot_at(40, 57)]
+  expect outlined(guide) == [:frigate, :volcano] and guide.shade[hat]
+  expect not guide.shade[spot_at(5, 50)] and not guide.shade[mouth]
 }
 
 test "a patch that could be taken for one of the pair is outlined too" {
   guide = in_case(6, :frigate, :tapestry)
   expect outlined(guide) == [:frigate, :tapestry, :fools_cap]
-  expect guide.shade[spot_at(56, 18)] and not guide.shade[spot_at(40, 22)]
+  expect guide.shade[spot_at(56, 18)] and not guide.shade[hat]
 }
 
 test "for two patches of one pigment and no other doubt, the shade is where just one lies" {
   guide = in_case(8, :plumed_hat, :top_hat)
-  expect guide.shading == :just_one
-    and guide.shade[spot_at(27, 5)]
-    and not guide.shade[spot_at(40, 22)]
+  expect guide.shading == :just_one and guide.shade[spot_at(27, 5)] and not guide.shade[hat]
 }
 
 test "a twin has to be listed, and to overlap the very patch whose pigment it has" {
@@ -53,35 +51,28 @@ test "a twin has to be listed, and to overlap the very patch whose pigment it ha
     == [false, true, true, false]
 }
 
-const hat = spot_at(40, 22)
-const mouth = spot_at(40, 57)
-
-fn after(number: case.CaseNumber, bought: [(Tool, Spot)], chosen: Doubt) -> Guide {
-  played = case.numbered(number)
-  var study = Study(played.painting, played.budget)
-  for (tool, spot) in bought {
-    study.examine(played.painting, aimed(tool, spot)) catch _ { panic("it can be afforded") }
-  }
-
-  of(played.painting, study.order, doubt.doubts(played.painting, study.probes, study.order), chosen)
+fn guide_after(number: case.CaseNumber, probes: [Probe], chosen: Doubt) -> Guide {
+  (painting, study) = (case.numbered(number).painting, examined(number, probes))
+  of(painting, study.order, doubt.doubts(painting, study.probes, study.order), chosen)
 }
 
 fn shaded(guide: Guide) -> Int { guide.shade.count(is_shaded => is_shaded) }
 
 test "for one pigment, the shade needs another that's in doubt there, and follows each prick" {
   chosen = Doubt { first: :column, second: :crown }
-  bought: List<(Tool, Spot)> = [(:infrared, hat), (:xray, hat), (:xray, mouth), (:pinprick, hat)]
-  guide = after(143, bought, chosen)
+  bought = [aimed(:infrared, hat), aimed(:xray, hat), aimed(:xray, mouth), aimed(:pinprick, hat)]
+  guide = guide_after(143, bought, chosen)
   expect shaded(guide) == 1935 and guide.shade[spot_at(10, 60)] and guide.shade[spot_at(40, 10)]
   expect not [hat, spot_at(40, 32), spot_at(15, 30)].any(spot => guide.shade[spot])
 
-  next = after(143, bought + [(:pinprick, spot_at(10, 60))], chosen)
+  next = guide_after(143, bought + [aimed(:pinprick, spot_at(10, 60))], chosen)
   expect shaded(next) == 666 and next.shade[spot_at(40, 10)] and not next.shade[spot_at(10, 60)]
 }
 
 test "with no such spot, the shade is wherever just one lies" {
   chosen = Doubt { first: :garden, second: :window }
-  guide = after(23, [(:xray, mouth), (:infrared, hat), (:pinprick, hat)], chosen)
+  guide =
+    guide_after(23, [aimed(:xray, mouth), aimed(:infrared, hat), aimed(:pinprick, hat)], chosen)
   expect guide.shading == :just_one
   expect shaded(guide) == 3136 and guide.shade[spot_at(5, 50)] and not guide.shade[spot_at(70, 20)]
 }

@@ -1,6 +1,6 @@
 import test_tabs { BrowserTab, css, open_blank_tab, open_tab, role }
-import ../cases/fixtures { second_notes }
-import ../helpers { cards, finish, hat, purse, use }
+import ../cases/fixtures { hat, second_notes }
+import ../helpers { cards, finish, purse, use }
 
 with test_tabs
 

@@ -1,6 +1,8 @@
 import test_tabs { BrowserTab, css, open_tab, wait }
+import ../cases/fixtures { hat, mouth }
+import ../rules/grid { spot_at }
 import ./windows { is_in_plain_view, is_in_window, windows }
-import ../helpers { cards, hat, mouth, open_case, place_of, scan_everything, shift_card, use }
+import ../helpers { cards, open_case, scan_everything, shift_card, use }
 
 with test_tabs
 
@@ -54,7 +56,7 @@ test "on a phone, the warning can be read once the button has been scrolled to" 
 // Eleven cards are the most that a case has, and the pinpricks make the warning run over a line.
 fn crowd_the_list(tab: BrowserTab) {
   scan_everything(tab)
-  for column in 39..=41 { use(tab, "Pinprick 1", place_of(column, 22)) }
+  for column in 39..=41 { use(tab, "Pinprick 1", spot_at(column, 22)) }
 }
 
 fn expect_warning_with_button(tab: BrowserTab) {

@@ -1,5 +1,8 @@
 import test_tabs { becomes_true, css, open_tab, role }
-import ../helpers { cards, color, conclude, finish, hat }
+import ../cases/fixtures { hat }
+import ../helpers { cards, conclude, finish }
+import ../rules/grid { spot_at }
+import ./pixels { color }
 
 with test_tabs
 
@@ -26,7 +29,7 @@ test "saying not yet leaves the portrait and the notes as they were" {
 
 test "removing the crown reveals the frigate's sails, and a reload doesn't bring it back" {
   tab = open_tab("/")
-  sail = (190.0, 80.0)
+  sail = spot_at(38, 16)
   expect color(tab, sail).b < 110
   finish(tab, ["Crown"], 4)
   expect color(tab, sail).b > 160

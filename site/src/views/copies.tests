@@ -1,8 +1,8 @@
 import test_tabs { BrowserTab, TestColor, css, open_blank_tab, open_tab, role, wait }
-import ../cases/fixtures { two_cases }
+import ../cases/fixtures { hat, mouth, two_cases }
 import ../helpers {
-  cards, conclude, doubts, finish, go_to, hat, mouth, open_case, purse, scan_everything,
-  scan_hat_and_mouth, shift_card, use,
+  cards, conclude, doubts, finish, go_to, open_case, purse, scan_everything, scan_hat_and_mouth,
+  shift_card, use,
 }
 import ./windows { is_in_plain_view, windows }
 
@@ -219,10 +219,10 @@ test "an older copy takes away no examination, and refunds nothing" {
 test "cases that were examined differently here stay, and the rest of the copy comes in" {
   set_time_limit(120s)
   (desk, phone) = (open_tab("/", browser: "desk"), open_tab("/", browser: "phone"))
-  for (tab, place) in [(desk, hat), (phone, mouth)] {
-    use(tab, "Pinprick 1", place)
+  for (tab, spot) in [(desk, hat), (phone, mouth)] {
+    use(tab, "Pinprick 1", spot)
     go_to(tab, 2)
-    use(tab, "X-ray 3", place)
+    use(tab, "X-ray 3", spot)
   }
 
   go_to(desk, 3)

@@ -1,8 +1,9 @@
 import test_tabs { BrowserTab, css, open_tab, role, wait }
+import ../cases/fixtures { hat, mouth }
 import ../helpers {
-  conclude, doubts, finish, hat, mouth, open_case, place_of, purse, scan_hat_and_mouth, shift_card,
-  use,
+  conclude, doubts, finish, open_case, purse, scan_hat_and_mouth, shift_card, use,
 }
+import ../rules/grid { spot_at }
 import ./windows { windows }
 
 with test_tabs
@@ -55,14 +56,14 @@ test "pinpricks at the hat and the mouth leave the tapestry in doubt, and a thir
   tab = open_case(6)
   scan_hat_and_mouth(tab)
   expect doubts(tab).size == 11
-  for place in [hat, mouth] { use(tab, "Pinprick 1", place) }
+  for spot in [hat, mouth] { use(tab, "Pinprick 1", spot) }
   expect doubts(tab) == [
     "Frigate and Tapestry",
     "Open sea and Tapestry",
     "Straw hat and Tapestry",
     "Tapestry and Top hat",
   ]
-  use(tab, "Pinprick 1", place_of(56, 18))
+  use(tab, "Pinprick 1", spot_at(56, 18))
   expect doubts(tab) == [] and tab.is_visible(no_doubt)
 }
 

@@ -1,11 +1,13 @@
 import test_tabs { BoundingBox, BrowserTab, css, open_blank_tab, open_tab, role, wait }
-import ../helpers {
-  color, doubts, hat, mouth, on_screen, open_case, place_of, point, purse, scan_hat_and_mouth, sky,
-  touch, use,
-}
+import ../cases/fixtures { hat, mouth }
+import ../helpers { doubts, on_screen, open_case, point, purse, scan_hat_and_mouth, touch, use }
+import ../rules/grid { spot_at }
+import ./pixels { color }
 import ./windows { is_in_plain_view, is_in_window, windows }
 
 with test_tabs
+
+const sky = spot_at(4, 4)
 
 test "each tool costs what its tab says, and a reload refunds nothing" {
   tab = open_tab("/")
@@ -25,35 +27,35 @@ test "the same place isn't paid for twice, and the purse can't be overdrawn" {
   use(tab, "Pinprick 1", hat)
   use(tab, "Pinprick 1", hat)
   expect tab.is_visible("You've already examined just that place.")
-  for y in [100.0, 150.0, 200.0, 250.0, 300.0] { use(tab, "X-ray 3", (200.0, y)) }
+  for row in [20, 30, 40, 50, 60] { use(tab, "X-ray 3", spot_at(40, row)) }
   expect tab.is_visible("You haven't enough florins left for that.")
   expect purse(tab) == "2 florins left" and tab.count(css(".plate:not(.aim)")) == 4
 }
 
 test "an X-ray is paler where there's more dense paint, and shows nothing outside its plate" {
   tab = open_tab("/")
-  use(tab, "X-ray 3", (200.0, 70.0))
+  use(tab, "X-ray 3", spot_at(40, 14))
 
   // The first has the volcano alone, and the second has the frigate's patch over that.
-  expect color(tab, (100.0, 80.0)).b > color(tab, (64.0, 10.0)).b + 8
-  expect color(tab, (200.0, 75.0)).b > color(tab, (100.0, 80.0)).b + 25
-  cheek = color(tab, (160.0, 250.0))
+  expect color(tab, spot_at(20, 16)).b > color(tab, spot_at(13, 2)).b + 8
+  expect color(tab, spot_at(40, 15)).b > color(tab, spot_at(20, 16)).b + 25
+  cheek = color(tab, spot_at(32, 50))
   expect cheek.r > cheek.b + 20
 }
 
 test "one coat of lead white is paler in an X-ray than one of Naples yellow" {
   tab = open_tab("/")
-  use(tab, "X-ray 3", (200.0, 245.0))
+  use(tab, "X-ray 3", spot_at(40, 49))
 
   // These are plain parts of the smirk's patch and the frigate's, and both are over her skin.
-  expect color(tab, (198.0, 305.0)).b > color(tab, (198.0, 182.0)).b + 10
+  expect color(tab, spot_at(40, 61)).b > color(tab, spot_at(40, 36)).b + 10
 }
 
 test "infrared shows the straw hat through the crown and the frigate" {
   tab = open_tab("/")
-  use(tab, "Infrared 2", (200.0, 100.0))
-  expect color(tab, (200.0, 45.0)).r > 200
-  expect color(tab, (100.0, 150.0)).r < 150
+  use(tab, "Infrared 2", spot_at(40, 20))
+  expect color(tab, spot_at(40, 9)).r > 200
+  expect color(tab, spot_at(20, 30)).r < 150
 }
 
 test "the keyboard aims and fires" {
@@ -77,7 +79,7 @@ test "the keyboard shows where Look is pointing" {
 // The volcano lies alone at the left edge, and the frigate is over it in the middle.
 test "the keyboard can read an X-ray out to the side of its plate" {
   tab = open_tab("/")
-  use(tab, "X-ray 3", (0.0, 110.0))
+  use(tab, "X-ray 3", spot_at(0, 22))
   point(tab, hat)
   tab.focus(css(".frame"))
   for _ in 0..8 { tab.press("shift+left") }
@@ -101,9 +103,9 @@ test "with any tool, the keys reach the spots that a mouse does, and show and re
   for tool in ["X-ray 3", "Infrared 2"] { use(tab, tool, sky) }
   tab.click(role(:tab, each("Look", "Pinprick 1", "Infrared 2", "X-ray 3")))
   for (column, row) in [(0, 0), (11, 26), (79, 3), (72, 99)] {
-    point(tab, place_of(column, row))
+    point(tab, spot_at(column, row))
     by_mouse = aiming(tab)
-    point(tab, place_of(40, 50))
+    point(tab, spot_at(40, 50))
     tab.focus(css(".frame"))
     step(tab, column - 40, "left", "right")
     step(tab, row - 50, "up", "down")
@@ -207,7 +209,7 @@ test "on a high-density screen, a click just inside a spot's edge pricks that sp
   tab = open_case(6)
   tab.resize(1440, 900, pixel_ratio: 2.0)
   scan_hat_and_mouth(tab)
-  for place in [hat, mouth] { use(tab, "Pinprick 1", place) }
+  for spot in [hat, mouth] { use(tab, "Pinprick 1", spot) }
   tab.click("Frigate and Tapestry")
   stage = tab.bounding_box(css(".stage"))
   tab.point_at(css(".stage"), 783.5 - stage.x, 235.0 - stage.y)

@@ -1,6 +1,8 @@
 import test_tabs { BrowserTab, css, open_tab, role }
 import ../cases/case
-import ../helpers { cards, hat, mouth, open_case, place_of, point, shift_card, use }
+import ../cases/fixtures { hat, mouth }
+import ../helpers { cards, open_case, point, shift_card, use }
+import ../rules/grid { spot_at }
 
 with test_tabs
 
@@ -61,7 +63,7 @@ test "the same goes for a patch whose twin is in the middle of the sample" {
 
 test "a buried patch that could be either of two bands is offered for both" {
   tab = open_case(4)
-  use(tab, "Pinprick 1", place_of(11, 36))
+  use(tab, "Pinprick 1", spot_at(11, 36))
   expect bands(tab) == [
     "Azurite Column",
     "Naples yellow Open sea, or not traced",
@@ -74,9 +76,9 @@ test "a buried patch that could be either of two bands is offered for both" {
 
 test "where Look names no patch, the top band is left as open as any other" {
   tab = open_case(6)
-  point(tab, place_of(45, 36))
+  point(tab, spot_at(45, 36))
   expect readout(tab) == "On top here: some retouching."
-  use(tab, "Pinprick 1", place_of(45, 36))
+  use(tab, "Pinprick 1", spot_at(45, 36))
   expect bands(tab) == [
     "Naples yellow Fool's cap, or not traced",
     "Bone black Not traced: try infrared",
@@ -89,7 +91,7 @@ test "where Look names no patch, the top band is left as open as any other" {
 test "Look settles one pair of twins, and leaves another open" {
   tab = open_case(16)
   use(tab, "X-ray 3", mouth)
-  use(tab, "Pinprick 1", place_of(69, 29))
+  use(tab, "Pinprick 1", spot_at(69, 29))
   expect bands(tab) == [
     "Vermilion Starry night",
     "Vermilion Not traced: try X-ray",
@@ -158,7 +160,7 @@ test "a sample's picture has its bands in the same order as its list" {
 
 test "a sample's longest names fit a narrow column, beside their bands" {
   tab = open_case(6)
-  use(tab, "Pinprick 1", place_of(45, 36))
+  use(tab, "Pinprick 1", spot_at(45, 36))
   for (width, column) in [(1280, ".desk"), (1060, ".desk"), (710, ".desk"), (320, ".evidence")] {
     tab.resize(width, 800)
     expect not tab.overflows_horizontally(css("html"))
@@ -173,8 +175,8 @@ test "a sample's longest names fit a narrow column, beside their bands" {
 test "each scan says what it showed, with the latest first" {
   tab = open_tab("/")
   use(tab, "X-ray 3", hat)
-  use(tab, "Infrared 2", (200.0, 430.0))
-  use(tab, "Infrared 2", (200.0, 190.0))
+  use(tab, "Infrared 2", spot_at(40, 86))
+  use(tab, "Infrared 2", spot_at(40, 38))
   expect tab.texts(css(".found")) == [
     "Shows: Straw hat.",
     "No patch shows clearly.",
@@ -185,7 +187,7 @@ test "each scan says what it showed, with the latest first" {
 
 test "a scan that catches the edge of a patch says so" {
   tab = open_tab("/")
-  use(tab, "Infrared 2", (200.0, 240.0))
+  use(tab, "Infrared 2", spot_at(40, 48))
   expect tab.texts(css(".found"))[0]
     == "Shows: Rude tongue. Something else shows, but too little of it to trace."
 }
@@ -201,7 +203,7 @@ test "the readout gives densities only inside a plate, and names only traced pat
   tab = open_tab("/")
   point(tab, hat)
   expect readout(tab) == "On top here: Crown."
-  point(tab, (60.0, 150.0))
+  point(tab, spot_at(12, 30))
   expect readout(tab) == "On top here: some retouching."
 
   tab.click(role(:tab, "Pinprick 1"))
@@ -228,8 +230,8 @@ test "nothing on the page names a patch until it's been traced, whatever tool is
     expect listed.size == traced
     for mode in ["Look", "Pinprick 1", "Infrared 2", "X-ray 3", "Preview"] {
       tab.click(role(:tab, mode))
-      for place in [hat, mouth, place_of(14, 30), place_of(66, 30)] {
-        point(tab, place)
+      for spot in [hat, mouth, spot_at(14, 30), spot_at(66, 30)] {
+        point(tab, spot)
         screen = tab.screen()
         for label in labels { expect screen.contains(label) == listed.has(label) }
       }

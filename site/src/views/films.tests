@@ -1,14 +1,14 @@
 // The scans' pictures are drawn from outlines, and are held here to the rules at every spot.
 import test_tabs { BrowserTab, TestColor, role }
 import ../cases/case
+import ../cases/fixtures { examined, mouth }
 import ../rules/grid { Spot, spot_at }
 import ../rules/painting { Painting, Patch }
-import ../rules/probe { Probe, Tool, aimed }
-import ../rules/study { Study }
+import ../rules/probe { Tool, aimed }
 import ../rules/viewing { Light }
 import ./pixels {
-  away_from, away_from_sitter, clear_spots, colors, distance, every_spot, is_clear_of, is_plain,
-  open_study, rgb,
+  away_from_sitter, clear_spots, colors, distance, every_spot, is_clear_of, is_plain, open_study,
+  rgb,
 }
 
 with test_tabs
@@ -16,20 +16,16 @@ with test_tabs
 // These cases have the same sitter, so their pictures can differ only by their patches.
 const lookalikes = [6, 426, 846, 1266]
 
-fn take_up(tab: BrowserTab, tool: Tool) { tab.click(role(:tab, "{tool.label} {tool.cost}")) }
+// No case's own budget pays for plates of the whole portrait.
+const ample_budget = 99
 
-fn open_scanned(number: case.CaseNumber, probes: [Probe]) -> BrowserTab {
-  painting = case.numbered(number).painting
-  var study = Study(painting, 99)
-  for probe in probes { study.examine(painting, probe) }
-  open_study(number, study)
-}
+fn take_up(tab: BrowserTab, tool: Tool) { tab.click(role(:tab, "{tool.label} {tool.cost}")) }
 
 // The film at these spots, once plates have been bought for the whole portrait.
 fn film(number: case.CaseNumber, tool: Tool, spots: [Spot]) -> List<TestColor> {
   plates =
     [0, 79].flat_map(column => [14, 42, 70, 86].map(row => aimed(tool, spot_at(column, row))))
-  tab = open_scanned(number, plates)
+  tab = open_study(number, examined(number, plates, budget: ample_budget))
   take_up(tab, tool)
   colors(tab, spots)
 }
@@ -141,7 +137,7 @@ test "a scan shows inside its own plate, and elsewhere there's only the portrait
   set_time_limit(4m)
   (tool, other) = each((Tool.xray, Tool.infrared), (Tool.infrared, Tool.xray))
   probe = aimed(tool, spot_at(45, 20))
-  tab = open_scanned(6, [probe, aimed(other, spot_at(30, 60)), aimed(:pinprick, spot_at(40, 57))])
+  tab = open_study(6, examined(6, [probe, aimed(other, spot_at(30, 60)), aimed(:pinprick, mouth)]))
   (inside, outside) =
     (probe.plate().spots(), every_spot().filter(spot => not probe.plate().has(spot)))
   daylight = colors(tab, outside)

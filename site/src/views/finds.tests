@@ -1,17 +1,19 @@
 // What a player can see of the list of patches, where it scrolls by itself.
 import test_tabs { BoundingBox, BrowserTab, css, role, wait }
-import ../helpers { cards, hat, mouth, open_case, point, use }
+import ../cases/fixtures { hat, mouth }
+import ../helpers { cards, open_case, point, use }
+import ../rules/grid { Spot }
 import ./windows { is_in_plain_view, windows }
 
 with test_tabs
 
 // These trace all eleven cards of case 6, and the last finds the top hat.
-const scans: List<(Text, (F64, F64))> = [("X-ray 3", hat), ("X-ray 3", mouth), ("Infrared 2", hat)]
+const scans: List<(Text, Spot)> = [("X-ray 3", hat), ("X-ray 3", mouth), ("Infrared 2", hat)]
 
 // The page mustn't move between the click that pays and the cards' arrival.
-fn scan_in_place(tab: BrowserTab, tool: Str, place: (F64, F64)) {
+fn scan_in_place(tab: BrowserTab, tool: Str, spot: Spot) {
   tab.click(role(:tab, tool))
-  point(tab, place)
+  point(tab, spot)
   still = css("#masthead, .stage")
   before = tab.bounding_boxes(still)
   tab.pointer_down()
@@ -29,7 +31,7 @@ test "the top hat's card comes into view when it's found, and the list says ther
   (width, height) = each((1280, 800), (1366, 650))
   tab = open_case(6)
   tab.resize(width, height)
-  for (tool, place) in scans { scan_in_place(tab, tool, place) }
+  for (tool, spot) in scans { scan_in_place(tab, tool, spot) }
   expect cards(tab).size == 11 and cards(tab)[10] == "Top hat"
   expect is_in_plain_view(tab, css(".patches li:last-of-type"), height)
   expect cues(tab) == ["More above"]
@@ -41,7 +43,7 @@ test "on a phone, a scan leaves the page scrolled just where it was" {
   tab = open_case(6)
   tab.resize(390, 800)
   tab.scroll_by(css("main"), 0.0, 300.0)
-  for (tool, place) in scans { scan_in_place(tab, tool, place) }
+  for (tool, spot) in scans { scan_in_place(tab, tool, spot) }
   expect cards(tab).size == 11 and cues(tab) == []
 }
 
@@ -76,10 +78,10 @@ test "in any window, and however the list was scrolled, as many new cards show a
   (width, height) = each((1920, 1080), (1280, 800), (1060, 600), (1280, 420), (1280, 320))
   tab = open_case(6)
   tab.resize(width, height)
-  for at, (tool, place) in scans {
+  for at, (tool, spot) in scans {
     known = cards(tab)
     tab.scroll_by(css(".patches"), 0.0, [9000.0, -9000.0, 60.0][at])
-    scan_in_place(tab, tool, place)
+    scan_in_place(tab, tool, spot)
     expect cards(tab).size > known.size and cards(tab)[..known.size] == known
     expect_finds_in_view(tab, known.size)
     expect_true_cues(tab)
@@ -89,7 +91,7 @@ test "in any window, and however the list was scrolled, as many new cards show a
 test "the list says where it has more cards, as it's scrolled and as the window changes" {
   set_time_limit(120s)
   tab = open_case(6)
-  for (tool, place) in scans { use(tab, tool, place) }
+  for (tool, spot) in scans { use(tab, tool, spot) }
   tab.reload()
   var seen = Set<List<Text>>()
   for (width, height) in windows {
@@ -108,7 +110,7 @@ test "the list says where it has more cards, as it's scrolled and as the window 
 test "what finds nothing new leaves the list where it was" {
   tab = open_case(6)
   tab.resize(1366, 650)
-  for (tool, place) in scans { use(tab, tool, place) }
+  for (tool, spot) in scans { use(tab, tool, spot) }
   tab.scroll_by(css(".patches"), 0.0, -9000.0)
   top = tab.bounding_box(css(".patches li:first-of-type"))
   scan_in_place(tab, "Infrared 2", mouth)

@@ -1,5 +1,8 @@
 import test_tabs { css, open_tab, role }
-import ../helpers { color, finish, hat, use }
+import ../cases/fixtures { hat }
+import ../helpers { finish, use }
+import ../rules/grid { spot_at }
+import ./pixels { color }
 
 with test_tabs
 
@@ -18,8 +21,8 @@ test "the history gives each patch's place, and what became of it" {
 
 test "the archive shows any year, and puts nothing back on the canvas" {
   tab = open_tab("/")
-  brim = (90.0, 152.0)
-  horizon = (30.0, 270.0)
+  brim = spot_at(18, 30)
+  horizon = spot_at(6, 54)
   finish(tab, ["Volcano"], 6)
   bare_wall = color(tab, horizon)
   expect bare_wall.r < 90
@@ -31,7 +34,7 @@ test "the archive shows any year, and puts nothing back on the canvas" {
   expect color(tab, horizon) == bare_wall and color(tab, brim).g < 90
 
   tab.click(role(:tab, "Every layer"))
-  expect color(tab, (5.0, 5.0)).r < 30
+  expect color(tab, spot_at(1, 1)).r < 30
   tab.click(role(:tab, "As you left her"))
   expect color(tab, horizon) == bare_wall
 }

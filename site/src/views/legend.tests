@@ -2,15 +2,15 @@
 import json
 import test_tabs { BrowserTab, css, open_blank_tab, open_tab, role }
 import ../cases/case
-import ../helpers {
-  doubts, hat, mouth, open_case, place_of, purse, scan_hat_and_mouth, shift_card, touch, use,
-}
+import ../cases/fixtures { examined, hat, mouth }
+import ../helpers { doubts, open_case, purse, scan_hat_and_mouth, shift_card, touch, use }
 import ../rules/grid { Spot, spot_at }
 import ../rules/motif { Motif }
 import ../rules/painting { Painting, Patch }
-import ../rules/probe { aimed }
-import ../rules/study { Study }
-import ./pixels { clear_spots, colors, distance, every_spot, is_clear_of, open_study, rgb }
+import ../rules/probe { Probe, aimed }
+import ./pixels {
+  clear_spots, colors, distance, every_spot, is_clear_of, is_inked, open_study, rgb,
+}
 import ./windows { is_in_plain_view, is_in_window, windows }
 
 with test_tabs
@@ -20,10 +20,6 @@ fn legend(tab: BrowserTab) -> List<Text> { tab.texts(css(".legend li, .legend p"
 fn chosen(tab: BrowserTab) -> List<Text> { tab.texts(css(`.doubts [aria-pressed="true"]`)) }
 
 fn in_hand(tab: BrowserTab) -> List<Text> { tab.texts(css(`[role="tab"][aria-selected="true"]`)) }
-
-fn is_inked(tab: BrowserTab, spots: [Spot]) -> List<Bool> {
-  colors(tab, spots, canvas: "canvas.outlines").map(color => color.a > 0)
-}
 
 // This runs down the middle of the portrait, where it crosses every hat and smile.
 fn overlay(tab: BrowserTab) -> List<test_tabs.TestColor> {
@@ -41,7 +37,7 @@ test "choosing a doubt takes up the pinprick for nothing, and settling it brings
   tab.click("Frigate and Volcano")
   expect in_hand(tab) == ["Pinprick 1"] and purse(tab) == "7 florins left"
   expect legend(tab) == ["Frigate", "Volcano", "The shade is where both lie."]
-  expect is_inked(tab, [spot_at(40, 22), spot_at(5, 50), spot_at(40, 57)]) == [true, false, false]
+  expect is_inked(tab, [hat, spot_at(5, 50), mouth]) == [true, false, false]
   use(tab, "Pinprick 1", hat)
   expect doubts(tab) == [] and legend(tab) == [] and overlay(tab) == usual
   expect tab.texts(css(".checks .success")) == ["This order fits the evidence so far."]
@@ -91,17 +87,9 @@ test "a doubt that another tab settles is put down" {
   expect doubts(first) == [] and legend(first) == []
 }
 
-// Both X-rays, infrared at this spot, and then pinpricks at the hat and the mouth.
-fn examined(number: case.CaseNumber, infrared_at: Spot) -> Study {
-  played = case.numbered(number)
-  var study = Study(played.painting, played.budget)
-  for spot in [spot_at(40, 22), spot_at(40, 57)] {
-    study.examine(played.painting, aimed(:xray, spot))
-  }
-
-  study.examine(played.painting, aimed(:infrared, infrared_at))
-  study.examine(played.painting, aimed(:pinprick, spot_at(40, 22)))
-  study
+// Both X-rays, infrared at this spot, and then a pinprick at the hat.
+fn probes_with(infrared_at: Spot) -> List<Probe> {
+  [aimed(:xray, hat), aimed(:xray, mouth), aimed(:infrared, infrared_at), aimed(:pinprick, hat)]
 }
 
 // Away from these patches' edges, just the shade is drawn. Along each edge is a line of the color
@@ -127,20 +115,20 @@ fn is_by_frame(spot: Spot) -> Bool {
 test "the easel outlines the pair and a twin of one, and shades where both lie" {
   set_time_limit(4m)
   painting = case.numbered(6).painting
-  tab = open_study(6, examined(6, spot_at(40, 22)))
+  tab = open_study(6, examined(6, probes_with(infrared_at: hat)))
   tab.click("Frigate and Tapestry")
   expect legend(tab)
     == ["Frigate", "Tapestry", "Fool's cap (also Naples yellow)", "The shade is where both lie."]
   patches: List<Patch> =
     [Motif.frigate, :tapestry, :fools_cap].map(motif => copy painting.patch(motif))
   expect_drawn(tab, patches, spot => patches[0].area[spot] and patches[1].area[spot])
-  expect is_inked(tab, [spot_at(56, 18), spot_at(40, 22)]) == [true, false]
+  expect is_inked(tab, [spot_at(56, 18), hat]) == [true, false]
 }
 
 test "for two patches of one pigment, it shades where just one lies with a go-between, and says why" {
   set_time_limit(4m)
   painting = case.numbered(8).painting
-  tab = open_study(8, examined(8, spot_at(40, 57)))
+  tab = open_study(8, examined(8, probes_with(infrared_at: mouth)))
   expect doubts(tab).size == 7
   tab.click("Plumed hat and Top hat")
   expect legend(tab) == [
@@ -155,8 +143,8 @@ test "for two patches of one pigment, it shades where just one lies with a go-be
     else => false
   })
 
-  expect is_inked(tab, [spot_at(27, 5), spot_at(40, 22)]) == [true, false]
-  use(tab, "Pinprick 1", place_of(27, 5))
+  expect is_inked(tab, [spot_at(27, 5), hat]) == [true, false]
+  use(tab, "Pinprick 1", spot_at(27, 5))
   expect doubts(tab).size == 4 and legend(tab) == []
 }
 
@@ -167,14 +155,14 @@ test "the shade for one pigment follows each prick, until the doubt is settled" 
   use(tab, "Pinprick 1", hat)
   tab.click("Column and Crown")
   (side, top) = (spot_at(10, 60), spot_at(40, 10))
-  expect is_inked(tab, [side, top, spot_at(40, 22), spot_at(40, 32), spot_at(15, 30)])
+  expect is_inked(tab, [side, top, hat, spot_at(40, 32), spot_at(15, 30)])
     == [true, true, false, false, false]
   expect tab.has_text(css(".legend"), "It may take more than one prick.")
   expect doubts(tab).has("Column and Open sea")
-  use(tab, "Pinprick 1", place_of(10, 60))
+  use(tab, "Pinprick 1", spot_at(10, 60))
   expect not doubts(tab).has("Column and Open sea") and chosen(tab) == ["Column and Crown"]
   expect is_inked(tab, [side, top]) == [false, true]
-  use(tab, "Pinprick 1", place_of(40, 10))
+  use(tab, "Pinprick 1", spot_at(40, 10))
   expect doubts(tab) == ["Column and Straw hat", "Open sea and Straw hat"]
   expect purse(tab) == "3 florins left" and legend(tab) == []
 }
@@ -196,7 +184,7 @@ fn open_by_touch(width: Int, height: Int, number: case.CaseNumber = 6) -> Browse
   tab = open_blank_tab(browser: "{width} by {height}")
   tab.add_touch_screen()
   tab.resize(width, height)
-  notes = examined(number, spot_at(40, 22))
+  notes = examined(number, probes_with(infrared_at: hat))
   tab.store(
     :local,
     "casebook",
@@ -216,7 +204,7 @@ test "on a phone, choosing a doubt brings the easel into view, and a tap there s
   tab.tap("Frigate and Tapestry")
   expect not tab.is_visible("Pinprick here, for 1 florin")
   expect is_in_plain_view(tab, css(".stage"), 800) and is_in_window(tab, css(".legend"), 800)
-  touch(tab, place_of(56, 18))
+  touch(tab, spot_at(56, 18))
   expect purse(tab) == "4 florins left" and chosen(tab) == ["Frigate and Tapestry"]
   tab.tap("Pinprick here, for 1 florin")
   expect purse(tab) == "3 florins left" and doubts(tab) == ["Smirk and Toothy grin"]

@@ -1,6 +1,6 @@
 import test_tabs { BrowserTab, css, open_blank_tab, open_tab, wait }
-import ../cases/fixtures { first_notes, second_notes, two_cases }
-import ../helpers { finish, hat, purse, scan_everything, shift_card, use }
+import ../cases/fixtures { first_notes, hat, second_notes, two_cases }
+import ../helpers { finish, purse, scan_everything, shift_card, use }
 import ./windows { is_in_plain_view }
 
 with test_tabs

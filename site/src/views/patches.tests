@@ -1,5 +1,8 @@
 import test_tabs { css, open_tab, role }
-import ../helpers { cards, color, hat, mouth, scan_everything, shift_card, use }
+import ../cases/fixtures { hat, mouth }
+import ../helpers { cards, scan_everything, shift_card, use }
+import ../rules/grid { spot_at }
+import ./pixels { color }
 
 with test_tabs
 
@@ -47,7 +50,7 @@ test "the preview follows the player's order and marks, and not the truth" {
   tab = open_tab("/")
   scan_everything(tab)
   tab.click(role(:tab, "Preview"))
-  beside_the_sails = (120.0, 58.0)
+  beside_the_sails = spot_at(24, 12)
   madder = color(tab, beside_the_sails)
   expect madder.b > madder.g
 

@@ -28,6 +28,13 @@ pub fn colors(tab: BrowserTab, spots: [Spot], canvas: Str = "canvas.portrait") -
   spots.map(spot => tab.color_at(css(canvas), middle_of(spot).x * scale, middle_of(spot).y * scale))
 }
 
+pub fn color(tab: BrowserTab, spot: Spot) -> TestColor { colors(tab, [spot])[0] }
+
+// Whether an outline or a shade is drawn over each of these spots.
+pub fn is_inked(tab: BrowserTab, spots: [Spot]) -> List<Bool> {
+  colors(tab, spots, canvas: "canvas.outlines").map(color => color.a > 0)
+}
+
 // The most by which any channel differs.
 pub fn distance(one: TestColor, other: TestColor) -> Int {
   max((one.r - other.r).abs(), max((one.g - other.g).abs(), (one.b - other.b).abs()))

@@ -1,32 +1,20 @@
 // The canvas is drawn from outlines, and the rules go by spots. This holds one to the other.
-import test_tabs { BrowserTab, TestColor, css, role }
+import test_tabs { BrowserTab, css, role }
 import ../art/color { mix }
 import ../cases/case
-import ../cases/outline { middle_of }
-import ../helpers { cards, hat, on_screen, open_case, scan_everything, shift_card, use }
-import ../rules/grid { Spot, column_of, row_of, spot_at }
+import ../cases/fixtures { hat, mouth }
+import ../helpers { cards, open_case, scan_everything, shift_card, use }
+import ../rules/grid { Spot, spot_at }
 import ../rules/motif { Motif }
 import ../rules/painting { Painting }
 import ./pixels {
-  away_from_sitter, clear_spots, colors, distance, every_spot, is_clear_of, is_plain, rgb,
+  away_from_sitter, clear_spots, colors, every_spot, is_clear_of, is_inked, is_plain, rgb,
 }
 
 with test_tabs
 
 // A scatter of spots over the upper half, where the patches are thickest.
 fn scatter() -> List<Spot> { List.filled_by(60, at => spot_at(3 + at * 29 % 74, 2 + at)) }
-
-// An edge runs through some spots, so those are left out.
-fn is_clear_of_edges(spot: Spot, is_inside: fn(Spot) -> Bool) -> Bool {
-  [(-1, -1), (1, -1), (-1, 1), (1, 1)].all(((across, down)) => {
-    is_inside(spot_at(column_of(spot) + across, row_of(spot) + down)) == is_inside(spot)
-  })
-}
-
-fn color_of(tab: BrowserTab, canvas: Str, spot: Spot) -> TestColor {
-  (x, y) = on_screen(tab, (middle_of(spot).x - 2.0, middle_of(spot).y - 2.0))
-  tab.color_at(css(canvas), x, y)
-}
 
 test "pointing at a card lights up just the spots that its patch covers" {
   set_time_limit(120s)
@@ -36,10 +24,8 @@ test "pointing at a card lights up just the spots that its patch covers" {
   for motif in [Motif.library, :top_hat, :tapestry, :grin] {
     tab.hover(css(".patch strong", text: motif.label))
     area = painting.patch(motif).area
-    for spot in scatter() + [spot_at(40, 57)] {
-      if not is_clear_of_edges(spot, at => area[at]) { continue }
-      expect (color_of(tab, "canvas.outlines", spot).a > 0) == area[spot]
-    }
+    spots = (scatter() + [mouth]).filter(spot => is_clear_of(area, spot))
+    expect is_inked(tab, spots) == spots.map(spot => area[spot])
   }
 }
 
@@ -59,15 +45,15 @@ test "the outlines run along the traced patches' edges, and along no others" {
   tab.click(role(:tab, "Pinprick 1"))
   truth = case.numbered(6).painting
   traced = as_listed(tab, truth)
-  is_inked = colors(tab, every_spot(), canvas: "canvas.outlines").map(color => color.a > 0)
+  inked = is_inked(tab, every_spot())
   clear = clear_spots(traced)
-  expect clear.filter(spot => is_inked[spot]) == []
+  expect clear.filter(spot => inked[spot]) == []
   expect clear.count(spot => not is_clear_of(truth.patch(:frigate).area, spot)) > 100
 
   // A line is narrower than a spot, so it crosses the middles of only some.
   for patch in traced.patches {
     edge = every_spot().filter(spot => patch.area[spot] and not is_clear_of(patch.area, spot))
-    expect 5 * edge.count(spot => is_inked[spot]) > edge.size
+    expect 5 * edge.count(spot => inked[spot]) > edge.size
   }
 }
 

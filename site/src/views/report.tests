@@ -1,8 +1,9 @@
 import test_tabs { BrowserTab, css, open_tab }
+import ../cases/fixtures { hat, mouth }
 import ../helpers {
-  cards, doubts, finish, hat, mouth, open_case, place_of, scan_everything, scan_hat_and_mouth,
-  shift_card, use,
+  cards, doubts, finish, open_case, scan_everything, scan_hat_and_mouth, shift_card, use,
 }
+import ../rules/grid { spot_at }
 
 with test_tabs
 
@@ -104,7 +105,7 @@ test "a buried madder has to have been in a sample" {
   use(tab, "X-ray 3", mouth)
   use(tab, "Pinprick 1", mouth)
   is_sampled = each(true, false)
-  use(tab, "Pinprick 1", if is_sampled { place_of(42, 11) } else { place_of(61, 28) })
+  use(tab, "Pinprick 1", if is_sampled { spot_at(42, 11) } else { spot_at(61, 28) })
   expect doubts(tab) == []
   order = [
     "Window", "Moustache", "Curtain", "Tricorn", "Frown", "Fool's cap", "Parkland", "Volcano",

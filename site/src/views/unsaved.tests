@@ -1,6 +1,8 @@
 // The notice that the browser couldn't save.
 import test_tabs { BrowserTab, css, open_blank_tab, open_tab, role, wait }
-import ../helpers { cards, finish, go_to, hat, place_of, point, purse, use }
+import ../cases/fixtures { hat }
+import ../helpers { cards, finish, go_to, point, purse, use }
+import ../rules/grid { spot_at }
 import ./windows { is_in_plain_view, windows }
 
 with test_tabs
@@ -104,10 +106,10 @@ test "each examination, removal or load is either saved or followed by the notic
     tab.set_storage_full(not turn.has_room)
     before = tab.stored(:unsent, "casebook")
     match deed {
-      :prick => use(tab, "Pinprick 1", place_of(at, 20))
+      :prick => use(tab, "Pinprick 1", spot_at(at, 20))
       :scan_by_keyboard => {
         tab.click(role(:tab, "Infrared 2"))
-        point(tab, place_of(40, 20 + at))
+        point(tab, spot_at(40, 20 + at))
         tab.press_in(css(".frame"), "enter")
       }
       :solvent => finish(tab, cards(tab)[..1].map(name => name[..]), 4)
