@@ -1,6 +1,6 @@
 import test_tabs { BrowserTab, TabStorageArea, css, open_blank_tab, open_tab }
-import ./cases/fixtures { hat }
-import ./helpers { finish, purse, shift_card, use }
+import ./cases/fixtures { hasty_notes, hat }
+import ./helpers { finish, pick_case, purse, shift_card, standings, use }
 
 with test_tabs
 
@@ -46,17 +46,21 @@ test "each thing that a player does outlasts a killed browser as soon as it's do
   for area in [TabStorageArea.local, :session, :device, :tab] { expect tab.stored_keys(area) == [] }
 }
 
+// Only an earlier version saved in `:local`.
 test "a casebook that an earlier version saved is carried on with" {
   tab = open_blank_tab()
-  closed = `{"budget":15,"order":["crown"],"marked":["crown"],"is_committed":true}`
-  tab.store(:local, "casebook", `{"last_opened":2,"seals":[[1,2]],"studies":[[1,` + closed + `]]}`)
+  tab.store(
+    :local,
+    "casebook",
+    `{"last_opened":2,"seals":[[1,2]],"studies":[[1,` + hasty_notes + `]]}`,
+  )
   tab.visit("/")
   use(tab, "X-ray 3", hat)
 
   restarted = after_a_kill(tab)
   expect purse(restarted) == "10 florins left"
   restarted.click("Casebook")
-  expect restarted.texts(css(".standing"))[..3] == ["2 of 5 seals", "Begun", ""]
-  restarted.click(css("dialog li:nth-child(1) button"))
+  expect standings(restarted)[..3] == ["2 of 5 seals", "Begun", ""]
+  pick_case(restarted, 1)
   expect restarted.is_visible(css(".report"))
 }

@@ -1,17 +1,41 @@
 // Steps that the page tests share. Case 1 was repainted, in this order, with a volcano (vermilion),
 // a smirk (lead white), a straw hat (bone black), a tongue (bone black), a frigate (Naples yellow)
 // and a crown (madder). Its letter was written after the straw hat.
-import test_tabs { BrowserTab, css, open_blank_tab, role }
+import test_tabs { BrowserTab, css, open_blank_tab, open_tab, role }
 import ./art/mark { picture_width }
-import ./cases/fixtures { hat, mouth }
+import ./cases/fixtures { hat, mouth, save_of, save_text }
 import ./cases/outline { middle_of }
 import ./rules/grid { Spot }
+import ./rules/study { Study }
 
-// This goes by the storage, since the casebook offers only the first few cases.
-pub fn open_case(number: Int) -> BrowserTab {
-  tab = open_blank_tab()
-  tab.store(:local, "casebook", `{"last_opened":` + "{number}" + `}`)
+// The page saves in `:unsent`, which a test can only write once the page has been visited.
+fn reload_with(tab: BrowserTab, saved: Str) {
+  tab.store(:unsent, "casebook", saved, is_heard: false)
+  tab.reload()
+}
+
+pub fn open_saved(text: Str, browser: Str = "tab") -> BrowserTab {
+  tab = open_tab("/", browser: browser)
+  reload_with(tab, text)
+  tab
+}
+
+// This goes by a save, since the casebook offers only the first few cases.
+pub fn open_case(number: Int) -> BrowserTab { open_saved(save_text("{number}", [])) }
+
+// Each study has a browser of its own, so that several can be open at once.
+pub fn open_study(number: Int, study: Study) -> BrowserTab {
+  text = save_of(number, study)
+  open_saved(text, browser: text)
+}
+
+// Each size of touch screen has a browser of its own.
+pub fn open_by_touch(width: Int, height: Int, saved: Str? = none) -> BrowserTab {
+  tab = open_blank_tab(browser: "{width} by {height}")
+  tab.add_touch_screen()
+  tab.resize(width, height)
   tab.visit("/")
+  if saved is some(text) { reload_with(tab, text) }
   tab
 }
 
@@ -58,6 +82,9 @@ pub fn scan_hat_and_mouth(tab: BrowserTab) {
   use(tab, "Infrared 2", hat)
 }
 
+// The line above the button that commits.
+pub fn summary(tab: BrowserTab) -> Text { tab.texts(css(".checks")).join("") }
+
 pub fn doubts(tab: BrowserTab) -> List<Text> { tab.texts(css(".doubts li")) }
 
 // Moves a card down by so many rows, or up if that's negative.
@@ -71,10 +98,24 @@ pub fn shift_card(tab: BrowserTab, name: Str, rows: Int) {
   tab.press("space")
 }
 
+// What the casebook says of each case. It has to be open, as it does for the next two steps.
+pub fn standings(tab: BrowserTab) -> List<Text> { tab.texts(css(".standing")) }
+
+pub fn pick_case(tab: BrowserTab, number: Int) {
+  tab.click(css("dialog li:nth-child({number}) button"))
+}
+
+// This gives what the page then says.
+pub fn load_copy(tab: BrowserTab, contents: [u8]) -> List<Text> {
+  tab.add_file("copy.json", "application/json", contents)
+  tab.type(css(`input[type="file"]`), "copy.json")
+  tab.texts(css(".outcome p"))
+}
+
 // Goes to a case that the casebook lists.
 pub fn go_to(tab: BrowserTab, number: Int) {
   tab.click("Casebook")
-  tab.click(css("dialog li:nth-child({number}) button"))
+  pick_case(tab, number)
 }
 
 // Marks these patches, gives the count, and asks to go ahead.

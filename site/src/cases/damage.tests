@@ -3,7 +3,7 @@ import json
 import ../rules/study { Study }
 import ./case { CaseNumber }
 import ./casebook { Casebook, blank, recovered, undamaged }
-import ./fixtures { first_notes, second_notes }
+import ./fixtures { first_notes, save_text, second_notes }
 import ./loss { Loss }
 
 const third_notes =
@@ -17,16 +17,7 @@ fn save(
   seals: Str = "[[1,4],[3,1]]",
   proofs: Str = "[[1,true],[3,false]]",
 ) -> Text {
-  studies = "[[1,{notes[0]}],[2,{notes[1]}],[3,{notes[2]}]]"
-  `{"last_opened":`
-    + opened
-    + `,"studies":`
-    + studies
-    + `,"seals":`
-    + seals
-    + `,"proofs":`
-    + proofs
-    + `}`
+  save_text(opened, [(1, notes[0]), (2, notes[1]), (3, notes[2])], seals: seals, proofs: proofs)
 }
 
 const sound = json.try_decode<Casebook>(save(all_notes)) else panic("nothing is spoiled")

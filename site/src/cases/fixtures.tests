@@ -1,4 +1,5 @@
 // Places to examine in the numbered cases, and saves of them.
+import json
 import ../rules/grid { spot_at }
 import ../rules/probe { Probe }
 import ../rules/study { Study }
@@ -25,6 +26,24 @@ pub const second_notes = `{"budget":13,"probes":[{"tool":"xray","spot":1800}],`
   + `"order":["curtain","sea","plumed_hat","garden","quiet_smile"],`
   + `"marked":[],"is_committed":false}`
 
-pub const two_cases = `{"last_opened":2,"studies":`
-  + "[[1,{first_notes}],[2,{second_notes}]],"
-  + `"seals":[[1,4]],"proofs":[[1,false]]}`
+pub const two_cases =
+  save_text("2", [(1, first_notes), (2, second_notes)], seals: "[[1,4]]", proofs: "[[1,false]]")
+
+// These close case 1 with two seals: the care and the order.
+pub const hasty_notes = `{"budget":15,"order":["crown"],"marked":["crown"],"is_committed":true}`
+
+// A save as the page writes it. Each part is given as text, so that a test can spoil it.
+pub fn save_text(opened: Str, notes: [(Int, Text)], seals: Str = "[]", proofs: Str = "[]") -> Text {
+  studies = notes.map(((number, its_notes)) => "[{number},{its_notes}]").join(",")
+  "\{\"last_opened\":{opened},\"studies\":[{studies}],\"seals\":{seals},\"proofs\":{proofs}}"
+}
+
+// A save with this study alone, and its case on the easel.
+pub fn save_of(number: Int, study: Study) -> Text {
+  save_text("{number}", [(number, json.encode(study))])
+}
+
+// A copy in which these cases are begun, with nothing bought.
+pub fn begun(numbers: [Int]) -> Text {
+  `{"studies":[` + numbers.map(number => "[{number}," + `{"budget":12}]`).join(",") + `]}`
+}

@@ -1,6 +1,6 @@
-import test_tabs { BrowserTab, css, open_blank_tab, open_tab, role }
-import ../cases/fixtures { hat, second_notes }
-import ../helpers { cards, finish, purse, use }
+import test_tabs { css, open_tab, role }
+import ../cases/fixtures { hasty_notes, hat, save_text, second_notes }
+import ../helpers { cards, finish, go_to, open_saved, pick_case, purse, standings, use }
 
 with test_tabs
 
@@ -19,36 +19,30 @@ test "the next case starts afresh, and is the one that a reload comes back to" {
 test "the casebook keeps each case as it was left" {
   tab = open_tab("/")
   finish(tab, ["Crown"], 6)
-  tab.click("Casebook")
-  tab.click(css("dialog li:nth-child(6) button"))
+  go_to(tab, 6)
   use(tab, "Pinprick 1", hat)
   tab.click("Casebook")
-  expect tab.texts(css(".standing")) == ["3 of 5 seals", "", "", "", "", "Begun", ""]
-  tab.click(css("dialog li:nth-child(1) button"))
+  expect standings(tab) == ["3 of 5 seals", "", "", "", "", "Begun", ""]
+  pick_case(tab, 1)
   expect tab.is_visible("She's still in there somewhere.") and purse(tab) == "15 florins left"
 }
 
 test "changing the case in one tab leaves another tab's case alone" {
   (first, second) = (open_tab("/"), open_tab("/"))
-  second.click("Casebook")
-  second.click(css("dialog li:nth-child(2) button"))
+  go_to(second, 2)
   first.click("Remove Crown")
   expect cards(first) == ["Rude tongue", "Crown", "Volcano"] and cards(second)[0] == "Quiet smile"
 }
 
 test "a saved study of some other painting is set aside" {
-  tab = open_blank_tab()
-  tab.store(:local, "casebook", `{"studies":[[1,{"budget":15,"order":["turban"]}]]}`)
-  tab.visit("/")
+  tab = open_saved(`{"studies":[[1,{"budget":15,"order":["turban"]}]]}`)
   expect cards(tab) == ["Rude tongue", "Crown", "Volcano"]
 }
 
 test "a closed study of some other painting stays closed" {
-  tab = open_blank_tab()
   closed =
     `{"budget":15,"order":["turban","crown"],"marked":["turban","crown"],"is_committed":true}`
-  tab.store(:local, "casebook", `{"studies":[[1,` + closed + `]]}`)
-  tab.visit("/")
+  tab = open_saved(save_text("1", [(1, closed)]))
   expect tab.is_visible("She's still in there somewhere.") and cards(tab).is_empty()
   expect tab.texts(css(".history li:first-child .badge")) == ["Removed"]
   expect not tab.is_visible(role(:tab, "X-ray 3"))
@@ -63,36 +57,28 @@ test "the game goes on when the browser has no room to save it" {
   expect tab.is_visible(css(".report"))
 }
 
-// This study earns two seals: the care and the order.
-fn open_noted(seals: Str) -> BrowserTab {
-  tab = open_blank_tab(browser: "noted {seals}")
-  closed = `{"budget":15,"order":["crown"],"marked":["crown"],"is_committed":true}`
-  tab.store(
-    :local,
-    "casebook",
-    `{"seals":[` + seals + `],"proofs":[[1,true]],"studies":[[1,` + closed + `]]}`,
-  )
-  tab.visit("/")
-  tab
+// The study earns two seals, whatever the save says of it.
+fn noted_as(seals: Str) -> Text {
+  save_text("1", [(1, hasty_notes)], seals: "[{seals}]", proofs: "[[1,true]]")
 }
 
 test "the casebook doesn't keep a seal that the report no longer gives" {
-  tab = open_noted("[1,3]")
+  tab = open_saved(noted_as("[1,3]"))
   expect tab.count(css(".earned")) == 2
   tab.click("Casebook")
-  expect tab.texts(css(".standing"))[0] == "2 of 5 seals"
+  expect standings(tab)[0] == "2 of 5 seals"
 }
 
 test "once a closed case has been looked at, the casebook has its report's seals, whatever was noted" {
   set_time_limit(120s)
-  tab = open_noted(each("", "[1,0]", "[1,2]", "[1,4]"))
+  tab = open_saved(noted_as(each("", "[1,0]", "[1,2]", "[1,4]")))
   earned = "{tab.count(css(".earned"))} of 5 seals"
   tab.click("Casebook")
-  expect tab.texts(css(".standing"))[0] == earned
-  tab.click(css("dialog li:nth-child(2) button"))
+  expect standings(tab)[0] == earned
+  pick_case(tab, 2)
   tab.reload()
   tab.click("Casebook")
-  expect tab.texts(css(".standing"))[..2] == [earned, ""]
+  expect standings(tab)[..2] == [earned, ""]
 }
 
 // This is as the version with four seals wrote it, after both X-rays and infrared at the hat.
@@ -116,7 +102,7 @@ test "a case that was closed out of four is judged for the proof, without being 
   for _ in 0..2 {
     tab.reload()
     tab.click("Casebook")
-    expect tab.texts(css(".standing"))[..2] == [standing, "Begun"]
+    expect standings(tab)[..2] == [standing, "Begun"]
     expect purse(tab) == "10 florins left" and tab.count(css(".toast")) == 0
     expect tab.stored_keys(:unsent) == ["casebook"]
   }

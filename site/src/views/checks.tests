@@ -2,11 +2,9 @@ import test_tabs { BrowserTab, css, open_tab, wait }
 import ../cases/fixtures { hat, mouth }
 import ../rules/grid { spot_at }
 import ./windows { is_in_plain_view, is_in_window, windows }
-import ../helpers { cards, open_case, scan_everything, shift_card, use }
+import ../helpers { cards, open_case, scan_everything, shift_card, summary, use }
 
 with test_tabs
-
-fn summary(tab: BrowserTab) -> Text { tab.texts(css(".checks")).join("") }
 
 test "the summary names each piece of evidence that the order goes against" {
   tab = open_tab("/")

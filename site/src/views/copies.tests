@@ -1,8 +1,8 @@
-import test_tabs { BrowserTab, TestColor, css, open_blank_tab, open_tab, role, wait }
-import ../cases/fixtures { hat, mouth, two_cases }
+import test_tabs { BrowserTab, TestColor, css, open_tab, role, wait }
+import ../cases/fixtures { begun, hat, mouth, two_cases }
 import ../helpers {
-  cards, conclude, doubts, finish, go_to, open_case, purse, scan_everything, scan_hat_and_mouth,
-  shift_card, use,
+  cards, conclude, doubts, finish, go_to, load_copy, open_by_touch, open_case, open_saved,
+  pick_case, purse, scan_everything, scan_hat_and_mouth, shift_card, standings, use,
 }
 import ./windows { is_in_plain_view, windows }
 
@@ -27,31 +27,13 @@ fn played_desk() -> BrowserTab {
   desk
 }
 
-fn open_saved(text: Str) -> BrowserTab {
-  tab = open_tab("/")
-  tab.store(:unsent, "casebook", text, is_heard: false)
-  tab.reload()
-  tab
-}
-
 fn saved(tab: BrowserTab) -> Text? { tab.stored(:unsent, "casebook") }
-
-fn standings(tab: BrowserTab) -> List<Text> { tab.texts(css(".standing")) }
 
 // This leaves the casebook open.
 fn save_copy(tab: BrowserTab) -> Text {
   tab.click("Casebook")
   tab.click("Save a copy")
   (tab.downloads().last() else panic("nothing was downloaded")).text()
-}
-
-const chooser = `input[type="file"]`
-
-// The casebook has to be open. This gives what the page then says.
-fn load_copy(tab: BrowserTab, contents: [u8]) -> List<Text> {
-  tab.add_file("copy.json", "application/json", contents)
-  tab.type(css(chooser), "copy.json")
-  tab.texts(css(".outcome p"))
 }
 
 fn new_phone() -> BrowserTab {
@@ -99,7 +81,7 @@ fn expect_the_desks_cases(phone: BrowserTab) {
   expect standings(phone)[..3] == ["5 of 5 seals", "Begun", ""]
   expect phone.has_text(css(".case-name"), "Case 1:")
   expect phone.is_visible("There she is, exactly.")
-  phone.click(css("dialog li:nth-child(2) button"))
+  pick_case(phone, 2)
   expect purse(phone) == "10 florins left" and doubts(phone).size == 2
   expect phone.value("How many times was she repainted?") == "8"
   expect cards(phone) == ["Quiet smile", "Parkland", "Plumed hat", "Open sea", "Curtain"]
@@ -125,12 +107,12 @@ test "a copy brings back what was done elsewhere, to every tab, and leaves the o
   set_time_limit(180s)
   (desk, phone) = (played_desk(), new_phone())
   _ = load_copy(phone, save_copy(desk))
-  phone.click(css("dialog li:nth-child(2) button"))
+  pick_case(phone, 2)
   use(phone, "X-ray 3", mouth)
   shift_card(phone, "Curtain", -4)
   text = save_copy(phone)
 
-  desk.click(css("dialog li:nth-child(3) button"))
+  pick_case(desk, 3)
   use(desk, "Pinprick 1", hat)
   go_to(desk, 2)
   second = open_tab("/", browser: "desk")
@@ -143,7 +125,7 @@ test "a copy brings back what was done elsewhere, to every tab, and leaves the o
   }
 
   expect standings(desk)[..4] == ["5 of 5 seals", "Begun", "Begun", ""]
-  desk.click(css("dialog li:nth-child(3) button"))
+  pick_case(desk, 3)
   expect purse(desk) == "12 florins left" and desk.count(css(".sample")) == 1
 }
 
@@ -236,7 +218,7 @@ test "cases that were examined differently here stay, and the rest of the copy c
     "2 cases have examinations here that the copy lacks, so they stay as they are.",
   ]
   expect purse(phone) == "14 florins left" and phone.texts(css(".evidence")) == first
-  phone.click(css("dialog li:nth-child(2) button"))
+  pick_case(phone, 2)
   expect purse(phone) == "10 florins left" and phone.texts(css(".evidence")) == second
   go_to(phone, 3)
   expect purse(phone) == "12 florins left" and phone.count(css(".sample")) == 1
@@ -276,10 +258,6 @@ test "a case comes in if the copy has it closed, or has all its examinations in 
   expect purse(phone) == "6 florins left" and cards(phone).size == 6
 }
 
-fn begun(numbers: [Int]) -> Text {
-  `{"studies":[` + numbers.map(number => "[{number}," + `{"budget":12}]`).join(",") + `]}`
-}
-
 test "asking for a file and choosing none does nothing" {
   phone = new_phone()
   before = phone.screen()
@@ -303,10 +281,7 @@ test "both buttons stay in view at each end of a long list, on a small phone and
   use(desk, "Pinprick 1", hat)
   text = save_copy(desk)
 
-  phone = open_blank_tab(browser: "phone")
-  phone.add_touch_screen()
-  phone.visit("/")
-  phone.resize(320, 640)
+  phone = open_by_touch(320, 640)
   phone.tap("Casebook")
   expect load_copy(phone, text) == ["Loaded 1 case."]
   expect phone.has_text(css(".case-name"), "Case 1:")
@@ -353,11 +328,7 @@ test "a closed case that comes with no count of its seals is judged in the open 
 
 test "on a phone held sideways, the longest message leaves room for two rows of the list" {
   set_time_limit(120s)
-  phone = open_blank_tab()
-  phone.add_touch_screen()
-  phone.store(:local, "casebook", two_cases)
-  phone.visit("/")
-  phone.resize(640, 320)
+  phone = open_by_touch(640, 320, saved: two_cases)
   phone.tap("Casebook")
   expect load_copy(phone, begun([1, 2, 40])) == [
     "Loaded 1 case.",

@@ -1,7 +1,7 @@
 import test_tabs { BrowserTab, css, open_tab, role, wait }
 import ../cases/fixtures { hat, mouth }
 import ../helpers {
-  conclude, doubts, finish, open_case, purse, scan_hat_and_mouth, shift_card, use,
+  conclude, doubts, finish, open_case, purse, scan_hat_and_mouth, shift_card, summary, use,
 }
 import ../rules/grid { spot_at }
 import ./windows { windows }
@@ -9,8 +9,6 @@ import ./windows { windows }
 with test_tabs
 
 const no_doubt = "Nothing is in doubt among the patches that you've traced."
-
-fn summary(tab: BrowserTab) -> Text { tab.texts(css(".checks")).join("") }
 
 fn is_green(tab: BrowserTab) -> Bool { tab.is_visible(css(".checks .success")) }
 

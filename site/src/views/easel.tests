@@ -1,6 +1,8 @@
-import test_tabs { BoundingBox, BrowserTab, css, open_blank_tab, open_tab, role, wait }
+import test_tabs { BoundingBox, BrowserTab, css, open_tab, role, wait }
 import ../cases/fixtures { hat, mouth }
-import ../helpers { doubts, on_screen, open_case, point, purse, scan_hat_and_mouth, touch, use }
+import ../helpers {
+  doubts, on_screen, open_by_touch, open_case, point, purse, scan_hat_and_mouth, touch, use,
+}
 import ../rules/grid { spot_at }
 import ./pixels { color }
 import ./windows { is_in_plain_view, is_in_window, windows }
@@ -116,9 +118,7 @@ test "with any tool, the keys reach the spots that a mouse does, and show and re
 }
 
 test "a finger only aims, and pays by a button" {
-  tab = open_blank_tab()
-  tab.add_touch_screen()
-  tab.visit("/")
+  tab = open_by_touch(1280, 800)
   tab.tap(role(:tab, "X-ray 3"))
   touch(tab, mouth)
   expect purse(tab) == "15 florins left"
@@ -126,17 +126,9 @@ test "a finger only aims, and pays by a button" {
   expect purse(tab) == "12 florins left" and not tab.is_visible("X-ray here, for 3 florins")
 }
 
-fn open_by_touch(width: Int, height: Int) -> BrowserTab {
-  tab = open_blank_tab(browser: "{width} by {height}")
-  tab.add_touch_screen()
-  tab.resize(width, height)
-  tab.visit("/")
-  tab.tap(role(:tab, "X-ray 3"))
-  tab
-}
-
 test "on a phone that's held sideways, a tap brings up the button that pays" {
   tab = open_by_touch(844, 390)
+  tab.tap(role(:tab, "X-ray 3"))
   tab.scroll_by(css(".stage"), 0.0, 300.0)
   touch(tab, hat)
   button = tab.bounding_box("X-ray here, for 3 florins")
@@ -147,6 +139,7 @@ test "wherever the portrait can be tapped, the button that pays comes up in plai
   set_time_limit(120s)
   for (width, height) in windows {
     tab = open_by_touch(width, height)
+    tab.tap(role(:tab, "X-ray 3"))
     var taps = 0
     for distance in [-9000.0, 150.0, 150.0, 9000.0] {
       tab.scroll_by(css("main"), 0.0, distance)
@@ -170,6 +163,7 @@ test "in any window, scrolling to where the line under the easel lies brings it 
   set_time_limit(120s)
   for (width, height) in windows {
     tab = open_by_touch(width, height)
+    tab.tap(role(:tab, "X-ray 3"))
     line = tab.bounding_box(css(".readout"))
     tab.scroll_by(css("main"), 0.0, max(0.0, line.y + line.height - F64(height)))
     expect is_in_window(tab, css(".readout"), height)

@@ -2,13 +2,13 @@
 import test_tabs { BrowserTab, TestColor, role }
 import ../cases/case
 import ../cases/fixtures { examined, mouth }
+import ../helpers { open_study }
 import ../rules/grid { Spot, spot_at }
 import ../rules/painting { Painting, Patch }
 import ../rules/probe { Tool, aimed }
 import ../rules/viewing { Light }
 import ./pixels {
-  away_from_sitter, clear_spots, colors, distance, every_spot, is_clear_of, is_plain, open_study,
-  rgb,
+  away_from_sitter, clear_spots, colors, distance, every_spot, is_clear_of, is_plain, rgb,
 }
 
 with test_tabs

@@ -1,16 +1,16 @@
 // Choosing a doubt, and what the easel then shows.
-import json
-import test_tabs { BrowserTab, css, open_blank_tab, open_tab, role }
+import test_tabs { BrowserTab, css, open_tab, role }
 import ../cases/case
-import ../cases/fixtures { examined, hat, mouth }
-import ../helpers { doubts, open_case, purse, scan_hat_and_mouth, shift_card, touch, use }
+import ../cases/fixtures { examined, hat, mouth, save_of }
+import ../helpers {
+  doubts, go_to, open_by_touch, open_case, open_study, purse, scan_hat_and_mouth, shift_card, touch,
+  use,
+}
 import ../rules/grid { Spot, spot_at }
 import ../rules/motif { Motif }
 import ../rules/painting { Painting, Patch }
 import ../rules/probe { Probe, aimed }
-import ./pixels {
-  clear_spots, colors, distance, every_spot, is_clear_of, is_inked, open_study, rgb,
-}
+import ./pixels { clear_spots, colors, distance, every_spot, is_clear_of, is_inked, rgb }
 import ./windows { is_in_plain_view, is_in_window, windows }
 
 with test_tabs
@@ -54,10 +54,7 @@ test "the outlines come back on choosing it again, changing tool or case, or rel
   match each(0..4) {
     0 => tab.click("Frigate and Volcano")
     1 => tab.click(role(:tab, "X-ray 3"))
-    2 => for number in [2, 1] {
-      tab.click("Casebook")
-      tab.click(css("dialog li:nth-child({number}) button"))
-    }
+    2 => for number in [2, 1] { go_to(tab, number) }
     else => tab.reload()
   }
 
@@ -180,23 +177,9 @@ test "where no other doubt can help, the legend says that another scan may be ne
     == "Both are Lead white, and look alike in a sample, so the shade is where just one lies. Another scan may be needed first."
 }
 
-fn open_by_touch(width: Int, height: Int, number: case.CaseNumber = 6) -> BrowserTab {
-  tab = open_blank_tab(browser: "{width} by {height}")
-  tab.add_touch_screen()
-  tab.resize(width, height)
-  notes = examined(number, probes_with(infrared_at: hat))
-  tab.store(
-    :local,
-    "casebook",
-    json.fill(`{"last_opened":?,"studies":[[?,?]]}`, number, number, notes),
-  )
-  tab.visit("/")
-  tab
-}
-
 test "on a phone, choosing a doubt brings the easel into view, and a tap there still only aims" {
   set_time_limit(120s)
-  tab = open_by_touch(390, 800)
+  tab = open_by_touch(390, 800, saved: save_of(6, examined(6, probes_with(infrared_at: hat))))
   touch(tab, mouth)
   tab.scroll_by(css("main"), 0.0, tab.bounding_box(css(".doubts")).y - 100.0)
   expect not is_in_window(tab, css(".stage"), 800)
@@ -213,8 +196,9 @@ test "on a phone, choosing a doubt brings the easel into view, and a tap there s
 test "in any window, the portrait and its legend come into view, as far as they fit" {
   set_time_limit(4m)
   (number, doubt) = each((6, "Frigate and Tapestry"), (143, "Column and Crown"))
+  saved = save_of(number, examined(number, probes_with(infrared_at: hat)))
   for (width, height) in windows {
-    tab = open_by_touch(width, height, number: number)
+    tab = open_by_touch(width, height, saved: saved)
     tab.scroll_by(css("main"), 0.0, 9000.0)
     tab.focus(doubt)
     tab.tap(doubt)

@@ -1,30 +1,17 @@
 import test_tabs { BrowserTab, css, open_blank_tab, open_tab, wait }
 import ../cases/fixtures { first_notes, hat, second_notes, two_cases }
-import ../helpers { finish, purse, scan_everything, shift_card, use }
+import ../helpers {
+  finish, open_saved, pick_case, purse, scan_everything, shift_card, standings, use,
+}
 import ./windows { is_in_plain_view }
 
 with test_tabs
-
-fn open_saved(text: Str) -> BrowserTab {
-  tab = open_tab("/")
-  tab.store(:unsent, "casebook", text, is_heard: false)
-  tab.reload()
-  tab
-}
 
 // Which case is open, and its purse.
 fn at_hand(tab: BrowserTab) -> Text { "{tab.texts(css(".case-name"))[0].cut(':').0}, {purse(tab)}" }
 
 fn messages(tab: BrowserTab) -> List<Text> {
   tab.texts(css(".toast")).map(text => text.trim_suffix(" OK ×"))
-}
-
-// Reads the casebook's first two lines, and goes to a case.
-fn turn_to(tab: BrowserTab, number: Int) -> List<Text> {
-  tab.click("Casebook")
-  standings = tab.texts(css(".standing"))
-  tab.click(css("dialog li:nth-child({number}) button"))
-  standings[..2]
 }
 
 test "there's no message on a first visit, or when nothing is spoiled" {
@@ -46,7 +33,9 @@ test "an open case whose budget is spoiled starts afresh, and the closed one kee
   tab = open_saved(two_cases.replace(`"budget":13`, each(`"budget":"x"`, `"budget":2`)))
   expect at_hand(tab) == "Case 2, 13 florins left"
   expect messages(tab) == ["The notes on case 2 couldn't be read, so it starts afresh."]
-  expect turn_to(tab, 1) == ["4 of 5 seals", ""]
+  tab.click("Casebook")
+  expect standings(tab)[..2] == ["4 of 5 seals", ""]
+  pick_case(tab, 1)
   expect tab.count(css(".report .earned")) == 4
 }
 
@@ -59,7 +48,9 @@ test "a closed case that's spoiled loses its seals, and a dismissed message does
   tab.click("Dismiss")
   tab.reload()
   expect messages(tab) == [] and at_hand(tab) == "Case 2, 10 florins left"
-  expect turn_to(tab, 1) == ["", "Begun"]
+  tab.click("Casebook")
+  expect standings(tab)[..2] == ["", "Begun"]
+  pick_case(tab, 1)
   expect at_hand(tab) == "Case 1, 15 florins left" and not tab.is_visible(css(".report"))
   expect tab.stored(:unsent, "casebook.unread") == spoiled
 }
@@ -68,7 +59,9 @@ test "if it isn't known which case was open, case 1 opens, and nothing is lost o
   tab = open_saved(two_cases.replace(`"last_opened":2`, `"last_opened":0`))
   expect at_hand(tab) == "Case 1, 5 florins left" and tab.count(css(".report .earned")) == 4
   expect messages(tab) == []
-  expect turn_to(tab, 2) == ["4 of 5 seals", "Begun"]
+  tab.click("Casebook")
+  expect standings(tab)[..2] == ["4 of 5 seals", "Begun"]
+  pick_case(tab, 2)
   expect at_hand(tab) == "Case 2, 10 florins left"
 }
 
@@ -124,7 +117,9 @@ test "a page that's open when the text is damaged still has every case, and save
   use(tab, "Pinprick 1", hat)
   tab.reload()
   expect at_hand(tab) == "Case 2, 9 florins left" and messages(tab) == []
-  expect turn_to(tab, 2) == ["4 of 5 seals", "Begun"]
+  tab.click("Casebook")
+  expect standings(tab)[..2] == ["4 of 5 seals", "Begun"]
+  pick_case(tab, 2)
   expect tab.stored(:unsent, "casebook.unread") == spoiled
 }
 
@@ -132,17 +127,24 @@ test "a page that's open when the text is damaged still has every case, and save
 test "a damaged text that turns up late is recovered too, and one that's cleared stays gone" {
   tab = open_tab("/")
   tab.store(:unsent, "casebook", two_cases.replace("crown", "crwon"))
-  expect messages(tab) == [first_is_lost] and turn_to(tab, 2) == ["", "Begun"]
+  expect messages(tab) == [first_is_lost]
+  tab.click("Casebook")
+  expect standings(tab)[..2] == ["", "Begun"]
+  pick_case(tab, 2)
   tab.store(:unsent, "casebook", none)
   expect messages(tab) == [] and at_hand(tab) == "Case 2, 13 florins left"
 }
 
+// Only an earlier version saved in `:local`.
 test "an earlier version's copy stands in for a broken text, but not for one lost case" {
   set_time_limit(120s)
   tab = open_saved(two_cases.replace("crown", "crwon"))
   tab.store(:local, "casebook", two_cases.replace(`"last_opened":2`, `"last_opened":1`))
   tab.reload()
-  expect turn_to(tab, 2) == ["", "Begun"] and messages(tab) == [first_is_lost]
+  tab.click("Casebook")
+  expect standings(tab)[..2] == ["", "Begun"]
+  pick_case(tab, 2)
+  expect messages(tab) == [first_is_lost]
   tab.store(:unsent, "casebook", "?", is_heard: false)
   tab.reload()
   expect at_hand(tab) == "Case 1, 5 florins left"
@@ -175,7 +177,9 @@ test "a closed case whose count of seals is spoiled has them counted again, with
   set_time_limit(120s)
   tab = open_saved(two_cases.replace("[[1,4]]", each(`[[1,"x"]]`, "[[1,44]]", "[[2,4]]", "x")))
   expect at_hand(tab) == "Case 2, 10 florins left" and messages(tab) == []
-  expect turn_to(tab, 2) == ["4 of 5 seals", "Begun"]
+  tab.click("Casebook")
+  expect standings(tab)[..2] == ["4 of 5 seals", "Begun"]
+  pick_case(tab, 2)
 }
 
 test "several cases' seals are counted again while the casebook is open" {
@@ -185,8 +189,8 @@ test "several cases' seals are counted again while the casebook is open" {
   )
   tab.click("Casebook")
   wait(1s)
-  listed = tab.texts(css(".standing"))[..2].map(it => Text(it))
-  tab.click(css("dialog li:nth-child(2) button"))
+  listed = standings(tab)[..2].map(it => Text(it))
+  pick_case(tab, 2)
   expect listed == ["4 of 5 seals", "{tab.count(css(".report .earned"))} of 5 seals"]
 }
 

@@ -1,24 +1,11 @@
 // Helpers for holding a canvas to the rules, spot by spot.
-import json
-import test_tabs { BrowserTab, TestColor, css, open_blank_tab }
+import test_tabs { BrowserTab, TestColor, css }
 import ../art/color { Color }
 import ../art/mark { picture_width }
 import ../art/sitter
 import ../cases/outline { flatten, mask_of, middle_of }
 import ../rules/grid { Field, Mask, Spot, column_of, columns, row_of, rows, spot_at, spot_count }
 import ../rules/painting { Painting }
-import ../rules/study { Study }
-
-pub fn open_study(number: Int, study: Study) -> BrowserTab {
-  tab = open_blank_tab(browser: "{number} {json.encode(study)}")
-  tab.store(
-    :local,
-    "casebook",
-    "\{\"last_opened\":{number},\"studies\":[[{number},{json.encode(study)}]]}",
-  )
-  tab.visit("/")
-  tab
-}
 
 pub fn every_spot() -> List<Spot> { List.filled_by(spot_count, at => at) }
 

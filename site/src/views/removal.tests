@@ -1,10 +1,11 @@
 // The portrait by daylight is drawn from outlines, and is held here to the rules, spot by spot.
 import test_tabs { BrowserTab, TestColor, css, role, wait }
 import ../cases/case { Case }
+import ../helpers { open_study }
 import ../rules/grid { Spot, column_of, row_of }
 import ../rules/motif { Motif }
 import ../rules/study { Study }
-import ./pixels { clear_spots, colors, distance, every_spot, open_study }
+import ./pixels { clear_spots, colors, distance, every_spot }
 
 with test_tabs
 

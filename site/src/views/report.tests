@@ -1,7 +1,7 @@
 import test_tabs { BrowserTab, css, open_tab }
 import ../cases/fixtures { hat, mouth }
 import ../helpers {
-  cards, doubts, finish, open_case, scan_everything, scan_hat_and_mouth, shift_card, use,
+  cards, doubts, finish, open_case, scan_everything, scan_hat_and_mouth, shift_card, standings, use,
 }
 import ../rules/grid { spot_at }
 
@@ -64,11 +64,6 @@ fn finish_first_case(tab: BrowserTab) {
   finish(tab, ["Rude tongue", "Frigate", "Crown"], 6)
 }
 
-fn standing(tab: BrowserTab, number: Int) -> Text {
-  tab.click("Casebook")
-  tab.texts(css(".standing"))[number - 1]
-}
-
 const proved = "The proof. You found every patch, and left nothing in doubt."
 
 test "a pinprick is the difference between a proof and a lucky guess" {
@@ -81,7 +76,8 @@ test "a pinprick is the difference between a proof and a lucky guess" {
   seals = if is_pricked { 5 } else { 4 }
   expect report(tab)[0] == "There she is, exactly." and tab.count(css(".earned")) == seals
   expect report(tab)[5] == if is_pricked { proved } else { three_doubts }
-  expect standing(tab, 1) == "{seals} of 5 seals"
+  tab.click("Casebook")
+  expect standings(tab)[0] == "{seals} of 5 seals"
 }
 
 test "a patch that was never traced costs the proof, and nothing says so while the case is open" {

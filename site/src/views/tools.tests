@@ -1,16 +1,9 @@
 // The row of tools above the easel.
-import test_tabs { BoundingBox, BrowserTab, css, open_blank_tab }
-import ../helpers { finish }
+import test_tabs { BoundingBox, BrowserTab, css, open_tab }
+import ../helpers { finish, open_by_touch }
 import ./windows { windows }
 
 with test_tabs
-
-fn open_with(is_touch: Bool) -> BrowserTab {
-  tab = open_blank_tab()
-  if is_touch { tab.add_touch_screen() }
-  tab.visit("/")
-  tab
-}
 
 // The clear space between two boxes, across or down.
 fn gap(a: BoundingBox, b: BoundingBox) -> F64 {
@@ -20,7 +13,7 @@ fn gap(a: BoundingBox, b: BoundingBox) -> F64 {
 }
 
 test "on a phone, Look stands apart from Pinprick, and each price is nearest to its own tool" {
-  tab = open_with(true)
+  tab = open_by_touch(844, 390)
   for (width, height) in [(844, 390), (360, 640)] {
     tab.resize(width, height)
     names = tab.bounding_boxes(css("[role=tab] .name"))
@@ -69,7 +62,7 @@ fn expect_tools_apart(tab: BrowserTab, count: Int, least_size: F64) {
 test "at every width of the easel, the tools are whole, easy to hit and plainly apart" {
   set_time_limit(120s)
   is_touch = each(true, false)
-  tab = open_with(is_touch)
+  tab = if is_touch { open_by_touch(1280, 800) } else { open_tab("/") }
   is_closed = each(false, true)
   if is_closed { finish(tab, ["Crown"], 6) }
   phones = List.filled_by(13, at => (320 + 15 * at, 640))

@@ -1,7 +1,7 @@
 // The notice that the browser couldn't save.
-import test_tabs { BrowserTab, css, open_blank_tab, open_tab, role, wait }
-import ../cases/fixtures { hat }
-import ../helpers { cards, finish, go_to, point, purse, use }
+import test_tabs { BrowserTab, css, open_tab, role, wait }
+import ../cases/fixtures { begun, hat }
+import ../helpers { cards, finish, go_to, load_copy, open_by_touch, point, purse, standings, use }
 import ../rules/grid { spot_at }
 import ./windows { is_in_plain_view, windows }
 
@@ -17,14 +17,6 @@ fn dismiss(tab: BrowserTab) {
   expect notices(tab) == 0
 }
 
-// This leaves the casebook open.
-fn load_begun(tab: BrowserTab, number: Int) {
-  tab.click("Casebook")
-  tab.add_file("copy.json", "application/json", `{"studies":[[` + "{number}," + `{"budget":13}]]}`)
-  tab.type(css(`input[type="file"]`), "copy.json")
-  expect tab.texts(css(".outcome p")) == ["Loaded 1 case."]
-}
-
 test "an examination, a removal and a load each bring back the notice, and still go ahead" {
   set_time_limit(120s)
   tab = open_tab("/")
@@ -37,9 +29,10 @@ test "an examination, a removal and a load each bring back the notice, and still
   finish(tab, [], 4)
   expect tab.is_visible(css(".report"))
   dismiss(tab)
-  load_begun(tab, 2)
+  tab.click("Casebook")
+  expect load_copy(tab, begun([2])) == ["Loaded 1 case."]
   dismiss(tab)
-  expect tab.texts(css(".standing"))[1] == "Begun"
+  expect standings(tab)[1] == "Begun"
 }
 
 test "the notice stays until it's dismissed, and a mark, a count or a refusal leaves it away" {
@@ -58,22 +51,21 @@ test "the notice stays until it's dismissed, and a mark, a count or a refusal le
 test "a copy that's loaded again is still unsaved, and the notice says so" {
   tab = open_tab("/")
   tab.set_storage_full(true)
-  load_begun(tab, 2)
+  tab.click("Casebook")
+  expect load_copy(tab, begun([2])) == ["Loaded 1 case."]
   dismiss(tab)
-  tab.type(css(`input[type="file"]`), "copy.json")
-  expect tab.texts(css(".outcome p")) == ["Nothing new in that copy."] and notices(tab) == 1
+  expect load_copy(tab, begun([2])) == ["Nothing new in that copy."] and notices(tab) == 1
 }
 
 test "in any window, the notice and what the load did are both in view over the casebook" {
   set_time_limit(4m)
   phones: List<(Int, Int)> = [(320, 640), (640, 320)]
-  tab = open_blank_tab()
-  tab.add_touch_screen()
-  tab.visit("/")
+  tab = open_by_touch(320, 640)
   tab.set_storage_full(true)
   for at, (width, height) in phones + windows[..] {
     tab.resize(width, height)
-    load_begun(tab, at + 2)
+    tab.click("Casebook")
+    expect load_copy(tab, begun([at + 2])) == ["Loaded 1 case."]
     expect [".toast", ".outcome p"].all(part => is_in_plain_view(tab, css(part), height))
     dismiss(tab)
     tab.click("Close")
@@ -113,7 +105,10 @@ test "each examination, removal or load is either saved or followed by the notic
         tab.press_in(css(".frame"), "enter")
       }
       :solvent => finish(tab, cards(tab)[..1].map(name => name[..]), 4)
-      :load => load_begun(tab, 40 + at)
+      :load => {
+        tab.click("Casebook")
+        expect load_copy(tab, begun([40 + at])) == ["Loaded 1 case."]
+      }
       :count => tab.type("How many times was she repainted?", "{at + 1}")
     }
 
