@@ -99,22 +99,36 @@ async function openTab(sendToBrowser) {
     return result.value;
   }
 
-  // Clicks the first match that has this text, at a share of its width and height.
-  async function click(selector, text = "", across = 0.5, down = 0.5) {
+  // The place at a share of the width and height of the first match that has this text.
+  async function placeIn(selector, text, across, down) {
     const box = await run((selector, text) => {
       const matches = [...document.querySelectorAll(selector)];
       const target = matches.find(it => it.textContent.includes(text));
       target.scrollIntoView({ block: "nearest" });
       return target.getBoundingClientRect().toJSON();
     }, selector, text);
-    const place = { x: box.x + across * box.width, y: box.y + down * box.height };
-    await send("Input.dispatchMouseEvent", { type: "mouseMoved", ...place });
+    return { x: box.x + across * box.width, y: box.y + down * box.height };
+  }
+
+  async function pressAndRelease(place, pointerType) {
+    const press = { ...place, pointerType, button: "left", clickCount: 1 };
     for (const type of ["mousePressed", "mouseReleased"]) {
-      await send("Input.dispatchMouseEvent", { type, ...place, button: "left", clickCount: 1 });
+      await send("Input.dispatchMouseEvent", { type, ...press });
     }
 
     await run(() => new Promise(requestAnimationFrame));
   }
 
-  return { send, sendToBrowser, run, click };
+  async function click(selector, text = "", across = 0.5, down = 0.5) {
+    const place = await placeIn(selector, text, across, down);
+    await send("Input.dispatchMouseEvent", { type: "mouseMoved", ...place });
+    await pressAndRelease(place, "mouse");
+  }
+
+  // The pen comes down without hovering first.
+  async function tapWithPen(selector, across, down) {
+    await pressAndRelease(await placeIn(selector, "", across, down), "pen");
+  }
+
+  return { send, sendToBrowser, run, click, tapWithPen };
 }

@@ -1,7 +1,7 @@
 import test_tabs { BrowserTab, TestColor, css, open_tab, role, wait }
 import ../cases/fixtures { begun, hat, mouth, two_cases }
 import ../helpers {
-  cards, conclude, doubts, finish, go_to, load_copy, open_by_touch, open_case, open_saved,
+  cards, conclude, doubts, finish, go_to, in_hand, load_copy, open_by_touch, open_case, open_saved,
   pick_case, purse, scan_everything, scan_hat_and_mouth, shift_card, standings, use,
 }
 import ./windows { is_in_plain_view, windows }
@@ -256,6 +256,19 @@ test "a case comes in if the copy has it closed, or has all its examinations in 
   expect load_copy(phone, save_copy(desk)) == ["Loaded 2 cases."]
   expect standings(phone)[0] == "5 of 5 seals"
   expect purse(phone) == "6 florins left" and cards(phone).size == 6
+}
+
+test "a copy that settles the chosen doubt puts it down, and leaves the pinprick in hand" {
+  set_time_limit(120s)
+  (desk, phone) = (open_tab("/", browser: "desk"), open_tab("/", browser: "phone"))
+  for tab in [desk, phone] { use(tab, "X-ray 3", hat) }
+  use(desk, "Pinprick 1", hat)
+  phone.click("Frigate and Volcano")
+  expect phone.count(css(".legend")) == 1
+  phone.click("Casebook")
+  expect load_copy(phone, save_copy(desk)) == ["Loaded 1 case."]
+  expect phone.count(css(".legend")) == 0 and doubts(phone) == []
+  expect purse(phone) == "11 florins left" and in_hand(phone) == ["Pinprick 1"]
 }
 
 test "asking for a file and choosing none does nothing" {

@@ -1,7 +1,8 @@
 import test_tabs { BoundingBox, BrowserTab, css, open_tab, role, wait }
 import ../cases/fixtures { hat, mouth }
 import ../helpers {
-  doubts, on_screen, open_by_touch, open_case, point, purse, scan_hat_and_mouth, touch, use,
+  doubts, on_screen, open_by_touch, open_case, point, purse, scan_everything, scan_hat_and_mouth,
+  touch, use,
 }
 import ../rules/grid { spot_at }
 import ./pixels { color }
@@ -32,6 +33,31 @@ test "the same place isn't paid for twice, and the purse can't be overdrawn" {
   for row in [20, 30, 40, 50, 60] { use(tab, "X-ray 3", spot_at(40, row)) }
   expect tab.is_visible("You haven't enough florins left for that.")
   expect purse(tab) == "2 florins left" and tab.count(css(".plate:not(.aim)")) == 4
+}
+
+test "a scan that's slid back from a corner is the same plate as one that's aimed at its middle" {
+  tab = open_tab("/")
+  use(tab, "X-ray 3", spot_at(0, 0))
+  expect purse(tab) == "12 florins left" and tab.count(css(".toast")) == 0
+  use(tab, "X-ray 3", spot_at(28, 14))
+  expect tab.is_visible("You've already examined just that place.")
+  expect purse(tab) == "12 florins left"
+  use(tab, "X-ray 3", spot_at(29, 14))
+  expect purse(tab) == "9 florins left"
+}
+
+test "the last florin buys no scan, but does buy a pinprick, even through no patch" {
+  set_time_limit(120s)
+  tab = open_tab("/")
+  scan_everything(tab)
+  use(tab, "X-ray 3", spot_at(40, 80))
+  use(tab, "Pinprick 1", hat)
+  expect purse(tab) == "1 florin left"
+  use(tab, "Infrared 2", spot_at(40, 80))
+  expect tab.is_visible("You haven't enough florins left for that.")
+  use(tab, "Pinprick 1", spot_at(40, 99))
+  expect tab.texts(css("article:first-of-type .sample li")) == ["The original"]
+  expect purse(tab) == "0 florins left"
 }
 
 test "an X-ray is paler where there's more dense paint, and shows nothing outside its plate" {
@@ -70,6 +96,20 @@ test "the keyboard aims and fires" {
   tab.press("enter")
   expect purse(tab) == "14 florins left"
   expect tab.attribute(css(".pin:not(.aim)"), "style") == some("left: 49.375%; top: 49.5%;")
+}
+
+test "the ring stops at the edge, Space pays there, and a right click buys nothing" {
+  tab = open_tab("/")
+  tab.click(role(:tab, "Pinprick 1"))
+  tab.focus(css(".frame"))
+  expect tab.count(css(".aim")) == 0
+  for _ in 0..9 { tab.press("shift+left") }
+  expect position_of(tab, ".pin.aim") == "left: 0.625% top: 44.5%"
+  tab.press("space")
+  expect tab.texts(css(".sample li")) == ["Vermilion Volcano", "The original"]
+  expect purse(tab) == "14 florins left"
+  tab.right_click(css(".stage"))
+  expect purse(tab) == "14 florins left" and tab.count(css(".toast")) == 0
 }
 
 test "the keyboard shows where Look is pointing" {

@@ -2,10 +2,7 @@
 import test_tabs { BrowserTab, css, open_tab, role }
 import ../cases/case
 import ../cases/fixtures { examined, hat, mouth, save_of }
-import ../helpers {
-  doubts, go_to, open_by_touch, open_case, open_study, purse, scan_hat_and_mouth, shift_card, touch,
-  use,
-}
+import ../helpers { doubts, go_to, in_hand, open_by_touch, open_case, open_study, purse, scan_hat_and_mouth, shift_card, touch, use }
 import ../rules/grid { Spot, spot_at }
 import ../rules/motif { Motif }
 import ../rules/painting { Painting, Patch }
@@ -18,8 +15,6 @@ with test_tabs
 fn legend(tab: BrowserTab) -> List<Text> { tab.texts(css(".legend li, .legend p")) }
 
 fn chosen(tab: BrowserTab) -> List<Text> { tab.texts(css(`.doubts [aria-pressed="true"]`)) }
-
-fn in_hand(tab: BrowserTab) -> List<Text> { tab.texts(css(`[role="tab"][aria-selected="true"]`)) }
 
 // This runs down the middle of the portrait, where it crosses every hat and smile.
 fn overlay(tab: BrowserTab) -> List<test_tabs.TestColor> {

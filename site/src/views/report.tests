@@ -1,7 +1,8 @@
 import test_tabs { BrowserTab, css, open_tab }
 import ../cases/fixtures { hat, mouth }
 import ../helpers {
-  cards, doubts, finish, open_case, scan_everything, scan_hat_and_mouth, shift_card, standings, use,
+  cards, doubts, finish, go_to, open_case, purse, scan_everything, scan_hat_and_mouth, shift_card,
+  standings, use,
 }
 import ../rules/grid { spot_at }
 
@@ -57,6 +58,35 @@ test "a restoration that goes too deep is told what it lost" {
     "The care. Older paint is gone for good: Straw hat.",
     "The order. Straw hat was painted over Volcano. You had 1 more pair the wrong way round.",
   ]
+}
+
+test "losing a buried patch costs the seal for care, and still uncovers the face" {
+  set_time_limit(120s)
+  tab = open_tab("/")
+  go_to(tab, 2)
+  scan_everything(tab)
+  finish(tab, ["Quiet smile", "Toothy grin", "Parkland", "Curtain", "Tricorn"], 8)
+  expect report(tab)[..3] == [
+    "There she is.",
+    "The face. This is the version in the letter.",
+    "The care. Older paint is gone for good: Tricorn.",
+  ]
+  expect tab.texts(css(".history li .badge.danger")) == ["Lost"]
+  expect tab.texts(css(".history li:has(.badge.danger) strong")) == ["Tricorn"]
+  tab.click("Casebook")
+  expect standings(tab)[1] == "2 of 5 seals"
+}
+
+test "the last case can be restored with nothing bought, but not proved, and none follows it" {
+  set_time_limit(120s)
+  tab = open_case(9999)
+  expect tab.has_text(css(".case-name"), "Case 9999: Lady Zenobia Malaspina")
+  expect purse(tab) == "12 florins left"
+  finish(tab, ["Smirk", "Curtain", "Straw hat"], 10)
+  expect report(tab)[0] == "There she is, exactly."
+  expect tab.texts(css(".report li:not(.earned) strong")) == ["The proof."]
+  expect report(tab)[5].ends_with("The buried Top hat was in no sample.")
+  expect not tab.screen().contains("Next case")
 }
 
 fn finish_first_case(tab: BrowserTab) {

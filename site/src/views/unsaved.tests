@@ -57,6 +57,21 @@ test "a copy that's loaded again is still unsaved, and the notice says so" {
   expect load_copy(tab, begun([2])) == ["Nothing new in that copy."] and notices(tab) == 1
 }
 
+test "a file that's refused leaves the notice away, and the next save has what was unsaved" {
+  tab = open_tab("/")
+  tab.set_storage_full(true)
+  use(tab, "Pinprick 1", hat)
+  dismiss(tab)
+  tab.click("Casebook")
+  expect load_copy(tab, "hello") == ["That file couldn't be read as a casebook."]
+  expect notices(tab) == 0
+  tab.click("Close")
+  tab.set_storage_full(false)
+  tab.click("Remove Crown")
+  tab.reload()
+  expect purse(tab) == "14 florins left" and tab.is_checked("Remove Crown") and notices(tab) == 0
+}
+
 test "in any window, the notice and what the load did are both in view over the casebook" {
   set_time_limit(4m)
   phones: List<(Int, Int)> = [(320, 640), (640, 320)]
