@@ -65,7 +65,9 @@ pub fn use(tab: BrowserTab, tool: Str, spot: Spot) {
 
 pub fn purse(tab: BrowserTab) -> Text { tab.texts(css(".purse")).join("") }
 
-pub fn in_hand(tab: BrowserTab) -> List<Text> { tab.texts(css(`[role="tab"][aria-selected="true"]`)) }
+pub fn in_hand(tab: BrowserTab) -> List<Text> {
+  tab.texts(css(`[role="tab"][aria-selected="true"]`))
+}
 
 // The names on the cards, from the top.
 pub fn cards(tab: BrowserTab) -> List<Text> { tab.texts(css(".patch strong")) }

@@ -63,9 +63,9 @@ fn seals_for_the_truth(case: Case, take study: Study) -> List<Seal> {
 // sees that, so no other choice of scans could add a patch to the list.
 fn can_be_counted(painting: Painting, study: Study) -> Bool {
   layers = painting.patches.map(patch => patch.layer)
-  layers.filter(layer => not study.order.has(layer.motif)).all(ghost => {
-    layers.filter(layer => layer.pigment == :madder) == [ghost]
-      and pinpricks(study).any(prick => painting.stack(prick.spot).has(ghost))
+  layers.filter(layer => not study.order.has(layer.motif)).all(buried => {
+    layers.filter(layer => layer.pigment == :madder) == [buried]
+      and pinpricks(study).any(prick => painting.stack(prick.spot).has(buried))
   })
 }
 

@@ -1,5 +1,5 @@
 import ../cases/case { CaseNumber }
-import ../rules/fixtures { band }
+import ../rules/fixtures { strip }
 
 // slow/every_case.stet tries every number.
 test "a case can be won, and any order that fits its evidence is right" (number: CaseNumber) {
@@ -42,10 +42,10 @@ test "the audit notices each way in which a case can be unfair" {
 
 test "a letter is no use if a patch could have come before it or after" {
   patches: List<painting.Patch> = [
-    band(:grin, :madder, 0, 10),
-    band(:sea, :madder, 20, 50),
-    band(:crown, :madder, 30, 40),
-    band(:column, :madder, 60, 80),
+    strip(:grin, :madder, 0, 10),
+    strip(:sea, :madder, 20, 50),
+    strip(:crown, :madder, 30, 40),
+    strip(:column, :madder, 60, 80),
   ]
   apart = Case { ..case.numbered(1), painting: Painting { patches }, solution: [], letter_age: 3 }
   expect audit(apart) fails Flaw.removal_in_doubt(_)

@@ -139,11 +139,11 @@ fn has_twins(painting: Painting) -> Bool {
 // that the player knows not to scan for it, and can tell its band from any other.
 fn is_worth_playing(painting: Painting, grade: Grade, solution: Solution) -> Bool {
   layers = painting.patches.map(patch => patch.layer)
-  ghosts = layers.filter(layer => not solution.traced.has(layer.motif))
+  untraceable = layers.filter(layer => not solution.traced.has(layer.motif))
   cost_of(solution.probes) <= dearest_solution
     and Tool.all.all(tool => solution.probes.any(probe => probe.tool == tool))
-    and ghosts.size <= (if grade.may_have_ghost { 1 } else { 0 })
-    and ghosts.all(ghost => layers.filter(layer => layer.pigment == :madder) == [ghost])
+    and untraceable.size <= (if grade.may_bury_madder { 1 } else { 0 })
+    and untraceable.all(buried => layers.filter(layer => layer.pigment == :madder) == [buried])
 }
 
 // The moments in the portrait's history at which a letter could have been written.

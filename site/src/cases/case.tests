@@ -49,18 +49,18 @@ test "twins and untraceable patches are kept out of the first cases" {
 }
 
 test "a patch that can't be traced is always madder, and older than the letter" {
-  var ghosts = 0
+  var buried_madders = 0
   for number in 6..=20 {
     case = numbered(number)
     solution = solver.solve(case.painting) else panic("every case has a solution")
     for at, patch in case.painting.patches {
       if solution.traced.has(patch.layer.motif) { continue }
       expect patch.layer.pigment == :madder and at < case.letter_age
-      ghosts += 1
+      buried_madders += 1
     }
   }
 
-  expect ghosts > 0
+  expect buried_madders > 0
 }
 
 test "the search gives up at its limit, and the number that needs most tries is well within it" {

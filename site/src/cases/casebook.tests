@@ -1,4 +1,4 @@
-import ../rules/fixtures { sample }
+import ../rules/fixtures { four_strips }
 import ../rules/painting { Painting }
 import ../rules/probe { aimed }
 import ../rules/study { Refusal }
@@ -10,7 +10,7 @@ fn case_of(number: CaseNumber, take painting: Painting) -> Case {
 // In case 1 the frown is marked, and the study is closed or not.
 fn marked(is_closed: Bool) -> Casebook {
   var book = copy blank
-  book.change(case_of(1, sample()), Study(sample(), 9), it => {
+  book.change(case_of(1, four_strips()), Study(four_strips(), 9), it => {
     it.mark(:frown, true)
     if is_closed { it.commit() }
   })
@@ -20,14 +20,14 @@ fn marked(is_closed: Bool) -> Casebook {
 
 test "a change is made to the saved study, and to no other case's" {
   var book = marked(false)
-  fresh = Study(sample(), 9)
-  book.change(case_of(1, sample()), fresh, it => it.mark(:turban, true))
-  expect book.study_of(case_of(1, sample()), fresh).marked == [:frown, :turban]
-  expect book.study_of(case_of(2, sample()), fresh) == fresh
+  fresh = Study(four_strips(), 9)
+  book.change(case_of(1, four_strips()), fresh, it => it.mark(:turban, true))
+  expect book.study_of(case_of(1, four_strips()), fresh).marked == [:frown, :turban]
+  expect book.study_of(case_of(2, four_strips()), fresh) == fresh
 }
 
 test "when a painting has changed, an open study of it gives way and a closed one doesn't" {
-  repainted = case_of(1, sample().without([:frown]))
+  repainted = case_of(1, four_strips().without([:frown]))
   fresh = Study(repainted.painting, 9)
   expect marked(false).study_of(repainted, fresh) == fresh
 

@@ -1,6 +1,6 @@
 // Reading a copy's text, and bringing its cases into a casebook.
 import json
-import ../rules/fixtures as rules_fixtures { in_column, sample }
+import ../rules/fixtures as rules_fixtures { four_strips, in_column }
 import ../rules/probe { Probe, Tool, aimed, cost_of }
 import ../rules/study { Study }
 import ./case { Case, CaseNumber }
@@ -136,7 +136,7 @@ const budget = 6
 test "whatever copies go between two browsers, neither buys more than the budget allows" (
   steps: List<(Browser, Step)>,
 ) {
-  painting = sample()
+  painting = four_strips()
   played = Case {
     number: 1,
     grade: :apprentice,

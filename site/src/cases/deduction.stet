@@ -3,7 +3,7 @@
 import ../rules/pigment { Pigment }
 
 // A patch that's been traced, and the place of its band in a pinprick's sample.
-pub data Band { patch: Size, pigment: Pigment, depth: Int }
+pub data SampledPatch { patch: Size, pigment: Pigment, depth: Int }
 
 // `is_older[a][b]` says that patch a is known to be older than patch b.
 pub type Knowledge { is_older: List<List<Bool>> }
@@ -28,7 +28,7 @@ pub fn Knowledge.learn(edit self, older: Size, newer: Size) {
 }
 
 // Goes over the samples until they yield no more, since one may explain another.
-pub fn Knowledge.study(edit self, samples: [List<Band>]) {
+pub fn Knowledge.learn_from(edit self, samples: [List<SampledPatch>]) {
   loop {
     before = @size()
     for sample in samples { @read(sample) }
@@ -36,8 +36,8 @@ pub fn Knowledge.study(edit self, samples: [List<Band>]) {
   }
 }
 
-fn Knowledge.read(edit self, sample: [Band]) {
-  depths = sample.map(band => @depths_of(band, sample))
+fn Knowledge.read(edit self, sample: [SampledPatch]) {
+  depths = sample.map(sampled => @depths_of(sampled, sample))
   for a, lower in sample {
     for b, upper in sample {
       if depths[a].1 < depths[b].0 { @learn(lower.patch, upper.patch) }
@@ -47,16 +47,16 @@ fn Knowledge.read(edit self, sample: [Band]) {
 
 // Patches of one pigment look alike in a sample. So this gives the lowest and the highest of that
 // pigment's bands that could belong to this patch.
-fn Knowledge.depths_of(self, band: Band, sample: [Band]) -> (Int, Int) {
-  twins = sample.filter(other => other.pigment == band.pigment)
-  below = twins.count(twin => @knows(twin.patch, band.patch))
-  above = twins.count(twin => @knows(band.patch, twin.patch))
+fn Knowledge.depths_of(self, sampled: SampledPatch, sample: [SampledPatch]) -> (Int, Int) {
+  twins = sample.filter(other => other.pigment == sampled.pigment)
+  below = twins.count(twin => @knows(twin.patch, sampled.patch))
+  above = twins.count(twin => @knows(sampled.patch, twin.patch))
   (twins[below].depth, twins[twins.size - 1 - above].depth)
 }
 
-fn sample_of(patches: [Size]) -> List<Band> {
+fn sample_of(patches: [Size]) -> List<SampledPatch> {
   pigments = [Pigment.lead_white, :azurite, :lead_white]
-  List.filled_by(patches.size, depth => Band {
+  List.filled_by(patches.size, depth => SampledPatch {
     patch: patches[depth],
     pigment: pigments[patches[depth]],
     depth,
@@ -65,19 +65,19 @@ fn sample_of(patches: [Size]) -> List<Band> {
 
 test "a sample through two patches of one pigment doesn't say which is which" {
   var knowledge = Knowledge(3)
-  knowledge.study([sample_of([0, 1, 2])])
+  knowledge.learn_from([sample_of([0, 1, 2])])
   expect knowledge.size() == 0
 }
 
 test "two samples that each miss a twin settle the order" {
   var knowledge = Knowledge(3)
-  knowledge.study([sample_of([0, 1]), sample_of([1, 2])])
+  knowledge.learn_from([sample_of([0, 1]), sample_of([1, 2])])
   expect knowledge.knows(0, 2) and knowledge.size() == 3
 }
 
 test "once the twins are told apart, the sample places what's between them" {
   var knowledge = Knowledge(3)
   knowledge.learn(0, 2)
-  knowledge.study([sample_of([0, 1, 2])])
+  knowledge.learn_from([sample_of([0, 1, 2])])
   expect knowledge.knows(0, 1) and knowledge.knows(1, 2)
 }

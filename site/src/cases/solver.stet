@@ -5,7 +5,7 @@ import ../rules/ordering { Pair, overlap }
 import ../rules/painting { Painting }
 import ../rules/probe { Probe, Tool, aimed, cost_of }
 import ../rules/viewing { by_eye, is_traced }
-import ./deduction { Band, Knowledge }
+import ./deduction { Knowledge, SampledPatch }
 
 // After `probes`, the order of every two `traced` patches that overlap is in `knowledge`.
 pub data Solution { probes: List<Probe>, traced: List<Motif>, knowledge: Knowledge }
@@ -95,7 +95,7 @@ fn Solution.add_pinpricks(edit self, painting: Painting) -> Bool {
 
   sites = sites_of(painting)
   wanted = @overlapping(painting)
-  var samples = List<List<Band>>()
+  var samples = List<List<SampledPatch>>()
 
   // A patch that no scan can trace still has to be counted, so some sample has to go through it.
   for at, motif in painting.motifs() {
@@ -114,27 +114,34 @@ fn Solution.add_pinpricks(edit self, painting: Painting) -> Bool {
   true
 }
 
-fn Solution.prick(edit self, painting: Painting, site: Site, edit samples: List<List<Band>>) {
+fn Solution.prick(
+  edit self,
+  painting: Painting,
+  site: Site,
+  edit samples: List<List<SampledPatch>>,
+) {
   @probes.push(aimed(:pinprick, site.spot))
   samples.push(@sample_at(painting, site))
-  @knowledge.study(samples)
+  @knowledge.learn_from(samples)
 }
 
 // How many more facts about the order one more sample would give.
-fn Solution.gain(self, samples: [List<Band>], take next: List<Band>) -> Int {
+fn Solution.gain(self, samples: [List<SampledPatch>], take next: List<SampledPatch>) -> Int {
   var after = copy @knowledge
-  after.study(samples + [next])
+  after.learn_from(samples + [next])
   after.size() - @knowledge.size()
 }
 
-fn Solution.sample_at(self, painting: Painting, site: Site) -> List<Band> {
-  var bands = List<Band>()
+fn Solution.sample_at(self, painting: Painting, site: Site) -> List<SampledPatch> {
+  var sample = List<SampledPatch>()
   for depth, patch in site.patches {
     layer = painting.patches[patch].layer
-    if @traced.has(layer.motif) { bands.push(Band { patch, pigment: layer.pigment, depth }) }
+    if @traced.has(layer.motif) {
+      sample.push(SampledPatch { patch, pigment: layer.pigment, depth })
+    }
   }
 
-  bands
+  sample
 }
 
 fn Solution.overlapping(self, painting: Painting) -> List<(Size, Size)> {

@@ -1,4 +1,4 @@
-import ../rules/fixtures { band }
+import ../rules/fixtures { strip }
 import ../rules/painting { Patch }
 
 fn tools_for(patches: List<Patch>) -> List<Tool>? {
@@ -6,29 +6,29 @@ fn tools_for(patches: List<Patch>) -> List<Tool>? {
 }
 
 test "a painting whose patches all show needs no probes" {
-  expect tools_for([band(:sea, :azurite, 0, 40), band(:crown, :madder, 20, 60)]) == some([])
+  expect tools_for([strip(:sea, :azurite, 0, 40), strip(:crown, :madder, 20, 60)]) == some([])
 }
 
 test "buried patches need the scans that pick them up, and a pinprick to order them" {
   patches: List<Patch> = [
-    band(:crown, :vermilion, 20, 50),
-    band(:turban, :bone_black, 20, 50),
-    band(:sea, :madder, 0, 80),
+    strip(:crown, :vermilion, 20, 50),
+    strip(:turban, :bone_black, 20, 50),
+    strip(:sea, :madder, 0, 80),
   ]
   expect tools_for(patches) == some([:infrared, :xray, :pinprick])
 }
 
 test "buried twins that nothing can tell apart have no solution" {
   patches: List<Patch> = [
-    band(:crown, :vermilion, 20, 50),
-    band(:turban, :vermilion, 30, 60),
-    band(:sea, :madder, 0, 80),
+    strip(:crown, :vermilion, 20, 50),
+    strip(:turban, :vermilion, 30, 60),
+    strip(:sea, :madder, 0, 80),
   ]
   expect tools_for(patches) is none
 }
 
 test "a patch that no scan can trace is still sampled" {
-  painting = Painting { patches: [band(:crown, :madder, 20, 50), band(:sea, :azurite, 0, 80)] }
+  painting = Painting { patches: [strip(:crown, :madder, 20, 50), strip(:sea, :azurite, 0, 80)] }
   solution = solve(painting) else panic("it has a solution")
   expect solution.traced == [:sea]
   expect solution.probes.map(probe => painting.core(probe.spot)) == [[:madder, :azurite]]

@@ -23,7 +23,7 @@ pub fn for_band(core: [Pigment], depth: Size) -> Advice {
 // Where the X-ray shows a layer, infrared is offered as well exactly if that shows it too.
 // Otherwise infrared is the only hope for a layer that blocks it, since part of that may lie clear
 // elsewhere.
-pub proof fn advice_wastes_no_florins(painting: Painting, spot: Spot, depth: Size) {
+pub proof fn advice_follows_what_scans_show(painting: Painting, spot: Spot, depth: Size) {
   spec stack = painting.stack(spot)
 
   require depth < stack.size

@@ -54,7 +54,7 @@ proof fn mixup_is_in_doubt(
   if not lists_before(order, upper, lower) { return }
   truth = painting.motifs().filter(motif => order.has(motif))
   true_order_is_true(painting, order, truth)
-  true_order_fits(painting, probes, truth)
+  true_order_fits_the_evidence(painting, probes, truth)
   prove every motif in Motif.all { truth.has(motif) == order.has(motif) }
   prove may_lie_under(painting, probes, order, upper, lower)
   prove truth.has(lower) and truth.has(upper) and not lists_before(truth, upper, lower)
@@ -108,7 +108,7 @@ proof fn filter_keeps_order(motifs: [Motif], listed: [Motif]) {
   if motifs.size > 0 { filter_keeps_order(motifs[..motifs.size - 1], listed) }
 }
 
-proof fn true_order_fits(painting: Painting, probes: [Probe], truth: [Motif]) {
+proof fn true_order_fits_the_evidence(painting: Painting, probes: [Probe], truth: [Motif]) {
   require painting.has_no_repeats() and is_true_order(painting, truth) and is_order_of(truth, truth)
   require can_be_examined(painting, probes)
   claim fits_the_evidence(painting, probes, truth)

@@ -1,13 +1,13 @@
-import ./fixtures { band, in_column }
+import ./fixtures { in_column, strip }
 import ./probe { aimed }
 
 // The eye sees only the turban, which hides the crown and the sea.
 fn portrait() -> Painting {
   Painting {
     patches: [
-      band(:sea, :lead_white, 0, 70),
-      band(:crown, :bone_black, 0, 70),
-      band(:turban, :naples_yellow, 0, 70),
+      strip(:sea, :lead_white, 0, 70),
+      strip(:crown, :bone_black, 0, 70),
+      strip(:turban, :naples_yellow, 0, 70),
     ],
   }
 }

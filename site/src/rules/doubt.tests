@@ -1,7 +1,7 @@
 import random
 import ../cases/case
 import ../cases/fixtures as cases_fixtures { examined, hat, mouth }
-import ./fixtures { band, in_column }
+import ./fixtures { in_column, strip }
 import ./grid { spot_at }
 import ./ordering { lists_before }
 import ./pigment { Pigment }
@@ -40,10 +40,10 @@ test "a sample through two patches of one pigment leaves them in doubt, and one 
 // The frown hides the rest from the eye, and isn't listed.
 test "a band that hasn't been traced can leave a pair in doubt that a sample went through" {
   patches: List<painting.Patch> = [
-    band(:sea, :lead_white, 0, 40),
-    band(:crown, :vermilion, 0, 40),
-    band(:turban, :lead_white, 0, 20),
-    band(:frown, :madder, 0, 40),
+    strip(:sea, :lead_white, 0, 40),
+    strip(:crown, :vermilion, 0, 40),
+    strip(:turban, :lead_white, 0, 20),
+    strip(:frown, :madder, 0, 40),
   ]
   listed = [Motif.sea, :crown]
   expect doubts(Painting { patches }, [aimed(:pinprick, in_column(10))], listed)
@@ -52,8 +52,8 @@ test "a band that hasn't been traced can leave a pair in doubt that a sample wen
 }
 
 test "a listed patch that the painting doesn't have is in no doubt" {
-  expect doubts(fixtures.sample(), [], Motif.all)
-    == doubts(fixtures.sample(), [], fixtures.sample().motifs())
+  expect doubts(fixtures.four_strips(), [], Motif.all)
+    == doubts(fixtures.four_strips(), [], fixtures.four_strips().motifs())
 }
 
 fn every_order(motifs: [Motif]) -> List<List<Motif>> {
@@ -63,7 +63,8 @@ fn every_order(motifs: [Motif]) -> List<List<Motif>> {
   })
 }
 
-// The ticket's words: this tries every order, by the checks that the page shows.
+// This tries every order, by the checks that the page shows. It's kept apart from the search in
+// clues.stet, since it checks that.
 fn slow_doubts(painting: Painting, probes: [Probe], listed: [Motif]) -> List<Text> {
   seen = ([by_eye] + probes.filter_map(viewing.of)).flat_map(view => view.pairs(painting))
   fitting = every_order(listed).filter(order => {
@@ -96,11 +97,11 @@ test "the doubts are those that trying every order finds" (seed: u32) {
   for motif in motifs {
     pigment = [Pigment.lead_white, :vermilion, :azurite][rng.below(3)]
     from = 10 * rng.below(4)
-    patches.push(band(motif, pigment, from, from + 10 * rng.between(1, 5)))
+    patches.push(strip(motif, pigment, from, from + 10 * rng.between(1, 5)))
   }
 
   // This hides most of them from the eye.
-  patches[5] = band(motifs[5], :vermilion, 0, 10 * rng.between(4, 8))
+  patches[5] = strip(motifs[5], :vermilion, 0, 10 * rng.between(4, 8))
   for _ in 0..rng.below(4) {
     tool = [Tool.pinprick, :pinprick, :pinprick, :infrared][rng.below(4)]
     probes.push(aimed(tool, in_column(rng.below(60))))

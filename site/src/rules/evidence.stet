@@ -245,7 +245,7 @@ proof fn true_order_is_explained(
   }
 
   if expected != listed(stack, order) { return }
-  true_order_fits(stack, order, core, expected)
+  true_order_fits_a_core(stack, order, core, expected)
   if on_top is none {
     true_order_is_matched(stack, order, core, expected)
   } else {
@@ -278,23 +278,28 @@ proof fn true_source_is_offered(
   (under, over) = (stack[..depth], stack[depth + 1..])
   if order.has(stack[depth].motif) {
     at = listed(under, order).size
-    true_order_fits(under, order, core[..depth], expected[..at])
-    true_order_fits(over, order, core[depth + 1..], expected[at + 1..])
+    true_order_fits_a_core(under, order, core[..depth], expected[..at])
+    true_order_fits_a_core(over, order, core[depth + 1..], expected[at + 1..])
   } else {
-    true_order_fits(under + over, order, core[..depth] + core[depth + 1..], expected)
+    true_order_fits_a_core(under + over, order, core[..depth] + core[depth + 1..], expected)
   }
 }
 
 // A true order fits any core that ends with the stack's pigments.
-proof fn true_order_fits(stack: [Layer], order: [Motif], core: [Pigment], expected: [Layer]) {
+proof fn true_order_fits_a_core(
+  stack: [Layer],
+  order: [Motif],
+  core: [Pigment],
+  expected: [Layer],
+) {
   require stack.size <= core.size and expected == listed(stack, order)
   require every depth, layer in stack { core[core.size - stack.size + depth] == layer.pigment }
   claim fits(core, expected)
 
   lowest = stack.first() else return
   if not order.has(lowest.motif) {
-    true_order_fits(stack[1..], order, core, expected)
+    true_order_fits_a_core(stack[1..], order, core, expected)
   } else if core.find(lowest.pigment) is some(depth) {
-    true_order_fits(stack[1..], order, core[depth + 1..], expected[1..])
+    true_order_fits_a_core(stack[1..], order, core[depth + 1..], expected[1..])
   }
 }

@@ -1,4 +1,4 @@
-import ./fixtures { band, in_column, sample }
+import ./fixtures { four_strips, in_column, strip }
 import ./painting { Patch }
 import ./viewing { by_eye }
 
@@ -12,23 +12,23 @@ fn names(found: Sample) -> List<Text> {
 }
 
 test "a sample's bands are named after the patches that the order puts there" {
-  found = sample_at(sample(), in_column(25), [:frown, :sea, :crown, :turban])
+  found = sample_at(four_strips(), in_column(25), [:frown, :sea, :crown, :turban])
   expect found.fits and names(found) == ["sea", "crown", "turban"]
 }
 
 test "a band that no traced patch accounts for is left without a name" {
-  found = sample_at(sample(), in_column(25), [:sea, :turban])
+  found = sample_at(four_strips(), in_column(25), [:sea, :turban])
   expect found.fits and names(found) == ["sea", "untraced", "turban"]
 }
 
 test "an order that doesn't fit a sample names none of its bands" {
-  found = sample_at(sample(), in_column(25), [:sea, :turban, :crown])
+  found = sample_at(four_strips(), in_column(25), [:sea, :turban, :crown])
   expect not found.fits and names(found) == ["?", "?", "?"]
-  expect names(sample_at(sample(), in_column(25), [:turban, :sea])) == ["?", "untraced", "?"]
+  expect names(sample_at(four_strips(), in_column(25), [:turban, :sea])) == ["?", "untraced", "?"]
 }
 
 test "twins fit a sample either way, so their names give nothing away" {
-  twins = Painting { patches: [band(:crown, :azurite, 0, 20), band(:turban, :azurite, 0, 20)] }
+  twins = Painting { patches: [strip(:crown, :azurite, 0, 20), strip(:turban, :azurite, 0, 20)] }
   found = sample_at(twins, in_column(5), [:turban, :crown])
   expect found.fits and names(found) == ["turban", "crown"]
 }
@@ -75,9 +75,9 @@ test "a band is offered just the names that some way of matching the list gives 
       :azurite
     }
 
-    patch = band(Motif.all[at], pigment, 0, 20)
+    patch = strip(Motif.all[at], pigment, 0, 20)
     if coat.rank is some(rank) { ranked.push((rank, patch.layer)) }
-    figure = band(Motif.all[at], pigment, if shows_its_motif { 0 } else { 10 }, 20).figure
+    figure = strip(Motif.all[at], pigment, if shows_its_motif { 0 } else { 10 }, 20).figure
     patches.push(Patch { ..patch, figure })
   }
 
@@ -98,20 +98,20 @@ test "a band is offered just the names that some way of matching the list gives 
 }
 
 test "an order conflicts with the surface if it buries what's on top" {
-  seen = by_eye.pairs(sample())
+  seen = by_eye.pairs(four_strips())
   expect conflict(seen, [:sea, :crown, :turban]) is none
   expect conflict(seen, [:sea, :turban, :crown]) == some(Pair { older: :crown, newer: :turban })
 }
 
 test "what's in plain sight can be put in an order that fits it" {
-  sorted = newest_first([:frown, :sea, :crown, :turban], by_eye.pairs(sample()))
+  sorted = newest_first([:frown, :sea, :crown, :turban], by_eye.pairs(four_strips()))
   expect sorted == [:frown, :turban, :crown, :sea]
 }
 
 // The crown and the turban overlap only under the column, so the eye can't tell which is older.
 test "of two sightings that an order goes against, the one that's named doesn't depend on age" {
-  (sea, column) = (band(:sea, :azurite, 0, 80), band(:column, :madder, 25, 45))
-  (crown, turban) = (band(:crown, :madder, 10, 40), band(:turban, :madder, 30, 60))
+  (sea, column) = (strip(:sea, :azurite, 0, 80), strip(:column, :madder, 25, 45))
+  (crown, turban) = (strip(:crown, :madder, 10, 40), strip(:turban, :madder, 30, 60))
   one = Painting { patches: [sea, crown, turban, column] }
   other = Painting { patches: [sea, turban, crown, column] }
   order = [Motif.crown, :turban, :sea, :column]

@@ -5,7 +5,7 @@ import ./painting { Layer, Painting, Patch }
 import ./pigment { Pigment }
 
 // A patch that covers these columns, in the top 20 rows.
-pub fn band(motif: Motif, pigment: Pigment, from: Int, to: Int) -> Patch {
+pub fn strip(motif: Motif, pigment: Pigment, from: Int, to: Int) -> Patch {
   area: Mask = List.filled_by(spot_count, at => from <= column_of(at) < to and row_of(at) < 20)
   Patch { layer: Layer { motif, pigment }, area, figure: area, design: area }
 }
@@ -17,13 +17,13 @@ pub fn in_column(column: Int) -> Spot { spot_at(column, 10) }
 // turban              [---------]                      Naples yellow
 // crown          [---------]                           bone black
 // sea       [-----------------------------]            lead white
-pub fn sample() -> Painting {
+pub fn four_strips() -> Painting {
   Painting {
     patches: [
-      band(:sea, :lead_white, 0, 60),
-      band(:crown, :bone_black, 10, 30),
-      band(:turban, :naples_yellow, 20, 40),
-      band(:frown, :vermilion, 60, 80),
+      strip(:sea, :lead_white, 0, 60),
+      strip(:crown, :bone_black, 10, 30),
+      strip(:turban, :naples_yellow, 20, 40),
+      strip(:frown, :vermilion, 60, 80),
     ],
   }
 }

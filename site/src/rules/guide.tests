@@ -1,7 +1,7 @@
 import ../cases/case
 import ../cases/fixtures as cases_fixtures { examined, hat, mouth }
 import ./doubt
-import ./fixtures { band, in_column }
+import ./fixtures { in_column, strip }
 import ./grid { spot_at }
 import ./probe { Probe, aimed }
 
@@ -32,11 +32,11 @@ test "for two patches of one pigment and no other doubt, the shade is where just
 test "a twin has to be listed, and to overlap the very patch whose pigment it has" {
   painting = Painting {
     patches: [
-      band(:crown, :lead_white, 0, 30),
-      band(:sea, :vermilion, 20, 60),
-      band(:turban, :lead_white, 40, 50),
-      band(:column, :vermilion, 50, 70),
-      band(:tricorn, :lead_white, 0, 10),
+      strip(:crown, :lead_white, 0, 30),
+      strip(:sea, :vermilion, 20, 60),
+      strip(:turban, :lead_white, 40, 50),
+      strip(:column, :vermilion, 50, 70),
+      strip(:tricorn, :lead_white, 0, 10),
     ],
   }
 
@@ -80,12 +80,12 @@ test "with no such spot, the shade is wherever just one lies" {
 test "a go-between has another pigment, and is in doubt with the one of the pair that it lies with" {
   painting = Painting {
     patches: [
-      band(:crown, :lead_white, 0, 50),
-      band(:sea, :lead_white, 40, 80),
-      band(:column, :vermilion, 0, 10),
-      band(:tricorn, :lead_white, 10, 20),
-      band(:turban, :vermilion, 30, 60),
-      band(:window, :vermilion, 70, 80),
+      strip(:crown, :lead_white, 0, 50),
+      strip(:sea, :lead_white, 40, 80),
+      strip(:column, :vermilion, 0, 10),
+      strip(:tricorn, :lead_white, 10, 20),
+      strip(:turban, :vermilion, 30, 60),
+      strip(:window, :vermilion, 70, 80),
     ],
   }
 

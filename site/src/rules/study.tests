@@ -1,14 +1,14 @@
-import ./fixtures { band, in_column }
+import ./fixtures { in_column, strip }
 import ./probe { aimed }
 
 // Only the turban and the frown are on the surface.
 fn portrait() -> Painting {
   Painting {
     patches: [
-      band(:sea, :lead_white, 0, 30),
-      band(:crown, :bone_black, 0, 30),
-      band(:turban, :madder, 0, 30),
-      band(:frown, :madder, 60, 80),
+      strip(:sea, :lead_white, 0, 30),
+      strip(:crown, :bone_black, 0, 30),
+      strip(:turban, :madder, 0, 30),
+      strip(:frown, :madder, 60, 80),
     ],
   }
 }

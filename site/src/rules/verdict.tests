@@ -1,14 +1,14 @@
-import ./fixtures { band, in_column }
+import ./fixtures { in_column, strip }
 import ./probe { Probe, aimed }
 
 // At the time of the letter, the turban had been painted over the crown.
 fn portrait() -> Painting {
   Painting {
     patches: [
-      band(:crown, :lead_white, 0, 30),
-      band(:turban, :vermilion, 0, 30),
-      band(:tricorn, :naples_yellow, 0, 30),
-      band(:frown, :madder, 60, 80),
+      strip(:crown, :lead_white, 0, 30),
+      strip(:turban, :vermilion, 0, 30),
+      strip(:tricorn, :naples_yellow, 0, 30),
+      strip(:frown, :madder, 60, 80),
     ],
   }
 }
@@ -62,10 +62,10 @@ test "the count has to be exact" (count: study.Count) {
 fn with_madder() -> Painting {
   Painting {
     patches: [
-      band(:sea, :madder, 20, 50),
-      band(:crown, :lead_white, 0, 30),
-      band(:turban, :vermilion, 0, 30),
-      band(:tricorn, :naples_yellow, 0, 50),
+      strip(:sea, :madder, 20, 50),
+      strip(:crown, :lead_white, 0, 30),
+      strip(:turban, :vermilion, 0, 30),
+      strip(:tricorn, :naples_yellow, 0, 50),
     ],
   }
 }

@@ -2,7 +2,10 @@
 import test_tabs { BrowserTab, css, open_tab, role }
 import ../cases/case
 import ../cases/fixtures { examined, hat, mouth, save_of }
-import ../helpers { doubts, go_to, in_hand, open_by_touch, open_case, open_study, purse, scan_hat_and_mouth, shift_card, touch, use }
+import ../helpers {
+  doubts, go_to, in_hand, open_by_touch, open_case, open_study, purse, scan_hat_and_mouth,
+  shift_card, touch, use,
+}
 import ../rules/grid { Spot, spot_at }
 import ../rules/motif { Motif }
 import ../rules/painting { Painting, Patch }

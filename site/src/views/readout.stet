@@ -11,12 +11,12 @@ pub view Readout() {
         and display.reading(game.case.painting, game.study, bench.mode, spot) is some(reading) {
       {words_for(reading)}
     } else {
-      <Advice/>
+      <ModeHint/>
     }
   </p>
 }
 
-view Advice() {
+view ModeHint() {
   match bench.mode {
     :look => "Pick a tool, and then a place on the portrait."
     :result => "This is all that's on the canvas now."
