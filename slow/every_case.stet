@@ -1,9 +1,11 @@
-// Makes up all 9,999 cases, and checks that each can be won and is the one that it's always been.
-// That takes too long for the gate, so run it after any change to art/, cases/ or rules/:
+// Makes up all 9,999 cases, and checks that each can be won, guides the player truly and is the one
+// that it's always been. That takes too long for the gate, so run it after any change to art/,
+// cases/ or rules/:
 //
 //     stet build slow/every_case.stet && tmp/every_case
 import parallel
 import /site/src/audit/fairness
+import /site/src/audit/guidance
 import /site/src/audit/pins
 
 fn faults_in(run: Size) -> List<Text> {
@@ -11,7 +13,7 @@ fn faults_in(run: Size) -> List<Text> {
   var faults = List<Text>()
   for case in cases {
     fairness.audit(case) catch flaw { faults.push("Case {case.number} is unfair: {flaw}.") }
-    fairness.audit_doubts(case) catch flaw { faults.push("Case {case.number} misleads: {flaw}.") }
+    guidance.audit(case) catch flaw { faults.push("Case {case.number} misleads: {flaw}.") }
   }
 
   found = pins.fingerprint(cases)

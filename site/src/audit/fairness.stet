@@ -4,17 +4,12 @@
 import ../cases/case { Case }
 import ../cases/story
 import ../cases/wording { phrase }
-import ../rules/doubt { Doubt }
-import ../rules/evidence
-import ../rules/grid { Spot, spot_count }
-import ../rules/guide
 import ../rules/motif { Motif }
-import ../rules/ordering { Pair, lists_before, mixups }
-import ../rules/painting { Layer, Painting }
-import ../rules/probe { Probe }
+import ../rules/ordering { lists_before, mixups }
+import ../rules/painting { Painting }
 import ../rules/study { Count, Study }
 import ../rules/verdict { Seal, judge, plain_seals }
-import ../rules/viewing { by_eye }
+import ./playthrough { group_of, orders_that_fit, pinpricks, replay }
 
 pub type Flaw =
   | repeated_motif
@@ -27,19 +22,13 @@ pub type Flaw =
   | wrong_order_fits(List<Motif>)
   | removal_in_doubt(List<Motif>)
   | proof_out_of_reach
-  | doubt_misjudged(Doubt)
-  | guide_unclear(Doubt)
-  | shade_wasted(Doubt, Spot)
 
 pub fn audit(case: Case) {
   motifs = case.painting.motifs()
   if Set.of(motifs).size < motifs.size { fail Flaw.repeated_motif }
 
-  var study = Study(case.painting, case.budget)
-  for probe in case.solution {
-    study.examine(case.painting, probe) catch _ { fail Flaw.probe_refused }
-  }
-
+  studies = replay(case) else fail Flaw.probe_refused
+  study = studies[case.solution.size]
   seals = seals_for_the_truth(case, study)
   if not plain_seals.all(seal => seals.has(seal)) { fail Flaw.seal_out_of_reach }
   if not can_be_counted(case.painting, study) { fail Flaw.count_in_doubt }
@@ -69,8 +58,6 @@ fn can_be_counted(painting: Painting, study: Study) -> Bool {
   })
 }
 
-fn pinpricks(study: Study) -> List<Probe> { study.probes.filter(probe => probe.tool == :pinprick) }
-
 // This lets the smiles' orders be tried apart from the other patches'.
 fn are_smiles_apart(painting: Painting) -> Bool {
   painting.patches.all(a => painting.patches.all(b => {
@@ -82,7 +69,7 @@ fn are_smiles_apart(painting: Painting) -> Bool {
 // the one that the letter names.
 fn audit_orders(case: Case, study: Study, are_smiles: Bool) {
   motifs = case.painting.motifs()
-  group = study.order.filter(motif => (motif.part == :smile) == are_smiles)
+  group = group_of(study, are_smiles)
   named = motifs[..case.letter_age].last_where(motif => (motif.part == :smile) == are_smiles)
     else fail Flaw.letter_names_nothing_traced
   is_in_letter = story.of(case).letter.body.any(passage => passage.text == phrase(named))
@@ -97,77 +84,4 @@ fn audit_orders(case: Case, study: Study, are_smiles: Bool) {
       fail Flaw.removal_in_doubt(copy order)
     }
   }
-}
-
-// Checks the doubts after each of the solver's probes, against every order that fits.
-pub fn audit_doubts(case: Case) {
-  painting = case.painting
-  var study = Study(painting, case.budget)
-  for probe in case.solution {
-    study.examine(painting, probe) catch _ { fail Flaw.probe_refused }
-    doubts = doubt.doubts(painting, study.probes, study.order)
-    for are_smiles in [true, false] {
-      group = study.order.filter(motif => (motif.part == :smile) == are_smiles)
-      fitting = orders_that_fit(painting, study, group)
-      for first in group {
-        for second in group.filter(other => first.label < other.label) {
-          is_in_doubt = ordering.overlap(painting.patch(first), painting.patch(second))
-            and fitting.any(order => lists_before(order, first, second))
-            and fitting.any(order => lists_before(order, second, first))
-          pair = Doubt { first, second }
-          if doubts.has(pair) != is_in_doubt { fail Flaw.doubt_misjudged(pair) }
-          if not is_in_doubt { continue }
-          shown = guide.of(painting, study.order, doubts, pair)
-          if not is_clear(shown) { fail Flaw.guide_unclear(pair) }
-          if wasted_spot(painting, shown, fitting) is some(spot) {
-            fail Flaw.shade_wasted(pair, spot)
-          }
-        }
-      }
-    }
-  }
-}
-
-// Something is shaded, and no two outlines are drawn alike.
-fn is_clear(shown: guide.Guide) -> Bool {
-  shown.shade.has(true)
-    and Set.of(shown.outlines.map(line => line.role)).size == shown.outlines.size
-}
-
-// A shaded spot where every order that fits gives the same sample. The shade is let off if its
-// legend asks for another scan, and so is a spot that has two listed patches of one pigment.
-fn wasted_spot(painting: Painting, shown: guide.Guide, fitting: [List<Motif>]) -> Spot? {
-  if shown.shading == :just_one { return none }
-  var tried = Set<List<Layer>>()
-  for spot in 0..spot_count {
-    if not shown.shade[spot] { continue }
-    layers = evidence.traced_at(painting, spot, fitting[0])
-    if tried.has(layers) { continue }
-    has_twins = Set.of(layers.map(layer => layer.pigment)).size < layers.size
-    if not has_twins and fitting.all(order => evidence.traced_at(painting, spot, order) == layers) {
-      return spot
-    }
-
-    tried.add(layers)
-  }
-
-  none
-}
-
-fn orders_that_fit(painting: Painting, study: Study, group: [Motif]) -> List<List<Motif>> {
-  seen = ([by_eye] + study.probes.filter_map(viewing.of)).flat_map(view => view.pairs(painting))
-  pricks = pinpricks(study)
-  orders([], group, seen).filter(order => {
-    pricks.all(prick => evidence.sample_at(painting, prick.spot, order).fits)
-  })
-}
-
-// Every order of `rest`, after `start`, that goes against nothing that's been seen.
-fn orders(start: [Motif], rest: [Motif], seen: [Pair]) -> List<List<Motif>> {
-  if rest.is_empty() { return [start] }
-  rest.flat_map(next => {
-    others = rest.filter(motif => motif != next)
-    is_too_soon = seen.any(pair => pair.newer == next and others.has(pair.older))
-    if is_too_soon { [] } else { orders(start + [next], others, seen) }
-  })
 }

@@ -1,5 +1,8 @@
 import ../cases/case { CaseNumber }
+import ../rules/evidence
 import ../rules/fixtures { strip }
+import ../rules/grid { spot_count }
+import ../rules/probe { Tool }
 
 // slow/every_case.stet tries every number.
 test "a case can be won, and any order that fits its evidence is right" (number: CaseNumber) {
@@ -12,17 +15,7 @@ test "the same goes for the first cases, which most players meet" {
   expect audit(case.numbered(each(1..=30))) succeeds
 }
 
-test "the doubts in the first cases are those that trying every order finds" {
-  set_time_limit(120s)
-  expect audit_doubts(case.numbered(each(1..=12))) succeeds
-}
-
-test "in any case, a prick in the shade can tell apart two orders that fit" (number: CaseNumber) {
-  set_time_limit(120s)
-  expect audit_doubts(case.numbered(number)) succeeds
-}
-
-fn without(fair: Case, tool: probe.Tool) -> Case {
+fn without(fair: Case, tool: Tool) -> Case {
   Case { ..fair, solution: fair.solution.filter(probe => probe.tool != tool) }
 }
 
