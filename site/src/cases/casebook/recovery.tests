@@ -1,10 +1,9 @@
 // These damage a save at every place, in many ways, and see what's read back.
 import json
-import ../rules/study { Study }
-import ./case { CaseNumber }
-import ./casebook { Casebook, blank, recovered, undamaged }
-import ./fixtures { first_notes, save_text, second_notes }
-import ./loss { Loss }
+import ../../rules/study { Study }
+import ../case { CaseNumber }
+import ../fixtures { first_notes, save_text, second_notes }
+import ../loss { Loss }
 
 const third_notes =
   `{"budget":14,"probes":[],"order":["rose"],"marked":["rose"],"count":2,"is_committed":true}`

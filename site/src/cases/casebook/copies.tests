@@ -1,11 +1,10 @@
 // Reading a copy's text, and bringing its cases into a casebook.
 import json
-import ../rules/fixtures as rules_fixtures { four_strips, in_column }
-import ../rules/probe { Probe, Tool, aimed, cost_of }
-import ../rules/study { Study }
-import ./case { Case, CaseNumber }
-import ./casebook { Casebook, Loaded, blank, from_copy, undamaged }
-import ./fixtures { first_notes, second_notes, two_cases }
+import ../../rules/fixtures as rules_fixtures { four_strips, in_column }
+import ../../rules/probe { Probe, Tool, aimed, cost_of }
+import ../../rules/study { Study }
+import ../case { Case, CaseNumber }
+import ../fixtures { first_notes, second_notes, two_cases }
 
 fn book_of(text: Str) -> Casebook { undamaged(text) else panic("nothing is spoiled") }
 
