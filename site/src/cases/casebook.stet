@@ -12,10 +12,9 @@ part casebook/copies, casebook/recovery, casebook/seals
 pub type Casebook {
   pub readonly last_opened: CaseNumber = 1,
   pub readonly studies: Map<Int, Study> = Map(),
-  // How many plain seals each closed case earned, and whether it earned the proof. They're noted
-  // here, since making up a case to judge is slow. An earlier version noted only the first.
-  pub readonly seals: Map<Int, Int> = Map(),
-  pub readonly proofs: Map<Int, Bool> = Map(),
+  // These are the saved form of each closed case's SealNote. Only casebook/seals.stet uses them.
+  plain_counts: Map<Int, Int> = Map(),
+  proofs: Map<Int, Bool> = Map(),
   // It's saved with the rest until the player dismisses it, so a reload doesn't hide it.
   pub readonly loss: Loss? = none,
 }
@@ -23,7 +22,7 @@ pub type Casebook {
   // `change` leaves this to the study's own methods, and starts afresh with one that's of no use.
   claim every method except [change] { refunds_nothing(old self, self) }
 
-pub Casebook is Json
+pub Casebook is Json { plain_counts as "seals" }
 
 pub const blank = Casebook {}
 

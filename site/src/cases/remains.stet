@@ -12,7 +12,7 @@ pub data Entry { number: CaseNumber?, study: Study? }
 pub data Remains {
   last_opened: CaseNumber?,
   entries: List<Entry>,
-  seals: Map<Int, Int>,
+  plain_counts: Map<Int, Int>,
   proofs: Map<Int, Bool>,
   // A loss that the player hadn't yet dismissed.
   earlier_loss: Loss?,
@@ -41,7 +41,7 @@ pub fn of(text: Str) -> Remains? {
   )
 
   // A casebook needn't have a list of cases, but one that has seals did have.
-  if not doc.at("studies").has_value() and not remains.seals.is_empty() {
+  if not doc.at("studies").has_value() and not remains.plain_counts.is_empty() {
     remains.entries.push(unknown)
   }
 
@@ -96,7 +96,7 @@ fn read(last_opened: Str, listed: [Text], seals: Str, proofs: Str, loss: Str) ->
   Remains {
     last_opened: json.try_decode<CaseNumber>(last_opened),
     entries: without_impostors(listed.flat_map(entries_in)),
-    seals: json.try_decode<Map<Int, Int>>(seals) else Map(),
+    plain_counts: json.try_decode<Map<Int, Int>>(seals) else Map(),
     proofs: json.try_decode<Map<Int, Bool>>(proofs) else Map(),
     earlier_loss: json.try_decode<Loss?>(loss) else Loss { unnamed: :part },
   }

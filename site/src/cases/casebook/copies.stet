@@ -19,11 +19,6 @@ spec fn has_same_cases(one: Casebook, other: Casebook) -> Bool {
   }
 }
 
-spec fn has_same_seals(one: Casebook, other: Casebook, number: Int) -> Bool {
-  one.seals.get(number) == other.seals.get(number)
-    and one.proofs.get(number) == other.proofs.get(number)
-}
-
 // Unlike a save, a copy is read whole or not at all.
 pub fn from_copy(text: Str) -> Casebook? {
   claim result is none or result == json.try_decode<Casebook>(text)
@@ -117,13 +112,7 @@ pub fn Casebook.load(edit self, carried: Casebook) -> Loaded {
     }
 
     @studies[number] = study
-    @seals.swap_remove(number)
-    @proofs.swap_remove(number)
-    if study.is_committed {
-      if carried.seals.get(number) is some(seals) { @seals[number] = seals }
-      if carried.proofs.get(number) is some(is_proved) { @proofs[number] = is_proved }
-    }
-
+    @set_seal_note(number, if study.is_committed { carried.seal_note(number) } else { unnoted })
     loaded.changed += 1
   }
 

@@ -43,7 +43,7 @@ test "seals that are noted for a case that isn't closed are neither carried nor 
 
   var book = copy stray
   _ = load_text(edit book, two_cases.replace(`"is_committed":false`, `"is_committed":true`))
-  expect book.is_closed(2) and not book.seals.has(2)
+  expect book.is_closed(2) and book.seal_note(2) == unnoted
 }
 
 test "an open case gives way to a copy's that's closed or has its examinations, and no other does" {
@@ -80,7 +80,7 @@ test "a closed case is kept, whether the copy has it open or closed another way"
   var book = copy desk
   text = `{"studies":[[1,` + notes + "],[3,{second_notes}]]," + `"seals":[` + seals + `]}`
   expect load_text(edit book, text) == Loaded { changed: 1, closed: [1] }
-  expect book.studies.get(1) == desk.studies.get(1) and book.seals == desk.seals
+  expect book.studies.get(1) == desk.studies.get(1) and book.plain_counts == desk.plain_counts
   expect book.proofs == desk.proofs and book.studies.has(3)
 }
 

@@ -36,18 +36,7 @@ fn rebuilt(found: Remains) -> Casebook {
       and (earlier.unnamed == :nothing or loss.unnamed == earlier.unnamed)
   }
 
-  // Only a closed case has seals, and it keeps those that were noted.
-  claim every number: Int {
-    result.seals.get(number) == match found.seals.get(number) {
-      some(seals) if result.is_closed(number) and 0 <= seals <= plain_seals.size => some(seals)
-      else => none
-    }
-  }
-
-  claim every number: Int {
-    result.proofs.get(number)
-      == if result.is_closed(number) { found.proofs.get(number) } else { none }
-  }
+  claim has_possible_seals(result, found)
 
   var book = Casebook { last_opened: found.last_opened else 1, loss: found.earlier_loss }
   for entry in found.entries {
@@ -66,14 +55,7 @@ fn rebuilt(found: Remains) -> Casebook {
     book.loss = loss
   }
 
-  for number, seals in found.seals {
-    if book.is_closed(number) and 0 <= seals <= plain_seals.size { book.seals[number] = seals }
-  }
-
-  for number, is_proved in found.proofs {
-    if book.is_closed(number) { book.proofs[number] = is_proved }
-  }
-
+  book.recover_seals(found)
   book
 }
 

@@ -42,8 +42,7 @@ fn with_notes(number: Int, take notes: Text) -> Casebook {
   expect book.last_opened == 2
   for other in [1, 2, 3].filter(it => it != number) {
     expect book.studies.get(other) == sound.studies.get(other)
-    expect book.seals.get(other) == sound.seals.get(other)
-    expect book.proofs.get(other) == sound.proofs.get(other)
+    expect book.seal_note(other) == sound.seal_note(other)
   }
 
   book
@@ -51,8 +50,7 @@ fn with_notes(number: Int, take notes: Text) -> Casebook {
 
 fn is_lost(book: Casebook, number: Int) -> Bool {
   not book.studies.has(number)
-    and not book.seals.has(number)
-    and not book.proofs.has(number)
+    and book.seal_note(number) == unnoted
     and book.loss is some(loss)
     and loss.cases.map(it => Int(it)) == [number]
 }
@@ -86,7 +84,9 @@ test "a slip in which case was open, or in the seals, costs no case and isn't re
       + slips_in("[[1,true],[3,false]]").map(proofs => save(all_notes, proofs: proofs)) {
     book = recovered(text, blank)
     expect book.studies == sound.studies and book.loss is none
-    expect book.seals.all((number, seals) => (number == 1 or number == 3) and 0 <= seals <= 4)
+    expect book.plain_counts.all(
+      (number, seals) => (number == 1 or number == 3) and 0 <= seals <= 4
+    )
     expect book.proofs.all((number, _) => number == 1 or number == 3)
   }
 }
@@ -120,7 +120,7 @@ test "a case whose number is spoiled doesn't take another's place" {
   book = recovered(save(all_notes).replace("[{from}," + `{`, "[{to}," + `{`), blank)
   expect book.studies
     == Map.of([3 - from, 3], it => (it, sound.studies.get(it) else panic("sound")))
-  expect not book.seals.has(from) and book.loss == Loss { unnamed: :part }
+  expect not book.plain_counts.has(from) and book.loss == Loss { unnamed: :part }
 }
 
 test "any cases that were saved read back undamaged" (cases: List<(CaseNumber, Study)>) {

@@ -1,10 +1,39 @@
-// The seals that each closed case earned.
+// The seals that each closed case earned. They're noted, since making up a case to judge is slow.
 part of casebook
 
-// This is none until the case has been judged for every seal, so a count out of four is never taken
-// for one out of five.
+// How many of the four plain seals a case earned, and whether it earned the proof. They're saved in
+// two maps so that an earlier version, which had no proof, can still read the first. So either may
+// be missing.
+data SealNote { plain_count: Int?, is_proved: Bool? }
+
+const unnoted = SealNote { plain_count: none, is_proved: none }
+
+fn Casebook.seal_note(self, number: Int) -> SealNote {
+  SealNote { plain_count: @plain_counts.get(number), is_proved: @proofs.get(number) }
+}
+
+fn Casebook.set_seal_note(edit self, number: Int, note: SealNote) {
+  put(edit @plain_counts, number, note.plain_count)
+  put(edit @proofs, number, note.is_proved)
+}
+
+fn put<T>(edit map: Map<Int, T>, number: Int, take value: T?) {
+  match take value {
+    some(noted) => map[number] = noted
+    none => _ = map.swap_remove(number)
+  }
+}
+
+spec fn has_same_seals(one: Casebook, other: Casebook, number: Int) -> Bool {
+  one.plain_counts.get(number) == other.plain_counts.get(number)
+    and one.proofs.get(number) == other.proofs.get(number)
+}
+
+// How many of all five a case earned. This is none until it has been judged for every seal, so a
+// count out of four is never taken for one out of five.
 pub fn Casebook.seals_of(self, number: Int) -> Int? {
-  (try @seals.get(number)) + Int(try @proofs.get(number))
+  note = @seal_note(number)
+  (try note.plain_count) + Int(try note.is_proved)
 }
 
 // The first closed case that has no count of its seals.
@@ -24,6 +53,26 @@ pub fn Casebook.note_seals(edit self, closed: CaseNumber, verdict: Verdict) {
     number == closed or @seals_of(number) == (old self).seals_of(number)
   }
 
-  @seals[closed] = plain_seals.count(seal => verdict.earns(seal))
-  @proofs[closed] = verdict.earns(:proof)
+  plain_count = plain_seals.count(seal => verdict.earns(seal))
+  @set_seal_note(closed, SealNote { plain_count, is_proved: verdict.earns(:proof) })
+}
+
+// Damage to one part of a note needn't cost the other.
+fn Casebook.recover_seals(edit self, found: Remains) {
+  @plain_counts = found.plain_counts.filter(
+    (number, count) => @is_closed(number) and 0 <= count <= plain_seals.size
+  )
+  @proofs = found.proofs.filter((number, _) => @is_closed(number))
+}
+
+// Only a closed case has seals, and it keeps those that were noted.
+spec fn has_possible_seals(book: Casebook, found: Remains) -> Bool {
+  every number: Int {
+    book.plain_counts.get(number) == match found.plain_counts.get(number) {
+      some(count) if book.is_closed(number) and 0 <= count <= plain_seals.size => some(count)
+      else => none
+    }
+      and book.proofs.get(number)
+        == if book.is_closed(number) { found.proofs.get(number) } else { none }
+  }
 }
