@@ -4,8 +4,9 @@ stet 56 sha384:658c0ceddce032c2ec93ad0d6c2df790ca35b82e3f3ce2910de0543e517042ed5
 limits site
   may connect to self
 
-  // The casebook is saved by one module.
-  only site/src/game may use storage.slot, Storage
+  // The casebook is saved by one module, and no view can hand it a change of its own.
+  only site/src/saving may use storage.slot, Storage
+  only site/src/game, site/src/standings may use site/src/saving.change
 
   // A view gets what lies at a spot from the rules, which know what's been paid for.
   only site/src/rules/, site/src/audit/ may use site/src/rules/painting.Painting.stack

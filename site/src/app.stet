@@ -13,7 +13,6 @@ import ./views/easel { Easel }
 import ./views/evidence { Evidence }
 import ./views/letter { Letter }
 import ./views/loss { LossNotice }
-import ./views/unsaved { UnsavedNotice }
 
 // Whichever control leads to it, no paint comes off until the player has been asked and said yes.
 claim before Study.commit(_) { dialog.confirm returned true }
@@ -25,7 +24,6 @@ view Page() {
     <dialog.ConfirmDialog/>
     <toasts.ToastList/>
     <LossNotice/>
-    <UnsavedNotice/>
   </div>
 }
 

@@ -7,6 +7,7 @@ import ../cases/story { sitter_of }
 import ../game
 import ../rules/verdict { Seal }
 import ../solvent
+import ../standings
 import ./copies { Copies }
 
 // The first case of every grade is on offer from the start.
@@ -26,15 +27,15 @@ pub view NextCase() {
 }
 
 pub view Casebook(on.close) {
-  live listed = (game.furthest + 1).clamp(fewest_listed, last_number)
+  live listed = (standings.furthest + 1).clamp(fewest_listed, last_number)
 
   // Making up a case to judge is slow, so there's one to a frame.
   task recount {
     loop {
-      while game.recount_one() { _ = await Window.next_frame() }
+      while standings.recount_one() { _ = await Window.next_frame() }
 
       // A loaded copy may bring more.
-      await until game.has_uncounted
+      await until standings.has_uncounted
     }
   }
 
@@ -64,7 +65,7 @@ pub view Casebook(on.close) {
 }
 
 fn standing(number: CaseNumber) -> Text {
-  match game.standing(number) {
+  match standings.of(number) {
     :unopened => ""
     :begun => "Begun"
     :uncounted => "Closed"

@@ -1,10 +1,10 @@
 // The buttons that carry the casebook to another browser, as a file.
 import uploads { FileButton }
 import ../cases/casebook { Loaded }
-import ../game
+import ../saving
 
 fn save() {
-  text = game.copy_text()
+  text = saving.casebook.copy_text()
   Files.download(Files.from_bytes("painted-smile-casebook.json", "application/json", text))
 }
 
@@ -16,7 +16,7 @@ pub view Copies() {
     queue if running
 
     @messages = []
-    if await Files.read_text(file) is some(text) and game.load(text) is some(loaded) {
+    if await Files.read_text(file) is some(text) and saving.load(text) is some(loaded) {
       @messages = messages_for(loaded)
     } else {
       @messages = ["That file couldn't be read as a casebook."]

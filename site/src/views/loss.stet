@@ -1,17 +1,17 @@
 // Tells the player of any saved cases that couldn't be read.
 import widgets/toasts
 import ../cases/loss { Loss }
-import ../game
+import ../saving
 
 pub view LossNotice() {
   task tell {
-    restart on game.loss
+    restart on saving.loss
 
-    seen = game.loss else return
+    seen = saving.loss else return
 
     // Only a toast with a button says when it's gone. Its × counts as well.
     _ = await toasts.show_with_button(message(seen), "OK", kind: :warning, duration: 0s)
-    game.dismiss(seen)
+    saving.dismiss(seen)
   }
 }
 
