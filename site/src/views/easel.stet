@@ -1,13 +1,14 @@
 // The framed portrait, the tools that can be used on it, and the marks that they leave.
 import icons { Icon }
 import widgets/tabs
+import ./aiming { Pointer, click_of, handle_key, handle_pointer, pointer_of }
 import ./legend { Legend }
 import ./readout { Readout }
 import ../bench
 import ../game
 import ../rules/display { Mode }
-import ../rules/grid { Spot, column_of, columns, row_of, rows, spot_at }
-import ../rules/probe { Probe, Tool }
+import ../rules/grid { Spot, column_of, columns, row_of, rows }
+import ../rules/probe { Probe }
 import ./portrait { Outlines, Portrait }
 
 pub view Easel() {
@@ -27,7 +28,7 @@ pub view Easel() {
         tabindex="0"
         role="application"
         aria-label="The portrait on the easel. Aim with the arrow keys, and press Enter to use the tool."
-        on.keydown={if event.target_is_self { press(event) }}
+        on.keydown={if event.target_is_self { handle_key(event) }}
       >
         <Stage/>
       </div>
@@ -57,52 +58,22 @@ view ModeLabel(mode: Mode) {
   }
 }
 
-fn spot_under(event: PointerEvent) -> Spot {
-  column = (event.x / event.width * F64(columns)).floor().to_int_clamped(0, columns)
-  row = (event.y / event.height * F64(rows)).floor().to_int_clamped(0, rows)
-  spot_at(column, row)
-}
-
-fn press(event: KeyEvent) {
-  stride = if event.shift { 5 } else { 1 }
-  match event.key {
-    "ArrowLeft" => bench.nudge(-stride, 0)
-    "ArrowRight" => bench.nudge(stride, 0)
-    "ArrowUp" => bench.nudge(0, -stride)
-    "ArrowDown" => bench.nudge(0, stride)
-    "Enter" | " " => if not event.repeat { bench.fire() }
-    else => return
-  }
-
-  event.prevent_default()
-}
-
 view Stage() {
-  // A finger can't hover, so its tap only aims, and a button does the paying.
-  var is_touching = false
-
-  // A pen may come down without hovering first, and a mouse may be at rest with nothing aimed.
-  fn press_down(event: PointerEvent) {
-    @is_touching = event.touch
-    if event.pen or (not event.touch and bench.aim is none) { bench.aim_at(spot_under(event)) }
-  }
-
-  // A click pays for the aim that's shown. Its own place is rounded to a whole pixel, and so may
-  // be in the next spot.
-  fn click(event: PointerEvent) {
-    if @is_touching or bench.aim is none { bench.aim_at(spot_under(event)) }
-    if not @is_touching and event.click_count == 1 { bench.fire() }
-  }
+  // A click is put down to the pointer that last came down.
+  var last_down = Pointer.mouse
 
   <div
     id="stage"
     class="stage"
     class.armed={bench.mode is :use(_)}
     role="presentation"
-    on.pointerdown={press_down(event)}
-    on.pointermove={if not event.touch { bench.aim_at(spot_under(event)) }}
-    on.pointerleave={if not event.touch { bench.aim_at(none) }}
-    on.click={click(event)}
+    on.pointermove={handle_pointer(pointer_of(event), :move, event)}
+    on.pointerleave={handle_pointer(pointer_of(event), :leave, event)}
+    on.pointerdown={
+      @last_down = pointer_of(event)
+      handle_pointer(@last_down, :down, event)
+    }
+    on.click={handle_pointer(@last_down, click_of(event), event)}
   >
     <Portrait/>
     <Outlines/>
@@ -119,7 +90,7 @@ view Stage() {
     // This is the spot that the line under the easel is about, which needn't be a plate's middle.
     if bench.aim is some(spot) and bench.mode is :look | :use(_) { <Pin spot={spot} is_aim/> }
   </div>
-  if @is_touching and bench.probe is some(probe) and not game.study.probes.has(probe) {
+  if @last_down == :finger and bench.probe is some(probe) and not game.study.probes.has(probe) {
     <div class="till">
       <button class="primary pay" on.click={bench.fire()}>
         "{probe.tool.label} here, for {probe.tool.cost.with_noun("florin", "florins")}"
