@@ -10,12 +10,12 @@ import ./rules/verdict { Verdict, judge }
 import ./saving
 
 // Each tab has its own, so that one tab can't swap the portrait under another's hands.
-pub var number: CaseNumber = saving.casebook.last_opened
+pub var number: CaseNumber = saving.casebook.value.last_opened
 
 pub live case = case.numbered(@number)
 pub live story = cases_story.of(@case)
 live untouched = Study(@case.painting, @case.budget)
-pub live study = saving.casebook.study_of(@case, @untouched)
+pub live study = saving.casebook.value.study_of(@case, @untouched)
 
 // These are apart from the order and the marks, so that a move doesn't set off another search.
 live probes = @study.probes

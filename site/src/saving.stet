@@ -26,11 +26,10 @@ live fallback = match @saved_text {
 }
 
 // A browser that's killed can lose a minute of saves in any area but `:unsent`. The slot refuses a
-// damaged text, in place of mending it, so that it keeps that text aside at the next save.
-live slot =
+// damaged text, in place of mending it, so that it keeps that text aside at the next save. Other
+// files read its `value`, and package.stet keeps them from writing to it.
+pub live casebook =
   storage.slot("casebook", @fallback, from_text: undamaged, area: :unsent, shows_notice: false)
-
-pub live casebook = @slot.value
 
 // A change goes ahead even if it can't be saved. An examination, a removal or a load passes
 // `renews_notice`, so that the player is then told, even if they've dismissed the notice before.
@@ -38,13 +37,13 @@ pub fn change<R: Owned, E>(
   make_change: pure fn(edit Casebook) -> R fails E,
   renews_notice: Bool = false,
 ) -> R {
-  answer = @slot.change(make_change)
+  answer = @casebook.change(make_change)
   if renews_notice { tell_of_failure.restart() }
   answer
 }
 
 task tell_of_failure {
-  run while @slot.has_failed
+  run while @casebook.has_failed
 
   // Only a toast with a button goes when its task stops.
   _ = await toasts.show_with_button(
@@ -55,7 +54,7 @@ task tell_of_failure {
   )
 }
 
-pub live loss = @casebook.loss
+pub live loss = @casebook.value.loss
 
 pub fn dismiss(seen: Loss) { change(book => book.dismiss(seen)) }
 

@@ -4,7 +4,7 @@ import ../cases/casebook { Loaded }
 import ../saving
 
 fn save() {
-  text = saving.casebook.copy_text()
+  text = saving.casebook.value.copy_text()
   Files.download(Files.from_bytes("painted-smile-casebook.json", "application/json", text))
 }
 
