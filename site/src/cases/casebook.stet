@@ -12,7 +12,7 @@ part casebook/copies, casebook/recovery, casebook/seals
 pub type Casebook {
   pub readonly last_opened: CaseNumber = 1,
   pub readonly studies: Map<Int, Study> = Map(),
-  // These are the saved form of each closed case's SealNote. Only casebook/seals.stet uses them.
+  // These are the saved form of each closed case's SealNote. Only casebook/seals.stet sets them.
   plain_counts: Map<Int, Int> = Map(),
   proofs: Map<Int, Bool> = Map(),
   // It's saved with the rest until the player dismisses it, so a reload doesn't hide it.

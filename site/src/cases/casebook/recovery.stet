@@ -36,7 +36,18 @@ fn rebuilt(found: Remains) -> Casebook {
       and (earlier.unnamed == :nothing or loss.unnamed == earlier.unnamed)
   }
 
-  claim has_possible_seals(result, found)
+  // Only a closed case has seals, and it keeps those that were noted.
+  claim every number: Int {
+    result.plain_counts.get(number) == match found.plain_counts.get(number) {
+      some(seals) if result.is_closed(number) and 0 <= seals <= plain_seals.size => some(seals)
+      else => none
+    }
+  }
+
+  claim every number: Int {
+    result.proofs.get(number)
+      == if result.is_closed(number) { found.proofs.get(number) } else { none }
+  }
 
   var book = Casebook { last_opened: found.last_opened else 1, loss: found.earlier_loss }
   for entry in found.entries {

@@ -64,15 +64,3 @@ fn Casebook.recover_seals(edit self, found: Remains) {
   )
   @proofs = found.proofs.filter((number, _) => @is_closed(number))
 }
-
-// Only a closed case has seals, and it keeps those that were noted.
-spec fn has_possible_seals(book: Casebook, found: Remains) -> Bool {
-  every number: Int {
-    book.plain_counts.get(number) == match found.plain_counts.get(number) {
-      some(count) if book.is_closed(number) and 0 <= count <= plain_seals.size => some(count)
-      else => none
-    }
-      and book.proofs.get(number)
-        == if book.is_closed(number) { found.proofs.get(number) } else { none }
-  }
-}
