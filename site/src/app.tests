@@ -1,37 +1,8 @@
 import test_tabs { css, open_tab, role }
-import ./cases/fixtures { hat, mouth }
-import ./helpers { cards, finish, purse, scan_everything, shift_card, standings, summary, use }
+import ./cases/fixtures { hat }
+import ./helpers { finish, scan_everything, use }
 
 with test_tabs
-
-test "README.md's example goes as it says, and earns five seals" {
-  set_time_limit(120s)
-  tab = open_tab("/")
-  expect purse(tab) == "15 florins left" and cards(tab) == ["Rude tongue", "Crown", "Volcano"]
-  for (tool, spot, found) in [
-    ("X-ray 3", hat, "Frigate"),
-    ("X-ray 3", mouth, "Smirk"),
-    ("Infrared 2", hat, "Straw hat"),
-  ] {
-    use(tab, tool, spot)
-    expect cards(tab).last() == found
-  }
-
-  use(tab, "Pinprick 1", hat)
-  expect tab.texts(css(".sample li"))[..4]
-    == ["Madder ?", "Naples yellow ?", "Bone black ?", "Vermilion ?"]
-  expect purse(tab) == "6 florins left" and summary(tab) == "This order goes against Pinprick 4."
-  shift_card(tab, "Volcano", 3)
-  expect cards(tab).last() == "Volcano" and summary(tab) == "This order fits the evidence so far."
-  for name in ["Rude tongue", "Crown", "Frigate"] { tab.click("Remove {name}") }
-  tab.type("How many times was she repainted?", "6")
-  tab.click("Remove 3 patches for good")
-  tab.click("Apply the solvent")
-  tab.click("Skip to the end")
-  expect tab.is_visible("There she is, exactly.")
-  tab.click("Casebook")
-  expect standings(tab)[0] == "5 of 5 seals"
-}
 
 test "the help gives each tool's cost, and the pigments that it sees" {
   tab = open_tab("/")

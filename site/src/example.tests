@@ -1,7 +1,97 @@
-// README.md's example, "Case 1, played to five seals".
-import test_tabs { BrowserTab, css, open_tab }
-import ./helpers { doubts, finish, purse, shift_card, standings, summary, use }
+// README.md's example, "Case 1, played to five seals". The tests take what to click from its words,
+// and where that is from the portrait's marks.
+import test_tabs { BrowserTab, css, open_tab, role }
+import ./art/hats
+import ./art/mark { picture_width }
+import ./art/smiles
+import ./cases/outline { Point, Polygon, flatten }
+import ./helpers { cards, doubts, finish, purse, shift_card, standings, summary, use }
 import ./rules/grid { Spot, spot_at }
+import ./rules/probe { Tool }
+
+const readme: Str = embed "../../README.md"
+
+fn step(number: Int) -> Str {
+  example = readme.cut_text("### Case 1, played to five seals").1 else panic("there's no example")
+  example.lines().first_where(line => line.starts_with("{number}. "))
+    else panic("the example has no such step")
+}
+
+// The words between a step's "click" and the next stop or comma.
+fn place_in(number: Int) -> Str {
+  rest = step(number).cut_text("lick ").1 else panic("the step has nothing to click")
+  rest.cut('.').0.cut(',').0
+}
+
+// The outline of what a newcomer would take those words for.
+fn thing_in(number: Int) -> List<Point> {
+  match place_in(number) {
+    "the big jewel in the middle of her crown" | "the jewel" | "the jewel once more" =>
+      jewels(0xb0182c)[1]
+    "her mouth" =>
+      smiles.tongue().filter(mark => mark.touch == :solid).flat_map(mark => points_of(mark.path))
+    else => panic("look at the portrait, and add what these words would be taken for")
+  }
+}
+
+fn points_of(path: Str) -> List<Point> { flatten(path).flat_map(polygon => polygon) }
+
+fn jewels(color: Int) -> List<Polygon> {
+  hats.crown().filter(mark => mark.color == color).flat_map(mark => flatten(mark.path))
+}
+
+// The top left and bottom right of the box around a thing.
+fn corners(thing: [Point]) -> (Point, Point) {
+  var low = thing[0], high = thing[0]
+  for point in thing {
+    low = Point { x: min(low.x, point.x), y: min(low.y, point.y) }
+    high = Point { x: max(high.x, point.x), y: max(high.y, point.y) }
+  }
+
+  (low, high)
+}
+
+// A step that names no tool keeps the last one.
+fn tool_in(number: Int) -> Tool {
+  Tool.all.first_where(tool => step(number).contains("**{tool.label}**")) else tool_in(number - 1)
+}
+
+// Does a step's examination at the very middle of the thing that it names.
+fn follow(tab: BrowserTab, number: Int) {
+  (tool, (low, high)) = (tool_in(number), corners(thing_in(number)))
+  tab.click(role(:tab, "{tool.label} {tool.cost}"))
+  scale = tab.bounding_box(css(".stage")).width / picture_width
+  tab.point_at(css(".stage"), (low.x + high.x) / 2.0 * scale, (low.y + high.y) / 2.0 * scale)
+  tab.pointer_down()
+  tab.pointer_up()
+}
+
+test "README.md's example goes as it says, and earns five seals" with test_tabs {
+  set_time_limit(120s)
+  tab = open_tab("/")
+  expect purse(tab) == "15 florins left" and cards(tab) == ["Rude tongue", "Crown", "Volcano"]
+  for (number, found) in [(1, "Frigate"), (2, "Smirk"), (3, "Straw hat")] {
+    follow(tab, number)
+    expect cards(tab).last() == found and step(number).contains(found)
+  }
+
+  follow(tab, 4)
+  expect tab.texts(css(".sample li"))
+    == ["Madder ?", "Naples yellow ?", "Bone black ?", "Vermilion ?", "The original"]
+  expect purse(tab) == "6 florins left" and summary(tab) == "This order goes against Pinprick 4."
+  expect step(4).contains(summary(tab))
+  tab.drag("Move Volcano", css(".original"))
+  expect cards(tab).last() == "Volcano" and summary(tab) == "This order fits the evidence so far."
+  expect step(5).contains(summary(tab))
+  for name in ["Rude tongue", "Crown", "Frigate"] { tab.click("Remove {name}") }
+  tab.type("How many times was she repainted?", "6")
+  tab.click("Remove 3 patches for good")
+  tab.click("Apply the solvent")
+  tab.click("Skip to the end")
+  expect tab.is_visible("There she is, exactly.")
+  tab.click("Casebook")
+  expect standings(tab)[0] == "5 of 5 seals"
+}
 
 fn examine_at(tab: BrowserTab, jewel: Spot) {
   use(tab, "X-ray 3", jewel)
