@@ -4,10 +4,15 @@ import test_tabs { BrowserTab, css, open_tab, role }
 import ./art/hats
 import ./art/mark { picture_width }
 import ./art/smiles
-import ./cases/outline { Point, Polygon, flatten }
+import ./cases/case
+import ./cases/outline { Point, Polygon, flatten, spot_size }
 import ./helpers { cards, doubts, finish, purse, shift_card, standings, summary, use }
-import ./rules/grid { Spot, spot_at }
-import ./rules/probe { Tool }
+import ./rules/evidence
+import ./rules/grid { Field, Spot, spot_at }
+import ./rules/motif { Motif }
+import ./rules/probe { Tool, aimed }
+import ./rules/study { Study }
+import ./rules/verdict { Seal, judge }
 
 const readme: Str = embed "../../README.md"
 
@@ -91,6 +96,44 @@ test "README.md's example goes as it says, and earns five seals" with test_tabs 
   expect tab.is_visible("There she is, exactly.")
   tab.click("Casebook")
   expect standings(tab)[0] == "5 of 5 seals"
+}
+
+// Every spot that the box around a thing touches, and one more each way for a click that just
+// misses.
+fn spots_around(thing: [Point]) -> List<Spot> {
+  (low, high) = corners(thing)
+  (left, top) = (cell_of(low.x) - 1, cell_of(low.y) - 1)
+  Field { left, top, right: cell_of(high.x) + 2, bottom: cell_of(high.y) + 2 }.spots()
+}
+
+fn cell_of(distance: F64) -> Int {
+  (distance / spot_size).floor().to_int() else panic("a mark's points are finite")
+}
+
+// Each step goes round its own spots, until the largest thing has had all of its tried.
+test "README.md's example goes as it says wherever on each thing you click" {
+  set_time_limit(120s)
+  first = case.numbered(1)
+  clicks = [1, 2, 3, 4].map(number => (tool_in(number), spots_around(thing_in(number))))
+  for turn in 0..(clicks.map(click => click.1.size).max() else panic("there are four")) {
+    probes = clicks.map(((tool, spots)) => aimed(tool, spots[turn % spots.size]))
+    var study = Study(first.painting, first.budget)
+    for at, found in [Motif.frigate, :smirk, :straw_hat] {
+      study.examine(first.painting, probes[at])
+      expect study.order.size == 4 + at and study.order[0] == found
+    }
+
+    study.examine(first.painting, probes[3])
+    sample = evidence.sample_at(first.painting, probes[3].spot, study.order)
+    expect sample.bands.reversed().map(band => band.pigment.label)
+      == ["Madder", "Naples yellow", "Bone black", "Vermilion"]
+    expect study.funds() == 6 and not sample.fits
+    study.move(:volcano, none)
+    for motif in [Motif.tongue, :crown, :frigate] { study.mark(motif, true) }
+    study.set_count(6)
+    study.commit()
+    expect judge(first.painting, first.letter_age, study).seals() == Seal.all
+  }
 }
 
 fn examine_at(tab: BrowserTab, jewel: Spot) {
