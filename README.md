@@ -22,11 +22,11 @@ You can earn five seals: for the face, your care, the order, the count and the p
 
 The letter describes a one-sided smile, a haymaker's hat that's still wet and a mountain on fire. You start with 15 florins, and your list has Rude tongue, Crown and Volcano.
 
-1. Choose **X-ray**, and click the big jewel in the middle of her crown. Frigate joins your list.
-2. Click her mouth. That finds Smirk.
-3. Choose **Infrared**, and click the jewel. That finds Straw hat.
-4. Choose **Pinprick**, and click the jewel once more, which leaves 6 florins. From the top, the sample has Madder, Naples yellow, Bone black and Vermilion. The page says "This order goes against Pinprick 4."
-5. The vermilion is the volcano's, so drag **Volcano** by its handle to the bottom of the list. The page says "This order fits the evidence so far."
+1. Choose **X-ray**, and click the highest green jewel on her crown. It sits by itself on the tall middle point, above the row of red and green ones. Frigate joins your list.
+2. Keep the X-ray in hand, and click her mouth. That finds Smirk.
+3. Choose **Infrared**, and click the highest green jewel again. That finds Straw hat.
+4. Choose **Pinprick**, and click the highest green jewel once more, which leaves 6 florins. From the top, the sample has Madder, Naples yellow, Bone black and Vermilion. The page says "This order goes against Pinprick 4."
+5. The vermilion is the volcano's, so drag **Volcano** to the bottom of your list, by the six dots on its card. The page says "This order fits the evidence so far."
 6. Tick **Remove** on Rude tongue, Crown and Frigate, which cover the letter's smile and hat. Say that she was repainted **6** times.
 7. Press **Remove 3 patches for good**, and then **Apply the solvent**.
 
@@ -40,7 +40,7 @@ Stet proves these things of the game's rules:
 - The doubts, and the names in a sample, give away nothing that you haven't seen or paid for.
 - A case's budget can't be overspent, and no operation on the casebook changes a closed case.
 
-It's only tested that every case can be won and keeps its painting, though that's tested of all 9,999. The drawing, the layout, the aiming and the browser's storage are only tested too.
+It's only tested that every case can be won and keeps its painting, though that's tested of all 9,999. The drawing, the layout, the aiming and the browser's storage are only tested too. So is the example above, at every spot of the jewel and the mouth.
 
 The proofs have three gaps. They're about the rules' answers, so it's only tested that the page asks the right questions and shows those answers truly. Those about true orders, doubts and advice assume that no painting has the same smile, hat or background twice, which is tested of every case. And notes that have been edited by hand are believed if they can be read, with their florins and seals.
 

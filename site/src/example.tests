@@ -24,15 +24,15 @@ fn step(number: Int) -> Str {
 
 // The words between a step's "click" and the next stop or comma.
 fn place_in(number: Int) -> Str {
-  rest = step(number).cut_text("lick ").1 else panic("the step has nothing to click")
+  rest = step(number).cut_text("click ").1 else panic("the step has nothing to click")
   rest.cut('.').0.cut(',').0
 }
 
 // The outline of what a newcomer would take those words for.
 fn thing_in(number: Int) -> List<Point> {
   match place_in(number) {
-    "the big jewel in the middle of her crown" | "the jewel" | "the jewel once more" =>
-      jewels(0xb0182c)[1]
+    "the highest green jewel on her crown" | "the highest green jewel again"
+      | "the highest green jewel once more" => highest_green_jewel()
     "her mouth" =>
       smiles.tongue().filter(mark => mark.touch == :solid).flat_map(mark => points_of(mark.path))
     else => panic("look at the portrait, and add what these words would be taken for")
@@ -41,8 +41,10 @@ fn thing_in(number: Int) -> List<Point> {
 
 fn points_of(path: Str) -> List<Point> { flatten(path).flat_map(polygon => polygon) }
 
-fn jewels(color: Int) -> List<Polygon> {
-  hats.crown().filter(mark => mark.color == color).flat_map(mark => flatten(mark.path))
+fn highest_green_jewel() -> Polygon {
+  green = 0x1d6b52
+  jewels = hats.crown().filter(mark => mark.color == green).flat_map(mark => flatten(mark.path))
+  jewels.min_by(jewel => cell_of(jewel[0].y)) else panic("the crown has no green jewel")
 }
 
 // The top left and bottom right of the box around a thing.
